@@ -1,0 +1,127 @@
+// What the owner enters: rooms, each with a lane of jobs, and the ties between jobs.
+import time
+import unicode
+import ./days { DryingDays, WorkDays }
+
+pub type Name = Text where not it.is_blank(), "can't be blank"
+
+pub type Facility = sink | shower
+
+// What a job does to its room's sink or shower. One that swaps it takes the old one out and fits
+// the new one.
+pub table Effect | takes_out: Bool | puts_in: Bool {
+  leaves         | false           | false
+  removes        | true            | false
+  fits           | false           | true
+  swaps          | true            | true
+}
+
+pub data Job {
+  name: Name,
+  trade: Name,
+  work_days: WorkDays = 1,
+  drying_days: DryingDays = 0,
+  sink: Effect = :leaves,
+  shower: Effect = :leaves,
+  // Jobs that have the same number here are done in one visit.
+  tie: Int? = none,
+}
+
+// `has_sink` and `has_shower` say what works before any job is done.
+pub data Room { name: Name, has_sink: Bool = false, has_shower: Bool = false, jobs: List<Job> = [] }
+
+pub data Plan { start: time.Date, rooms: List<Room> = [] }
+
+// Where a job is: its room, and its position in that room's lane.
+pub data Place { room: Size, step: Size }
+
+// "Plumber" and "plumber " are one trade.
+pub fn trade_name(typed: Str) -> Text { unicode.nfc(unicode.lower(unicode.words(typed).join(" "))) }
+
+pub fn Job.effect_on(self, facility: Facility) -> Effect {
+  match facility {
+    :sink => @sink
+    :shower => @shower
+  }
+}
+
+pub fn Room.starts_with(self, facility: Facility) -> Bool {
+  match facility {
+    :sink => @has_sink
+    :shower => @has_shower
+  }
+}
+
+pub fn Plan.job(self, place: Place) -> edit Job { @rooms[place.room].jobs[place.step] }
+
+// Room by room, in the order of each lane.
+pub fn Plan.places(self) -> List<Place> {
+  var places = List<Place>()
+  for room, lane in @rooms {
+    for step in 0..lane.jobs.size { places.push(Place { room, step }) }
+  }
+
+  places
+}
+
+// In alphabetical order.
+pub fn Plan.trades(self) -> List<Text> {
+  var trades = List<Text>()
+  for place in @places() { trades.push_unique(@job(place).trade) }
+  trades.sorted()
+}
+
+// Puts two jobs in one visit, along with all that either is tied to.
+pub fn Plan.tie(edit self, one: Place, other: Place) {
+  tie = @job(one).tie else @unused_tie()
+  if @job(other).tie is some(absorbed) {
+    for edit room in @rooms {
+      for edit job in room.jobs {
+        if job.tie == absorbed { job.tie = tie }
+      }
+    }
+  }
+
+  @job(one).tie = tie
+  @job(other).tie = tie
+}
+
+fn Plan.unused_tie(self) -> Int {
+  var tie = 1
+  while @tie_size(tie) > 0 { tie += 1 }
+  tie
+}
+
+fn Plan.tie_size(self, tie: Int) -> Int {
+  @rooms.sum(room => room.jobs.count(job => job.tie == tie))
+}
+
+// A job whose partners have all gone isn't tied any more.
+fn Plan.drop_lone_ties(edit self) {
+  for place in @places() {
+    if @job(place).tie is some(tie) and @tie_size(tie) == 1 { @job(place).tie = none }
+  }
+}
+
+// Takes a job out of its visit. The others stay together.
+pub fn Plan.untie(edit self, place: Place) {
+  @job(place).tie = none
+  @drop_lone_ties()
+}
+
+// A job stays in its visit when it's edited, unless it goes to another trade.
+pub fn Plan.replace_job(edit self, place: Place, job: Job) {
+  if job.trade != @job(place).trade { @untie(place) }
+  tie = @job(place).tie
+  @job(place) = Job { ..job, tie }
+}
+
+pub fn Plan.remove_job(edit self, place: Place) {
+  @rooms[place.room].jobs.remove(place.step)
+  @drop_lone_ties()
+}
+
+pub fn Plan.remove_room(edit self, room: Size) {
+  @rooms.remove(room)
+  @drop_lone_ties()
+}
