@@ -1,0 +1,32 @@
+import ./plans { Job }
+import ./samples { at, job, plan_of }
+
+test "a visit fits a sink before it takes one out, and keeps each lane's order" {
+  plain = job("plumber", tie: 1)
+  plan =
+    plan_of([[plain, Job { ..plain, sink: :removes }], [plain], [Job { ..plain, sink: :fits }]])
+  expect Visits.of(plan).members == [[at(2, 0), at(1, 0), at(0, 0), at(0, 1)]]
+}
+
+test "a visit has one trade" {
+  expect Visits.of(plan_of([[job("plumber", tie: 1)], [job("tiler", tie: 1)]])) fails MixedTrades {
+    one: at(0, 0),
+    other: at(1, 0),
+  }
+}
+
+test "a visit is held up until all of its rooms have reached it" {
+  plan = plan_of([[job("tiler", tie: 1)], [job("plumber"), job("tiler", tie: 1)]])
+  expect Visits.of(plan).hold_up(plan, [0, 0], 0) == Wait { room: 1, earlier: 0, later: 1 }
+  expect Visits.of(plan).hold_up(plan, [0, 1], 0) is none
+}
+
+test "a circle leaves out a visit that only waits for it" {
+  plan = plan_of([
+    [job("painter", tie: 3)],
+    [job("plumber", tie: 1), job("tiler", tie: 2), job("painter", tie: 3)],
+    [job("tiler", tie: 2), job("plumber", tie: 1)],
+  ])
+  expect Visits.of(plan).circle_from(plan, [0, 0, 0], 0).waits
+    == [Wait { room: 1, earlier: 0, later: 1 }, Wait { room: 2, earlier: 0, later: 1 }]
+}
