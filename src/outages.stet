@@ -134,6 +134,8 @@ pub fn Hardship.of(schedule: Schedule) -> Hardship {
   }
 }
 
+pub fn Hardship.total(self) -> Int { @sink + @shower }
+
 // Fewer days without one don't make up for more days without the other.
 pub fn Hardship.is_within(self, limit: Hardship) -> Bool {
   @sink <= limit.sink and @shower <= limit.shower

@@ -1,0 +1,53 @@
+import ./plans { Job, Plan }
+import ./samples { DrawnPlan, at, job, plan_of }
+
+fn suggested(plan: Plan) -> List<(Place, Place)> {
+  suggest(Schedule.of(plan)).map(tie => (tie.one, tie.other))
+}
+
+test "the tie that delays the work least comes first" {
+  plan =
+    plan_of([[job("tiler"), job("painter", 4)], [job("tiler")], [job("joiner", 3), job("tiler")]])
+  expect suggested(plan) == [(at(0, 0), at(1, 0)), (at(1, 0), at(2, 1)), (at(0, 0), at(2, 1))]
+}
+
+test "a tie that would make a circle isn't suggested" {
+  plumber = job("plumber", tie: 1)
+  expect suggested(plan_of([[plumber, job("tiler")], [job("tiler"), plumber]])).is_empty()
+}
+
+test "a tie that would keep the only sink out for longer isn't suggested" {
+  var plan = plan_of([
+    [Job { ..job("joiner"), sink: :removes }, Job { ..job("plumber"), sink: :fits }],
+    [job("tiler", 4), job("plumber")],
+  ])
+  plan.rooms[0].has_sink = true
+  expect suggested(plan).is_empty()
+  plan.rooms[1].has_sink = true
+  expect suggested(plan) == [(at(0, 1), at(1, 1))]
+}
+
+test "the suggestions are just the ties that save a visit and add no day without" (
+  drawn: DrawnPlan,
+) {
+  var small = drawn
+  small.jobs.truncate(12)
+  schedule = small.schedule()
+  (before, offered) = (Hardship.of(schedule), suggest(schedule))
+  for one in schedule.plan.places() {
+    for other in schedule.plan.places() {
+      var plan = copy schedule.plan
+      plan.tie(one, other)
+      tied: Schedule? = Schedule.of(plan) catch _ { none }
+      is_good = tied is some(after)
+        and after.visits.size == schedule.visits.size - 1
+        and Hardship.of(after).sink <= before.sink
+        and Hardship.of(after).shower <= before.shower
+      pair = [schedule.visit_index(one), schedule.visit_index(other)].sorted()
+      times_offered = offered.count(
+        tie => pair == [schedule.visit_index(tie.one), schedule.visit_index(tie.other)]
+      )
+      expect times_offered == if is_good { 1 } else { 0 }
+    }
+  }
+}
