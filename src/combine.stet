@@ -1,0 +1,83 @@
+// Searches for the set of ties that leaves the fewest visits while keeping the house livable.
+//
+// There are too many sets to try, so this is a beam search. It takes the visits in order of date,
+// and leaves each alone or ties it to an earlier one, keeping only the best plans so far.
+import ./outages { Hardship }
+import ./plans { Place }
+import ./schedules { Schedule }
+import ./suggestions { suggest, with_tie }
+
+// Divided by the square of the number of jobs, this is how many plans the search keeps, so that it
+// takes about as long for a large house as for a small one.
+const effort = 200_000
+
+data Candidate { schedule: Schedule, rank: Rank }
+
+// Lower is better, and earlier fields count first.
+data Rank { is_harder: Bool, days_without: Int, visits: Size, last_day: Int }
+Rank is Ordered
+
+fn Candidate.of(take schedule: Schedule, limit: Hardship) -> Candidate {
+  hardship = Hardship.of(schedule)
+  rank = Rank {
+    is_harder: not hardship.is_within(limit),
+    days_without: hardship.total(),
+    visits: schedule.visits.size,
+    last_day: schedule.last_day() else panic("only a plan with jobs is searched"),
+  }
+
+  Candidate { schedule, rank }
+}
+
+// The owner's ties are kept, and nothing is left to suggest afterward.
+pub fn combine(schedule: Schedule) -> Schedule {
+  jobs = schedule.plan.places().size
+  if jobs == 0 { return schedule }
+
+  var best = search(schedule, max(1, effort / jobs / jobs))
+  while suggest(best).first() is some(missed) {
+    best = with_tie(best, missed.one, missed.other) else panic("a suggested tie can be made")
+  }
+
+  best
+}
+
+// A plan that's harder on the family stays in the beam if there's room, since a later tie may mend
+// it. It can't win, because the best plan so far can always be left as it is.
+fn search(schedule: Schedule, width: Size) -> Schedule {
+  limit = Hardship.of(schedule)
+  var beam: List<Candidate> = [Candidate.of(schedule, limit)]
+  for index, visit in schedule.visits {
+    earlier = schedule.visits[..index].filter_map(before => {
+      if before.trade == visit.trade { some(before.places[0]) } else { none }
+    })
+
+    var tied = List<Candidate>()
+    for candidate in beam {
+      for partner in one_per_visit(candidate.schedule, earlier) {
+        next = with_tie(candidate.schedule, partner, visit.places[0]) else continue
+        tied.push(Candidate.of(next, limit))
+      }
+    }
+
+    beam.append(tied)
+    beam.sort_by(candidate => candidate.rank)
+    beam.truncate(width)
+  }
+
+  beam[0].schedule
+}
+
+fn one_per_visit(schedule: Schedule, places: [Place]) -> List<Place> {
+  var seen = Set<Int>(), chosen = List<Place>()
+  for place in places {
+    if schedule.plan.job(place).tie is some(tie) {
+      if seen.has(tie) { continue }
+      seen.add(tie)
+    }
+
+    chosen.push(place)
+  }
+
+  chosen
+}

@@ -1,0 +1,84 @@
+import ./plans { Job, Plan }
+import ./samples { DrawnPlan, job, plan_of }
+
+fn trades_in_order(schedule: Schedule) -> Text {
+  schedule.visits.map(visit => visit.trade).join(" ")
+}
+
+test "it passes over a tie that would rule out two others" {
+  (plumber, tiler, painter) = (job("plumber"), job("tiler"), job("painter"))
+  schedule = Schedule.of(plan_of([[plumber, tiler, painter], [tiler, painter, plumber]]))
+  expect trades_in_order(combine(schedule)) == "plumber tiler painter plumber"
+}
+
+test "it staggers two bathrooms, though doing both at once would take fewer visits" {
+  refit: List<Job> = [
+    Job { ..job("plumber"), shower: :removes },
+    job("tiler", 2),
+    Job { ..job("plumber"), shower: :fits },
+  ]
+  var plan = plan_of([refit, refit])
+  for edit room in plan.rooms { room.has_shower = true }
+  combined = combine(Schedule.of(plan))
+  expect trades_in_order(combined) == "plumber tiler plumber tiler plumber"
+  expect Hardship.of(combined).shower == 0
+}
+
+test "a plan with no jobs is left alone" {
+  expect combine(Schedule.of(plan_of([[]]))).plan == plan_of([[]])
+}
+
+test "it keeps the jobs and the owner's ties, and adds no day without" (
+  drawn: DrawnPlan,
+  is_narrow: Bool,
+) {
+  var small = drawn
+  small.jobs.truncate(12)
+  before = small.schedule()
+  if before.visits.is_empty() { return }
+  after = if is_narrow { search(before, 1) } else { combine(before) }
+
+  expect Hardship.of(after).sink <= Hardship.of(before).sink
+  expect Hardship.of(after).shower <= Hardship.of(before).shower
+  expect after.plan.places() == before.plan.places() and (is_narrow or suggest(after).is_empty())
+  for visit in before.visits {
+    for place in visit.places {
+      expect after.visit_index(place) == after.visit_index(visit.places[0])
+      expect Job { ..after.plan.job(place), tie: none }
+        == Job { ..before.plan.job(place), tie: none }
+    }
+  }
+}
+
+// Tries every way to share the jobs from `next` on among their trades' visits, and returns the
+// fewest days without and then the fewest visits.
+fn best_possible(edit plan: Plan, next: Size, limit: Hardship) -> (Int, Int)? {
+  places = plan.places()
+  if next == places.size {
+    schedule = Schedule.of(plan) catch _ { return none }
+    hardship = Hardship.of(schedule)
+    if hardship.sink > limit.sink or hardship.shower > limit.shower { return none }
+    return (hardship.sink + hardship.shower, schedule.visits.size)
+  }
+
+  var results = List<(Int, Int)>()
+  for leader in 0..=next {
+    if leader < next and plan.job(places[leader]).tie != leader { continue }
+    if plan.job(places[leader]).trade != plan.job(places[next]).trade { continue }
+    plan.job(places[next]).tie = leader
+    if best_possible(edit plan, next + 1, limit) is some(found) { results.push(found) }
+  }
+
+  results.min()
+}
+
+test "for a small house it does as well as trying every set of ties" (drawn: DrawnPlan) {
+  var small = drawn
+  small.jobs.truncate(7)
+  for edit drawn_job in small.jobs { drawn_job.tie = 0 }
+  before = small.schedule()
+  after = combine(before)
+  var plan = copy before.plan
+  expect best_possible(edit plan, 0, Hardship.of(before))
+    == (Hardship.of(after).total(), after.visits.size)
+}
