@@ -54,6 +54,9 @@ pub fn Room.starts_with(self, facility: Facility) -> Bool {
 
 pub fn Plan.job(self, place: Place) -> edit Job { @rooms[place.room].jobs[place.step] }
 
+// As in "Kitchen: Fit sink".
+pub fn Plan.describe(self, place: Place) -> Text { "{@rooms[place.room].name}: {@job(place).name}" }
+
 // Room by room, in the order of each lane.
 pub fn Plan.places(self) -> List<Place> {
   var places = List<Place>()
