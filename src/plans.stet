@@ -1,4 +1,5 @@
 // What the owner enters: rooms, each with a lane of jobs, and the ties between jobs.
+import json { Json }
 import time
 import unicode
 import ./days { DryingDays, WorkDays }
@@ -31,6 +32,7 @@ pub data Job {
 pub data Room { name: Name, has_sink: Bool = false, has_shower: Bool = false, jobs: List<Job> = [] }
 
 pub data Plan { start: time.Date, rooms: List<Room> = [] }
+pub Plan is Json { is_saved = true }
 
 // Where a job is: its room, and its position in that room's lane.
 pub data Place { room: Size, step: Size }

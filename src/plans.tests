@@ -38,3 +38,10 @@ test "an edited job keeps its tie unless its trade changes" {
 
 expect trade_name("  Heating   Engineer ") == "heating engineer"
 expect trade_name("É") == trade_name("e\u{301}")
+
+test "tidying a trade's name never makes it blank" {
+  for code in 0..0x3100 {
+    typed = "{Char.of(u32(code)) else panic("these are all characters")}"
+    expect trade_name(typed).is_blank() == typed.is_blank()
+  }
+}
