@@ -1,0 +1,33 @@
+// Drives the whole screen with no terminal, for the tests of each view.
+import extra/term_ui as ui
+import extra/tui
+import ./app { App }
+import ./plans { Plan }
+import ./schedules { Schedule }
+import ./view
+
+pub const up = "\x1b[A"
+pub const down = "\x1b[B"
+pub const right = "\x1b[C"
+pub const left = "\x1b[D"
+pub const escape = "\x1b"
+
+pub type Screen { pub app: App, pub session: ui.Session }
+
+pub fn Screen.new(plan: Plan, size: (Int, Int) = (80, 24)) -> Screen {
+  Screen { app: App.new(Schedule.of(plan)), session: ui.Session.new(size) }
+}
+
+pub fn Screen.frame(edit self) -> tui.Frame {
+  @session.render((edit provider) => with ui.View = edit provider { view.show(edit @app) })
+}
+
+// Returns the text on the screen after these keys.
+pub fn Screen.press(edit self, keys: Str) -> Text {
+  @session.send_keys(keys, uses_alt: false)
+  @frame().text()
+}
+
+pub fn Screen.highlighted(edit self) -> Text { ui.highlighted_text(@frame()) }
+
+pub fn Screen.plan(self) -> Plan { @app.schedule.plan }
