@@ -1,12 +1,27 @@
 // The state of the interface, and what the owner can do to it. There are no ports here.
-import ./plans { Place }
+import ./forms { JobForm, Mistake, RoomForm }
+import ./plans { Place, Plan, Room }
+import ./refusals { Explanation }
 import ./schedules { Schedule }
+
+// What's being entered in a dialog.
+pub type Form = new_job(JobForm) | job(JobForm) | new_room(RoomForm) | room(RoomForm) | start(Text)
+
+// A step that can be undone.
+data Version { schedule: Frozen<Schedule>, cursor: Place }
 
 // The state is copied at every key, so whatever is large is frozen.
 pub type App {
   pub readonly schedule: Frozen<Schedule>,
   // The selected job. In an empty lane or an empty plan, it's where the first one would be.
   pub readonly cursor: Place = Place { room: 0, step: 0 },
+  past: List<Version> = [],
+  pub form: Form? = none,
+  pub mistake: Mistake? = none,
+  // Why the last change was refused, until that's dismissed.
+  pub refusal: Explanation? = none,
+  // A line that's shown until the next key.
+  pub notice: Text = "",
 }
 
 pub fn App.new(take schedule: Schedule) -> App { App { schedule: Frozen.of(schedule) } }
@@ -25,4 +40,108 @@ pub fn App.move_cursor(edit self, across: Int, down: Int) {
   room = max(0, min(@cursor.room + across, rooms.size - 1))
   jobs = if rooms.is_empty() { 0 } else { rooms[room].jobs.size }
   @cursor = Place { room, step: max(0, min(@cursor.step + down, jobs - 1)) }
+}
+
+// Every change to the plan comes through here. Returns false if it's refused.
+fn App.adopt(edit self, plan: Plan, cursor: Place) -> Bool {
+  claim if result { @schedule.plan == plan } else { @schedule == old @schedule }
+
+  schedule = Schedule.of(plan) catch refusal {
+    @refusal = refusals.explain(plan, refusal)
+    return false
+  }
+
+  if plan != @schedule.plan { @past.push(Version { schedule: @schedule, cursor: @cursor }) }
+  @restore(Version { schedule: Frozen.of(schedule), cursor })
+  true
+}
+
+fn App.restore(edit self, take version: Version) {
+  @schedule = version.schedule
+  @cursor = version.cursor
+  @move_cursor(0, 0)
+}
+
+pub fn App.undo(edit self) {
+  version = @past.pop() else return @notice.add("There's nothing to undo.")
+  @restore(version)
+  @notice = "Undone."
+}
+
+pub fn App.begin_new_job(edit self) {
+  if @selected_room() is none { return @notice.add("Add a room first, with r.") }
+  @form = :new_job(JobForm {})
+}
+
+pub fn App.begin_editing_job(edit self) {
+  if @selected_job() is some(place) { @form = :job(JobForm.of(@schedule.plan.job(place))) }
+}
+
+pub fn App.begin_editing_room(edit self) {
+  if @selected_room() is some(room) { @form = :room(RoomForm.of(@schedule.plan.rooms[room])) }
+}
+
+pub fn App.close_form(edit self) {
+  @form = none
+  @mistake = none
+}
+
+// The form stays open if it has a mistake or its change is refused, so that no typing is lost.
+pub fn App.submit_form(edit self) {
+  @mistake = none
+  (plan, cursor) = @plan_with(@form else return) catch mistake {
+    @mistake = mistake
+    return
+  }
+
+  if @adopt(plan, cursor) { @close_form() }
+}
+
+// Returns the changed plan, and where the cursor goes.
+fn App.plan_with(self, form: Form) -> (Plan, Place) {
+  var plan = copy @schedule.plan, cursor = @cursor
+  match form {
+    :new_job(typed) => {
+      if @selected_job() is not none { cursor.step += 1 }
+      plan.rooms[cursor.room].jobs.insert(cursor.step, typed.job())
+    }
+    :job(typed) => plan.replace_job(cursor, typed.job())
+    :new_room(typed) => {
+      cursor = Place { room: plan.rooms.size, step: 0 }
+      plan.rooms.push(typed.room())
+    }
+    :room(typed) => {
+      jobs = @schedule.plan.rooms[cursor.room].jobs
+      plan.rooms[cursor.room] = Room { ..typed.room(), jobs }
+    }
+    :start(typed) => plan.start = forms.start_date(typed)
+  }
+
+  (plan, cursor)
+}
+
+// Swaps the selected job with the one that's this far down its lane.
+pub fn App.move_job(edit self, down: Int) {
+  place = @selected_job() else return
+  var plan = copy @schedule.plan
+  step = place.step + down
+  if not 0 <= step < plan.rooms[place.room].jobs.size { return }
+  plan.rooms[place.room].jobs.swap(place.step, step)
+  _ = @adopt(plan, Place { ..place, step })
+}
+
+pub fn App.remove_job(edit self) {
+  place = @selected_job() else return
+  var plan = copy @schedule.plan
+  removed = plan.describe(place)
+  plan.remove_job(place)
+  if @adopt(plan, place) { @notice = "Removed {removed}. Press u to undo." }
+}
+
+pub fn App.remove_room(edit self) {
+  room = @selected_room() else return
+  var plan = copy @schedule.plan
+  removed = copy plan.rooms[room].name
+  plan.remove_room(room)
+  if @adopt(plan, @cursor) { @notice = "Removed {removed} and its jobs. Press u to undo." }
 }

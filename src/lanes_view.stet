@@ -3,6 +3,7 @@ import extra/term_ui as ui
 import extra/tui { Run, Style }
 import ./app { App }
 import ./days
+import ./forms { RoomForm }
 import ./plans { Facility, Job, Place, Room }
 import ./styles
 
@@ -21,6 +22,18 @@ pub fn show(edit app: App) {
   if ui.is_pressed(:right) or ui.is_pressed(:char('l')) { app.move_cursor(1, 0) }
   if ui.is_pressed(:up) or ui.is_pressed(:char('k')) { app.move_cursor(0, -1) }
   if ui.is_pressed(:down) or ui.is_pressed(:char('j')) { app.move_cursor(0, 1) }
+  editing_keys(edit app)
+}
+
+fn editing_keys(edit app: App) {
+  if ui.is_pressed(:char('r'), help: "room") { app.form = :new_room(RoomForm {}) }
+  if ui.is_pressed(:char('R')) { app.begin_editing_room() }
+  if ui.is_pressed(:char('X')) { app.remove_room() }
+  if ui.is_pressed(:char('a'), help: "add job") { app.begin_new_job() }
+  if ui.is_pressed(:char('e'), help: "edit") or ui.is_pressed(:enter) { app.begin_editing_job() }
+  if ui.is_pressed(:char('x')) or ui.is_pressed(:delete) { app.remove_job() }
+  if ui.is_pressed(:char('K')) or ui.is_pressed(:up, mods: :shift) { app.move_job(-1) }
+  if ui.is_pressed(:char('J')) or ui.is_pressed(:down, mods: :shift) { app.move_job(1) }
 }
 
 const welcome = """

@@ -34,3 +34,34 @@ test "the board scrolls both ways, and says what's out of sight" {
 test "an empty plan says how to begin" {
   expect Screen.new(plan_of([])).press("jl").contains("Press r to add one")
 }
+
+fn trades_in(screen: Screen) -> List<Text> {
+  screen.plan().rooms.map(room => room.jobs.map(listed => listed.trade).join(""))
+}
+
+test "a new job goes below the selected one, and can be moved along its lane" {
+  var screen = Screen.new(plan_of([[job("a"), job("b")]]))
+  _ = screen.press("aNew\tc\r")
+  expect trades_in(screen) == ["acb"]
+  _ = screen.press("KK")
+  expect trades_in(screen) == ["cab"]
+  _ = screen.press("JJJ")
+  expect trades_in(screen) == ["abc"] and screen.app.selected_job() == at(0, 2)
+}
+
+test "a move that would make a circle is refused" {
+  lane: List<Job> = [job("a", tie: 1), job("b", tie: 2)]
+  var screen = Screen.new(plan_of([lane, lane]))
+  expect screen.press("J").contains("These visits would wait for each other")
+  expect trades_in(screen) == ["ab", "ab"]
+}
+
+test "removals are undone one at a time" {
+  var screen = Screen.new(plan_of([[job("a"), job("b")], [job("c")]]))
+  expect screen.press("jx").contains("Removed Room 1: b's job.")
+  _ = screen.press("lXXXx")
+  expect trades_in(screen).is_empty()
+  _ = screen.press("uu")
+  expect trades_in(screen) == ["a", "c"]
+  expect screen.press("uu").contains("nothing to undo") and trades_in(screen) == ["ab", "c"]
+}

@@ -4,6 +4,7 @@ import extra/tui { Run }
 import ./app { App }
 import ./bookings
 import ./days { Span }
+import ./dialogs
 import ./lanes_view
 import ./outages
 import ./plans { Facility }
@@ -12,12 +13,21 @@ import ./styles
 
 // This runs again after every key or timer, so the state only changes inside a handler.
 pub fn show(edit app: App) {
+  ui.intercept_keys(_ => {
+    app.notice.clear()
+    false
+  })
+
   ui.label(summary(app.schedule), style: styles.strong, align: :right)
   lanes_view.show(edit app)
   for facility in Facility.all { outage_line(app.schedule, facility) }
+  if not app.notice.is_empty() { ui.text(app.notice, style: styles.strong) }
 
+  if ui.is_pressed(:char('d')) { app.form = :start("{app.schedule.plan.start}") }
+  if ui.is_pressed(:char('u'), help: "undo") { app.undo() }
   if ui.is_pressed(:char('q'), help: "quit") { ui.quit() }
   ui.key_help()
+  dialogs.show(edit app)
 }
 
 fn summary(schedule: Schedule) -> Text {
