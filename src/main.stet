@@ -11,7 +11,8 @@ import ./days
 import ./plans { Plan }
 import ./refusals
 import ./schedules { Schedule }
-import ./storage
+import ./storage { PlanFile }
+import ./styles
 import ./view
 
 // Plans a renovation's trade visits. The plan is kept in FILE, which is made if it's missing.
@@ -26,7 +27,32 @@ Options is cli.Cli { file as "FILE", trade as "--trade NAME" }
 // How long the program has to finish after a signal such as SIGTERM.
 const time_to_stop = 5s
 
+const save_interval = 200ms
+
 data Failure { message: Text }
+
+// `saved` is the schedule of the plan that's in the file, or none if a save has failed since, which
+// may have left either plan there.
+type State { app: App, file: PlanFile, saved: Frozen<Schedule>?, save_problem: Text? = none }
+
+fn State.is_saved(self) -> Bool { @saved is some(saved) and saved.plan == @app.schedule.plan }
+
+fn State.save(edit self, path: Path) {
+  if @is_saved() { return }
+  @saved = none
+  @file.save(path, @app.schedule.plan)
+  @saved = @app.schedule
+  @save_problem = none
+}
+
+// After a failure the owner can go on working, and the save is tried again.
+fn autosave(edit state: State, path: Path) {
+  if not state.is_saved() and ui.every("save", save_interval) {
+    state.save(path) catch e { state.save_problem = "{e}" }
+  }
+
+  if state.save_problem is some(problem) { ui.text("Not saved: {problem}", style: styles.bad) }
+}
 
 fn dated(plan: Plan) -> Schedule {
   Schedule.of(plan) catch refusal {
@@ -55,11 +81,12 @@ fn new_plan() -> Plan {
 }
 
 // Takes over the terminal, runs the view until it ends, and then puts the terminal back.
-fn run_on_screen(edit app: App) -> ui.Ending {
+fn run_on_screen(edit state: State, path: Path) -> ui.Ending {
   options = ui.Options { uses_mouse: false, uses_alt: false }
   (ending, received) = terminal.full_screen(time_to_stop, screen => with ScreenIo = screen.io() {
-    ui.run(edit app, options, (edit draft, edit provider) => with ui.View = edit provider {
-      view.show(edit draft)
+    ui.run(edit state, options, (edit draft, edit provider) => with ui.View = edit provider {
+      view.show(edit draft.app)
+      autosave(edit draft, path)
     })
   }) catch e {
     fail Failure { message: "can't use the terminal: {e}" }
@@ -71,7 +98,8 @@ fn run_on_screen(edit app: App) -> ui.Ending {
 }
 
 fn run(options: Options) -> u8 {
-  (_, found) = storage.open(options.file.path()) catch e {
+  path = options.file.path()
+  (file, found) = storage.open(path) catch e {
     fail Failure { message: "can't read the plan: {e}" }
   }
 
@@ -81,8 +109,15 @@ fn run(options: Options) -> u8 {
     return 0
   }
 
-  var app = App.new(dated(found else new_plan()))
-  match run_on_screen(edit app) {
+  app = App.new(dated(found else new_plan()))
+  var state = State { app, file, saved: app.schedule }
+  ending = run_on_screen(edit state, path)
+  state.save(path) catch e {
+    print(storage.encode(state.app.schedule.plan))
+    fail Failure { message: "can't save the plan, so it's printed above: {e}" }
+  }
+
+  match ending {
     :quit => 0
     :interrupted => 130  // as a shell reports Ctrl-C
   }

@@ -1,7 +1,8 @@
 // These tests run the real main on a simulated machine.
+import tasks
 import extra/tui
 import server/scenarios {
-  CommandResult, HostProcess, becomes_true, run_command, start_command, write_file,
+  CommandResult, HostProcess, becomes_true, main_host, run_command, start_command, write_file,
 }
 import ./samples { job, plan_of }
 
@@ -71,5 +72,58 @@ test "it says so if there's no terminal" with scenarios {
   with_plan(() => {
     ended = run_command("plan.json")
     expect ended.exit_code == 1 and ended.stderr.contains("can't use the terminal")
+  })
+}
+
+fn is_booked(file: Str, trade: Str) -> Bool { run_command("{file} --trade {trade}").exit_code == 0 }
+
+test "a new plan is kept, however the program is stopped" with scenarios {
+  way = each("q", "Ctrl-C", "SIGTERM", "SIGKILL")
+  with_plan(() => {
+    process = open_screen("new.json")
+    press(process, "rLoft\raSlates\troofer\r", "1 visit · Mon")
+    match way {
+      "q" => process.type_text("q")
+      "Ctrl-C" => process.type_text("\x03")
+      "SIGTERM" => process.signal(:term)
+      else => {
+        _ = tasks.sleep(save_interval * 2)
+        process.signal(:kill)
+      }
+    }
+
+    expect process.wait_for_exit(10s) is not none and is_booked("new.json", "roofer")
+  })
+}
+
+test "of two copies that edit one plan at once, one saves and the other says it can't"
+    with scenarios {
+  with_plan(() => {
+    (first, second) = (open_screen("plan.json"), open_screen("plan.json"))
+    first.type_text("aSlates\troofer\rq")
+    second.type_text("aPanes\tglazier\rq")
+    codes = [first.wait_for_exit(10s), second.wait_for_exit(10s)]
+    expect codes == [0, 1] or codes == [1, 0]
+
+    (loser, kept, lost) = if codes[0] == 0 {
+      (second, "roofer", "glazier")
+    } else {
+      (first, "glazier", "roofer")
+    }
+
+    expect is_booked("plan.json", kept) and not is_booked("plan.json", lost)
+    expect loser.terminal_output().contains("\"trade\": \"{lost}\"")
+    expect loser.terminal_output().contains("something else has changed the file")
+  })
+}
+
+test "a full disk is reported, and the plan is saved once there's room" with scenarios {
+  with_plan(() => {
+    process = open_screen("plan.json")
+    main_host().edit_disk(disk => disk.free_bytes = 0)
+    press(process, "aSlates\troofer\r", "Not saved")
+    main_host().edit_disk(disk => disk.free_bytes = 1 << 20)
+    expect becomes_true(5s, () => not screen(process).contains("Not saved"))
+    expect is_booked("plan.json", "roofer")
   })
 }

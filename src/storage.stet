@@ -43,6 +43,7 @@ pub fn encode(plan: Plan) -> Text { json.pretty(json.encode(plan)) + "\n" }
 fn decode(contents: [u8]) -> Plan {
   var plan = json.decode_saved<Plan>(contents)
   for edit room in plan.rooms {
+    // allow(slow-guard): each name is checked once, as the file is read.
     for edit job in room.jobs { job.trade = plans.trade_name(job.trade) }
   }
 
