@@ -1,4 +1,5 @@
 // The state of the interface, and what the owner can do to it. There are no ports here.
+import ./consequences
 import ./forms { JobForm, Mistake, RoomForm }
 import ./plans { Place, Plan, Room }
 import ./refusals { Explanation }
@@ -16,6 +17,8 @@ pub type App {
   // The selected job. In an empty lane or an empty plan, it's where the first one would be.
   pub readonly cursor: Place = Place { room: 0, step: 0 },
   past: List<Version> = [],
+  // The first job of a tie, while the second is being chosen.
+  pub readonly tying: Place? = none,
   pub form: Form? = none,
   pub mistake: Mistake? = none,
   // Why the last change was refused, until that's dismissed.
@@ -59,6 +62,7 @@ fn App.adopt(edit self, plan: Plan, cursor: Place) -> Bool {
 fn App.restore(edit self, take version: Version) {
   @schedule = version.schedule
   @cursor = version.cursor
+  @tying = none
   @move_cursor(0, 0)
 }
 
@@ -144,4 +148,49 @@ pub fn App.remove_room(edit self) {
   removed = copy plan.rooms[room].name
   plan.remove_room(room)
   if @adopt(plan, @cursor) { @notice = "Removed {removed} and its jobs. Press u to undo." }
+}
+
+pub fn App.begin_tie(edit self) { @tying = @selected_job() }
+
+pub fn App.cancel_tie(edit self) { @tying = none }
+
+// The two jobs that would be tied now, if the cursor is on a job in another visit.
+fn App.chosen_pair(self) -> (Place, Place)? {
+  (one, other) = (try @tying, try @selected_job())
+  if @schedule.visit_index(one) == @schedule.visit_index(other) { none } else { (one, other) }
+}
+
+// Says what would come of tying to the selected job.
+pub fn App.tie_preview(self) -> Text {
+  (one, other) = @chosen_pair() else return "Move to a job in another visit."
+  var plan = copy @schedule.plan
+  plan.tie(one, other)
+  tied = Schedule.of(plan) catch refusal { return "{refusals.explain(plan, refusal).title}." }
+  "Saves a visit, {consequences.compare(@schedule, tied)}."
+}
+
+pub fn App.finish_tie(edit self) {
+  (one, other) = @chosen_pair() else return
+  @tie(one, other)
+}
+
+fn App.tie(edit self, one: Place, other: Place) {
+  var plan = copy @schedule.plan
+  plan.tie(one, other)
+  @adopt_ties(plan, "Tied")
+}
+
+pub fn App.untie(edit self) {
+  place = @selected_job() else return
+  var plan = copy @schedule.plan
+  if plan.job(place).tie is none { return @notice.add("That job isn't tied.") }
+  plan.untie(place)
+  @adopt_ties(plan, "Untied")
+}
+
+fn App.adopt_ties(edit self, plan: Plan, action: Str) {
+  before = @schedule
+  if @adopt(plan, @cursor) {
+    @notice = "{action}: {consequences.compare(before, @schedule)}."
+  }
 }

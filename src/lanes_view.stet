@@ -22,7 +22,14 @@ pub fn show(edit app: App) {
   if ui.is_pressed(:right) or ui.is_pressed(:char('l')) { app.move_cursor(1, 0) }
   if ui.is_pressed(:up) or ui.is_pressed(:char('k')) { app.move_cursor(0, -1) }
   if ui.is_pressed(:down) or ui.is_pressed(:char('j')) { app.move_cursor(0, 1) }
-  editing_keys(edit app)
+  if app.tying is some(first) { tie_prompt(edit app, first) } else { editing_keys(edit app) }
+}
+
+fn tie_prompt(edit app: App, first: Place) {
+  ui.label("Tie {app.schedule.plan.describe(first)} to which job?", style: styles.strong)
+  ui.label(app.tie_preview())
+  if ui.is_pressed(:enter, help: "tie") or ui.is_pressed(:char('t')) { app.finish_tie() }
+  if ui.is_pressed(:escape, help: "cancel") { app.cancel_tie() }
 }
 
 fn editing_keys(edit app: App) {
@@ -34,6 +41,8 @@ fn editing_keys(edit app: App) {
   if ui.is_pressed(:char('x')) or ui.is_pressed(:delete) { app.remove_job() }
   if ui.is_pressed(:char('K')) or ui.is_pressed(:up, mods: :shift) { app.move_job(-1) }
   if ui.is_pressed(:char('J')) or ui.is_pressed(:down, mods: :shift) { app.move_job(1) }
+  if ui.is_pressed(:char('t'), help: "tie") { app.begin_tie() }
+  if ui.is_pressed(:char('T')) { app.untie() }
 }
 
 const welcome = """
@@ -106,7 +115,8 @@ fn card(app: App, trades: [Text], place: Place) {
   is_tied = app.schedule.visits[visit].places.size > 1
 
   ui.row(gap: 1, style: Style { reverse: place == app.cursor }, () => {
-    ui.label(job.name, style: styles.strong, width: :fill)
+    marker = if app.tying == place { "▶ " } else { "" }
+    ui.label("{marker}{job.name}", style: styles.strong, width: :fill)
     ui.label("{if is_tied { "=" } else { "#" }}{visit + 1}", style: Style {
       ..trade_style,
       reverse: is_tied and is_with_selected,

@@ -65,3 +65,43 @@ test "removals are undone one at a time" {
   expect trades_in(screen) == ["a", "c"]
   expect screen.press("uu").contains("nothing to undo") and trades_in(screen) == ["ab", "c"]
 }
+
+test "two jobs are tied and untied" {
+  var screen = Screen.new(plan_of([[job("a"), job("b")], [job("b", 2)]]))
+  _ = screen.press("jtl")
+  expect screen.press("").contains("Saves a visit, finishes 1 day later.")
+  expect screen.press("\r").contains("Tied: finishes 1 day later.")
+  expect screen.app.schedule.visits.map(visit => visit.places) == [[at(0, 0)], [at(0, 1), at(1, 0)]]
+  expect screen.press("T").contains("Untied: finishes 1 day sooner.")
+  expect screen.press("T").contains("isn't tied") and screen.app.schedule.visits.size == 3
+}
+
+test "a tie that would make two visits wait for each other is refused, and the circle is shown" {
+  plan = plan_of([[job("a", tie: 1), job("b")], [job("b"), job("a", tie: 1)]])
+  var screen = Screen.new(plan)
+  shown = screen.press("jtlk\r")
+  expect shown.contains("Refused: These visits would wait for each other")
+  expect shown.contains("┌▶ Room 2: b's job (b) comes before")
+  expect shown.contains("│  Room 1: a's job (a) comes before")
+  expect screen.plan() == plan and not screen.press("\r").contains("Refused")
+}
+
+test "a job can't be tied to itself or to another trade's" {
+  plan = plan_of([[job("a")], [job("b")]])
+  var screen = Screen.new(plan)
+  expect screen.press("t\r").contains("Move to a job in another visit.")
+  expect screen.press("l\r").contains("Refused: Different trades can't share a visit")
+  expect not screen.press(screens.escape.repeat(2)).contains("to which job?")
+    and screen.plan() == plan
+}
+
+test "a tie that costs the family days can be made by hand, and says so" {
+  var plan = plan_of([
+    [Job { ..job("joiner"), sink: :removes }, Job { ..job("plumber"), sink: :fits }],
+    [job("tiler", 3), job("plumber")],
+  ])
+  plan.rooms[0].has_sink = true
+  expect Screen.new(plan)
+    .press("jtlt")
+    .contains("Tied: 2 more days without a sink, finishes 1 day later.")
+}

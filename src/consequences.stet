@@ -1,0 +1,32 @@
+// Says what a change of ties does to the family and to the finish.
+import ./days
+import ./outages { Hardship }
+import ./schedules { Schedule }
+
+// As in "2 more days without a sink, finishes 1 day later". The other arguments describe the same
+// jobs as `before`, tied differently.
+pub fn describe(before: Schedule, hardship: Hardship, last_day: Int) -> Text {
+  earlier = Hardship.of(before)
+  var parts = List<Text>()
+  for (facility, added) in [
+    ("sink", hardship.sink - earlier.sink),
+    ("shower", hardship.shower - earlier.shower),
+  ] {
+    if added == 0 { continue }
+    word = if added > 0 { "more" } else { "fewer" }
+    parts.push("{added.abs().with_noun("{word} day", "{word} days")} without a {facility}")
+  }
+
+  delay = last_day - (before.last_day() else panic("there are jobs to tie"))
+  parts.push(match delay.sign() {
+    0 => "finishes the same day"
+    1 => "finishes {days.count_text(delay)} later"
+    else => "finishes {days.count_text(-delay)} sooner"
+  })
+
+  parts.join(", ")
+}
+
+pub fn compare(before: Schedule, after: Schedule) -> Text {
+  describe(before, Hardship.of(after), after.last_day() else panic("there are jobs to tie"))
+}
