@@ -1,9 +1,16 @@
 // The state of the interface, and what the owner can do to it. There are no ports here.
+import ./combine
 import ./consequences
 import ./forms { JobForm, Mistake, RoomForm }
 import ./plans { Place, Plan, Room }
 import ./refusals { Explanation }
 import ./schedules { Schedule }
+import ./suggestions { Suggestion }
+
+pub table Tab | title: Str {
+  lanes       | "Lanes"
+  suggestions | "Suggestions"
+}
 
 // What's being entered in a dialog.
 pub type Form = new_job(JobForm) | job(JobForm) | new_room(RoomForm) | room(RoomForm) | start(Text)
@@ -17,6 +24,10 @@ pub type App {
   // The selected job. In an empty lane or an empty plan, it's where the first one would be.
   pub readonly cursor: Place = Place { room: 0, step: 0 },
   past: List<Version> = [],
+  pub readonly tab: Tab = :lanes,
+  // Finding these takes a while in a large plan, so they're only kept up while their tab is open.
+  pub readonly suggestions: Frozen<List<Suggestion>> = Frozen.of([]),
+  pub selected_suggestion: Size = 0,
   // The first job of a tie, while the second is being chosen.
   pub readonly tying: Place? = none,
   pub form: Form? = none,
@@ -64,6 +75,18 @@ fn App.restore(edit self, take version: Version) {
   @cursor = version.cursor
   @tying = none
   @move_cursor(0, 0)
+  @refresh_suggestions()
+}
+
+fn App.refresh_suggestions(edit self) {
+  @suggestions = Frozen.of(if @tab is :suggestions { suggestions.suggest(@schedule) } else { [] })
+  @selected_suggestion = 0
+}
+
+pub fn App.open_tab(edit self, tab: Tab) {
+  @tab = tab
+  @tying = none
+  @refresh_suggestions()
 }
 
 pub fn App.undo(edit self) {
@@ -186,6 +209,21 @@ pub fn App.untie(edit self) {
   if plan.job(place).tie is none { return @notice.add("That job isn't tied.") }
   plan.untie(place)
   @adopt_ties(plan, "Untied")
+}
+
+pub fn App.accept_suggestion(edit self) {
+  chosen = copy (@suggestions.get(@selected_suggestion) else return)
+  @tie(chosen.one, chosen.other)
+}
+
+pub fn App.combine(edit self) {
+  combined = combine.combine(@schedule)
+  (before, after) = (@schedule.visits.size, combined.visits.size)
+  if after == before {
+    return @notice.add("No further tie was found that keeps the house as livable.")
+  }
+
+  @adopt_ties(combined.plan, "Combined {before} visits into {after}")
 }
 
 fn App.adopt_ties(edit self, plan: Plan, action: Str) {

@@ -1,7 +1,7 @@
 // The whole screen: a summary, the lanes, and the days without a sink or a shower.
 import extra/term_ui as ui
-import extra/tui { Run }
-import ./app { App }
+import extra/tui { Run, Style }
+import ./app { App, Tab }
 import ./bookings
 import ./days { Span }
 import ./dialogs
@@ -10,6 +10,7 @@ import ./outages
 import ./plans { Facility }
 import ./schedules { Schedule }
 import ./styles
+import ./suggestions_view
 
 // This runs again after every key or timer, so the state only changes inside a handler.
 pub fn show(edit app: App) {
@@ -18,16 +19,38 @@ pub fn show(edit app: App) {
     false
   })
 
-  ui.label(summary(app.schedule), style: styles.strong, align: :right)
-  lanes_view.show(edit app)
+  header(edit app)
+  match app.tab {
+    :lanes => lanes_view.show(edit app)
+    :suggestions => suggestions_view.show(edit app)
+  }
+
   for facility in Facility.all { outage_line(app.schedule, facility) }
   if not app.notice.is_empty() { ui.text(app.notice, style: styles.strong) }
 
   if ui.is_pressed(:char('d')) { app.form = :start("{app.schedule.plan.start}") }
+  if ui.is_pressed(:char('c'), help: "combine") { app.combine() }
   if ui.is_pressed(:char('u'), help: "undo") { app.undo() }
   if ui.is_pressed(:char('q'), help: "quit") { ui.quit() }
   ui.key_help()
   dialogs.show(edit app)
+}
+
+fn header(edit app: App) {
+  ui.row(gap: 1, () => {
+    for index, tab in Tab.all {
+      is_open = tab == app.tab
+      title = "{index + 1} {tab.title}"
+      ui.label(if is_open { "[{title}]" } else { title }, style: Style {
+        bold: is_open,
+        dim: not is_open,
+      })
+
+      if ui.is_pressed(:char(Char(u8('1' + index)))) { app.open_tab(tab) }
+    }
+
+    ui.label(summary(app.schedule), style: styles.strong, align: :right, width: :fill)
+  })
 }
 
 fn summary(schedule: Schedule) -> Text {
