@@ -1,6 +1,7 @@
 // The state of the interface, and what the owner can do to it. There are no ports here.
 import ./combine
 import ./consequences
+import ./days
 import ./forms { JobForm, Mistake, RoomForm }
 import ./plans { Place, Plan, Room }
 import ./refusals { Explanation }
@@ -9,6 +10,7 @@ import ./suggestions { Suggestion }
 
 pub table Tab | title: Str {
   lanes       | "Lanes"
+  calendar    | "Calendar"
   suggestions | "Suggestions"
 }
 
@@ -28,6 +30,8 @@ pub type App {
   // Finding these takes a while in a large plan, so they're only kept up while their tab is open.
   pub readonly suggestions: Frozen<List<Suggestion>> = Frozen.of([]),
   pub selected_suggestion: Size = 0,
+  // How many weeks the calendar is scrolled past the start.
+  pub readonly first_week: Size = 0,
   // The first job of a tie, while the second is being chosen.
   pub readonly tying: Place? = none,
   pub form: Form? = none,
@@ -56,6 +60,13 @@ pub fn App.move_cursor(edit self, across: Int, down: Int) {
   @cursor = Place { room, step: max(0, min(@cursor.step + down, jobs - 1)) }
 }
 
+// The calendar stops at the first and last weeks of the work.
+pub fn App.scroll_weeks(edit self, weeks: Int) {
+  start = @schedule.plan.start.day_number()
+  last_week = ((@schedule.last_day() else start) - days.monday_of(start)) / 7
+  @first_week = (@first_week + weeks).clamp(0, last_week)
+}
+
 // Every change to the plan comes through here. Returns false if it's refused.
 fn App.adopt(edit self, plan: Plan, cursor: Place) -> Bool {
   claim if result { @schedule.plan == plan } else { @schedule == old @schedule }
@@ -75,6 +86,7 @@ fn App.restore(edit self, take version: Version) {
   @cursor = version.cursor
   @tying = none
   @move_cursor(0, 0)
+  @scroll_weeks(0)
   @refresh_suggestions()
 }
 

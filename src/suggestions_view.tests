@@ -6,7 +6,7 @@ fn two_rooms() -> Plan { plan_of([[job("a"), job("b")], [job("a"), job("b")]]) }
 
 test "the chosen suggestion is tied, and the list follows the plan" {
   var screen = Screen.new(two_rooms())
-  shown = screen.press("2")
+  shown = screen.press("3")
   expect shown.contains("a: finishes the same day") and shown.contains("#1 Room 1: a's job")
   expect screen.press("{down}\r").contains("Tied: finishes 1 day later.")
   expect screen.app.schedule.visits[2].places == [at(0, 1), at(1, 1)]

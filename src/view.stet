@@ -3,6 +3,7 @@ import extra/term_ui as ui
 import extra/tui { Run, Style }
 import ./app { App, Tab }
 import ./bookings
+import ./calendar_view
 import ./days { Span }
 import ./dialogs
 import ./lanes_view
@@ -22,6 +23,7 @@ pub fn show(edit app: App) {
   header(edit app)
   match app.tab {
     :lanes => lanes_view.show(edit app)
+    :calendar => calendar_view.show(edit app)
     :suggestions => suggestions_view.show(edit app)
   }
 
