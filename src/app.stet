@@ -12,6 +12,7 @@ pub table Tab | title: Str {
   lanes       | "Lanes"
   calendar    | "Calendar"
   suggestions | "Suggestions"
+  bookings    | "Bookings"
 }
 
 // What's being entered in a dialog.
@@ -38,6 +39,9 @@ pub type App {
   pub mistake: Mistake? = none,
   // Why the last change was refused, until that's dismissed.
   pub refusal: Explanation? = none,
+  pub shows_help: Bool = false,
+  // The booking lists are to be printed once the screen has closed.
+  pub wants_print: Bool = false,
   // A line that's shown until the next key.
   pub notice: Text = "",
 }

@@ -8,6 +8,7 @@ import ./styles
 pub fn show(edit app: App) {
   form_dialog(edit app)
   refusal_dialog(edit app)
+  if app.shows_help { help_dialog(edit app) }
 }
 
 table title_of(form: Form) -> Str {
@@ -92,5 +93,32 @@ fn refusal_dialog(edit app: App) {
     ui.label("")
     ui.label("Nothing has changed. Press Enter to go back.", style: styles.muted)
     if ui.is_pressed(:enter) or ui.is_pressed(:escape) { app.refusal = none }
+  })
+}
+
+const help = """
+  1 2 3 4   lanes, calendar, suggestions, bookings
+  c         combine into as few visits as it can
+  d         change the start date
+  u         undo
+  p         print the booking lists, and quit
+  q         quit (every change is saved)
+
+  In the lanes, move with the arrows or h j k l.
+  r  R  X   add, edit, remove a room
+  a  e  x   add, edit, remove a job
+  K  J      move the job up, down its lane
+  t  T      tie the job to another, untie it
+
+  #4 is a job with visit 4 to itself, and =4 shares it.
+  -sink removes the sink, +sink fits one, ±sink swaps it.
+  """
+
+fn help_dialog(edit app: App) {
+  ui.dialog("help", "Keys (Esc closes this)", width: :fixed(62), () => {
+    ui.text(help)
+    if ui.is_pressed(:escape) or ui.is_pressed(:enter) or ui.is_pressed(:char('?')) {
+      app.shows_help = false
+    }
   })
 }

@@ -117,6 +117,7 @@ fn run(options: Options) -> u8 {
     fail Failure { message: "can't save the plan, so it's printed above: {e}" }
   }
 
+  if state.app.wants_print { print(bookings.for_all(state.app.schedule)) }
   match ending {
     :quit => 0
     :interrupted => 130  // as a shell reports Ctrl-C

@@ -3,6 +3,7 @@ import extra/term_ui as ui
 import extra/tui { Run, Style }
 import ./app { App, Tab }
 import ./bookings
+import ./bookings_view
 import ./calendar_view
 import ./days { Span }
 import ./dialogs
@@ -25,6 +26,7 @@ pub fn show(edit app: App) {
     :lanes => lanes_view.show(edit app)
     :calendar => calendar_view.show(edit app)
     :suggestions => suggestions_view.show(edit app)
+    :bookings => bookings_view.show(app.schedule)
   }
 
   for facility in Facility.all { outage_line(app.schedule, facility) }
@@ -33,6 +35,12 @@ pub fn show(edit app: App) {
   if ui.is_pressed(:char('d')) { app.form = :start("{app.schedule.plan.start}") }
   if ui.is_pressed(:char('c'), help: "combine") { app.combine() }
   if ui.is_pressed(:char('u'), help: "undo") { app.undo() }
+  if ui.is_pressed(:char('p'), help: if app.tab is :bookings { "print and quit" } else { "" }) {
+    app.wants_print = true
+    ui.quit()
+  }
+
+  if ui.is_pressed(:char('?'), help: "keys") { app.shows_help = true }
   if ui.is_pressed(:char('q'), help: "quit") { ui.quit() }
   ui.key_help()
   dialogs.show(edit app)

@@ -14,3 +14,49 @@ test "the screen counts the visits, and shows the days without each facility" {
 test "a screen of any size can be drawn" (drawn: DrawnPlan, columns: u8, rows: u8) {
   _ = Screen.new(drawn.schedule().plan, (Int(columns), Int(rows))).press("jl")
 }
+
+test "every other screen can be drawn at any size" (columns: u8, rows: u8) {
+  var screen = Screen.new(plan_of([[job("a"), job("b")], [job("a")]]), (Int(columns), Int(rows)))
+  for keys in ["t", "j\r", "\r2", "3", "4", "?", "\r1a"] { _ = screen.press(keys) }
+}
+
+test "the booking lists and the keys can be looked at" {
+  var screen = Screen.new(plan_of([[job("tiler")]]))
+  expect screen.press("4").contains("TILER: 1 visit, 1 day of work")
+  expect screen.press("?").contains("untie it") and not screen.press("?").contains("untie it")
+}
+
+// Whole forms are among these, since random letters would rarely fill one in.
+table Gesture   | keys: Str {
+  left          | "h"
+  right         | "l"
+  up            | "k"
+  down          | "j"
+  add_room      | "rHall\r"
+  add_job       | "aCoat\tplasterer\t2\t1\r"
+  open_job      | "e"
+  open_room     | "R"
+  remove_job    | "x"
+  remove_room   | "X"
+  raise         | "K"
+  lower         | "J"
+  tie           | "t"
+  tie_rightward | "tl\r"
+  untie         | "T"
+  combine       | "c"
+  undo          | "u"
+  lanes         | "1"
+  calendar      | "2"
+  suggestions   | "3"
+  enter         | "\r"
+  escape        | "\x1b"
+}
+
+test "whatever is pressed, undoing it all gives back the first plan" (gestures: List<Gesture>) {
+  lane: List<Job> = [job("plumber"), job("plasterer", 1, 2), job("tiler")]
+  plan = plan_of([lane, lane.reversed(), []])
+  var screen = Screen.new(plan)
+  for gesture in gestures { _ = screen.press(gesture.keys) }
+  _ = screen.press(screens.escape.repeat(2) + "u".repeat(gestures.size))
+  expect screen.plan() == plan
+}
