@@ -4,7 +4,7 @@
 - **Does "no working sink or shower" mean neither, or either?** Taken as either. The days with no sink anywhere in the house and the days with no shower are shown separately.
 - **Is a replacement "finished" before it has dried?** Taken as no, since a shower with wet sealant can't be used. Its drying days count as days without it.
 - **May two jobs in one room be tied?** The spec only speaks of different rooms. It's allowed where one directly follows the other with no drying between, since that saves a call-out too.
-- **Which comes first, fewer visits or a livable house?** The house. The program never proposes more days without a sink or a shower. The owner may still make such a tie by hand, and is told what it costs.
+- **Which comes first, fewer visits or a livable house?** Combining pays for extra visits if that keeps a sink or a shower working throughout. Where it finds no such way, as in a house with one shower, it goes for the fewest visits that add no day without. The owner may still make a tie that adds some by hand, and is told what it costs.
 
 ## Rules that must always hold
 1. No job starts until the one before it in its room is finished and dry.

@@ -9,24 +9,34 @@ import ./suggestions { suggest, with_tie }
 
 // Divided by the square of the number of jobs, this is how many plans the search keeps, so that it
 // takes about as long for a large house as for a small one.
-const effort = 200_000
+const effort = 500_000
 
 data Candidate { schedule: Schedule, rank: Rank }
 
-// Lower is better, and earlier fields count first.
-data Rank { is_harder: Bool, days_without: Int, visits: Size, last_day: Int }
+// Lower is better, and earlier fields count first. So a call-out is worth paying for to keep a sink
+// or a shower working throughout, but not just to shorten a gap that's there anyway.
+data Rank { is_harder: Bool, facilities_lost: Size, visits: Size, days_without: Int, last_day: Int }
 Rank is Ordered
 
 fn Candidate.of(take schedule: Schedule, limit: Hardship) -> Candidate {
   hardship = Hardship.of(schedule)
   rank = Rank {
     is_harder: not hardship.is_within(limit),
-    days_without: hardship.total(),
+    facilities_lost: [hardship.sink, hardship.shower].count(days => days > 0),
     visits: schedule.visits.size,
+    days_without: hardship.total(),
     last_day: schedule.last_day() else panic("only a plan with jobs is searched"),
   }
 
   Candidate { schedule, rank }
+}
+
+// Which plans a search keeps. Closing a gap can take several ties that each only shorten it, and a
+// search that goes by rank would drop those along the way.
+type Guide = by_rank | by_days_without
+
+fn Guide.key(self, rank: Rank) -> (Bool, Int, Rank) {
+  (rank.is_harder, if self is :by_days_without { rank.days_without } else { 0 }, rank)
 }
 
 // The owner's ties are kept, and nothing is left to suggest afterward.
@@ -34,7 +44,7 @@ pub fn combine(schedule: Schedule) -> Schedule {
   jobs = schedule.plan.places().size
   if jobs == 0 { return schedule }
 
-  var best = search(schedule, max(1, effort / jobs / jobs))
+  var best = best_found(schedule, max(1, effort / jobs / jobs))
   while suggest(best).first() is some(missed) {
     best = with_tie(best, missed.one, missed.other) else panic("a suggested tie can be made")
   }
@@ -42,9 +52,14 @@ pub fn combine(schedule: Schedule) -> Schedule {
   best
 }
 
+fn best_found(schedule: Schedule, width: Size) -> Schedule {
+  found = Guide.all.flat_map(guide => search(schedule, guide, width))
+  (found.min_by(candidate => candidate.rank) else panic("a search keeps a plan")).schedule
+}
+
 // A plan that's harder on the family stays in the beam if there's room, since a later tie may mend
 // it. It can't win, because the best plan so far can always be left as it is.
-fn search(schedule: Schedule, width: Size) -> Schedule {
+fn search(schedule: Schedule, guide: Guide, width: Size) -> List<Candidate> {
   limit = Hardship.of(schedule)
   var beam: List<Candidate> = [Candidate.of(schedule, limit)]
   for index, visit in schedule.visits {
@@ -61,11 +76,11 @@ fn search(schedule: Schedule, width: Size) -> Schedule {
     }
 
     beam.append(tied)
-    beam.sort_by(candidate => candidate.rank)
+    beam.sort_by(candidate => guide.key(candidate.rank))
     beam.truncate(width)
   }
 
-  beam[0].schedule
+  beam
 }
 
 fn one_per_visit(schedule: Schedule, places: [Place]) -> List<Place> {

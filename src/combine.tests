@@ -36,7 +36,7 @@ test "it keeps the jobs and the owner's ties, and adds no day without" (
   small.jobs.truncate(12)
   before = small.schedule()
   if before.visits.is_empty() { return }
-  after = if is_narrow { search(before, 1) } else { combine(before) }
+  after = if is_narrow { best_found(before, 1) } else { combine(before) }
 
   expect Hardship.of(after).sink <= Hardship.of(before).sink
   expect Hardship.of(after).shower <= Hardship.of(before).shower
@@ -50,18 +50,28 @@ test "it keeps the jobs and the owner's ties, and adds no day without" (
   }
 }
 
+// How many of the two facilities are ever out, then the visits, and then the days without.
+fn score(schedule: Schedule) -> (Int, Int, Int) {
+  hardship = Hardship.of(schedule)
+  (
+    min(hardship.sink, 1) + min(hardship.shower, 1),
+    schedule.visits.size,
+    hardship.sink + hardship.shower,
+  )
+}
+
 // Tries every way to share the jobs from `next` on among their trades' visits, and returns the
-// fewest days without and then the fewest visits.
-fn best_possible(edit plan: Plan, next: Size, limit: Hardship) -> (Int, Int)? {
+// best score.
+fn best_possible(edit plan: Plan, next: Size, limit: Hardship) -> (Int, Int, Int)? {
   places = plan.places()
   if next == places.size {
     schedule = Schedule.of(plan) catch _ { return none }
     hardship = Hardship.of(schedule)
     if hardship.sink > limit.sink or hardship.shower > limit.shower { return none }
-    return (hardship.sink + hardship.shower, schedule.visits.size)
+    return score(schedule)
   }
 
-  var results = List<(Int, Int)>()
+  var results = List<(Int, Int, Int)>()
   for leader in 0..=next {
     if leader < next and plan.job(places[leader]).tie != leader { continue }
     if plan.job(places[leader]).trade != plan.job(places[next]).trade { continue }
@@ -79,6 +89,5 @@ test "for a small house it does as well as trying every set of ties" (drawn: Dra
   before = small.schedule()
   after = combine(before)
   var plan = copy before.plan
-  expect best_possible(edit plan, 0, Hardship.of(before))
-    == (Hardship.of(after).total(), after.visits.size)
+  expect best_possible(edit plan, 0, Hardship.of(before)) == score(after)
 }
