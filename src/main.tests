@@ -81,7 +81,7 @@ test "a new plan is kept, however the program is stopped" with scenarios {
   way = each("q", "Ctrl-C", "SIGTERM", "SIGKILL")
   with_plan(() => {
     process = open_screen("new.json")
-    press(process, "rLoft\raSlates\troofer\r", "1 visit · Mon")
+    press(process, "rLoft\raSlates\troofer\r", "1 visit · done Mon")
     match way {
       "q" => process.type_text("q")
       "Ctrl-C" => process.type_text("\x03")

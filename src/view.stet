@@ -1,11 +1,11 @@
-// The whole screen: a summary, the lanes, and the days without a sink or a shower.
+// The whole screen: the tabs and a summary, the open tab, and the days without a sink or a shower.
 import extra/term_ui as ui
 import extra/tui { Run, Style }
 import ./app { App, Tab }
 import ./bookings
 import ./bookings_view
 import ./calendar_view
-import ./days { Span }
+import ./days
 import ./dialogs
 import ./lanes_view
 import ./outages
@@ -64,9 +64,8 @@ fn header(edit app: App) {
 }
 
 fn summary(schedule: Schedule) -> Text {
-  start = schedule.plan.start.day_number()
-  last = schedule.last_day() else return "Starts {days.long_text(start)}"
-  "{bookings.visit_count_text(schedule.visits.size)} · {Span { first: start, last }.short_text()}"
+  last = schedule.last_day() else return "Starts {days.long_text(schedule.plan.start.day_number())}"
+  "{bookings.visit_count_text(schedule.visits.size)} · done {days.short_text(last)}"
 }
 
 fn outage_line(schedule: Schedule, facility: Facility) {
