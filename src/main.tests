@@ -136,3 +136,14 @@ test "p leaves the booking lists on the terminal" with scenarios {
     expect screen(process).contains("TILER: 1 visit, 2 days of work")
   })
 }
+
+const house: [u8] = embed "../examples/house.json"
+
+test "the sample house combines as the README says" with scenarios {
+  with_plan(() => {
+    write_file("house.json", house)
+    process = open_screen("house.json")
+    press(process, "c", "Combined 21 visits into 10")
+    expect screen(process).contains("There's a working sink every day.")
+  })
+}
