@@ -14,3 +14,20 @@
 5. The days shown without a sink or a shower are exactly those on which no room has a working one.
 6. A suggested tie saves a visit, and never adds to the family's days without a sink or without a shower.
 7. My plan is never lost or overwritten without my being told.
+
+## Other rules
+- Work and drying are in whole days. There are no public holidays, and dates end with the year 9999.
+- A trade is one person or crew, so a visit lasts as long as its jobs added together. "Plumber" and "plumber" are one trade.
+- A visit starts only when every room in it is ready. Each job's drying starts the day after that job ends, even if the visit goes on.
+- The visit that can start soonest gets its trade first. In a draw, the one with a room further left does.
+- Within a visit, rooms that get a sink or a shower back come first, and rooms that lose one come last.
+- Visits that aren't tied count as separate call-outs, even on consecutive days.
+- Tying two jobs joins their whole visits. Untying takes out just the one job, and so does changing its trade.
+- Any change that would make a circle is refused as a tie is, such as moving a job. So is a file that has one.
+- A room has at most one sink and one shower. The day of a removal and the last day of its replacement both count as days without. One that's never replaced is out for good.
+- "Adds no day without" compares the number of days, for the sink and the shower separately. The days themselves may move.
+- Suggestions that leave the fewest days without come first, and then those that finish soonest.
+- The "done" date includes the last drying time, so it may be at a weekend.
+- A new plan starts next Monday, going by UTC, and its file isn't made until the first change. Dates never depend on today's.
+- Undo goes back as far as the opening of the file.
+- A save that fails is shown and tried again. A file that something else has changed isn't overwritten. If the plan still isn't saved at the end, it's printed as JSON and the exit code is 1.
