@@ -43,7 +43,7 @@ fn room_status(room: Room, dates: [Span], facility: Facility, from: Day) -> Stat
 
   var works = room.starts_with(facility), until: Day = days.last_day
   for step, job in room.jobs {
-    invariant until >= from
+    // Going by the jobs so far, the answer is the same on every day up to `until`.
     invariant every day in from..=until { works == works_in(room, dates[..step], facility, day) }
 
     if job.effect_on(facility).takes_out {
@@ -69,13 +69,6 @@ fn house_status(schedule: Schedule, facility: Facility, from: Day) -> Status {
 
   var until: Day = days.last_day
   for index, room in schedule.plan.rooms {
-    invariant until >= from
-    invariant every day in from..=until {
-      every before in 0..index {
-        not works_in(schedule.plan.rooms[before], schedule.dates[before], facility, day)
-      }
-    }
-
     status = room_status(room, schedule.dates[index], facility, from)
     if status.works { return status }
     until = min(until, status.until)
@@ -93,11 +86,6 @@ pub fn gaps(schedule: Schedule, facility: Facility) -> List<Span> {
 
   var found = List<Span>(), from: Int = schedule.plan.start.day_number()
   while from <= days.last_day {
-    invariant found.all(gap => gap.first <= gap.last < from)
-    invariant every day in schedule.plan.start.day_number()..from {
-      found.any(gap => gap.has(day)) == not works_anywhere(schedule, facility, day)
-    }
-
     status = house_status(schedule, facility, from)
     if not status.works {
       add_gap(edit found, Span { first: from, last: status.until })

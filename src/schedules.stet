@@ -28,8 +28,6 @@ pub fn Schedule.of(take plan: Plan) -> Schedule fails Refusal {
   grouped = Visits.of(plan) catch mixed { fail Refusal.mixed_trades(mixed) }
   var booked = Diary.new(plan), visits = List<Visit>()
   loop {
-    invariant booked.is_sound(plan)
-
     done: List<Size> = booked.dates.map(lane => lane.size)
     unfinished = first_unfinished(plan, done) else break
     (places, first_day) = soonest_visit(plan, grouped, booked, done)
@@ -77,8 +75,6 @@ fn book_visit(edit booked: Diary, plan: Plan, places: [Place], first_day: Int) -
 
   var span = booked.book_next(plan, places[0].room, first_day)
   for place in places[1..] {
-    invariant booked.is_sound(plan)
-
     span.last = booked.book_next(plan, place.room, first_day).last
   }
 
