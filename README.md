@@ -42,4 +42,4 @@ These are compared with slow, plain models on generated plans:
 
 The screens, the booking lists, undo and saving are tested too, including a full disk, a power cut and two copies that edit one file.
 
-At 200 jobs, the suggestions take about half a second and combining about a second. At 500, the suggestions take some 17 seconds, and the screen waits for them.
+At 200 jobs, the suggestions take about half a second and combining a second and a half. At 500, the suggestions take some 17 seconds, and the screen waits for them.
