@@ -21,7 +21,8 @@ Name a file that doesn't exist to start a new plan. Changes are saved as you mak
 | `T` | Untie the job |
 | `c` | Combine the plan into as few visits as it can, adding no day without a sink or a shower |
 | `d` `u` `?` | Change the start date, undo, list the keys |
-| `p` `q` | Print the booking lists and quit, or just quit |
+| `p` | In the booking lists, print them and quit |
+| `q` | Quit |
 
 NOTES.md has the finer rules.
 

@@ -101,7 +101,7 @@ const help = """
   c         combine into as few visits as it can
   d         change the start date
   u         undo
-  p         print the booking lists, and quit
+  p         in the bookings, print them and quit
   q         quit (every change is saved)
 
   In the lanes, move with the arrows or h j k l.

@@ -131,7 +131,7 @@ test "a full disk is reported, and the plan is saved once there's room" with sce
 test "p leaves the booking lists on the terminal" with scenarios {
   with_plan(() => {
     process = open_screen("plan.json")
-    process.type_text("cp")
+    process.type_text("c4p")
     expect process.wait_for_exit(5s) == 0
     expect screen(process).contains("TILER: 1 visit, 2 days of work")
   })

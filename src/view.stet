@@ -35,7 +35,7 @@ pub fn show(edit app: App) {
   if ui.is_pressed(:char('d')) { app.form = :start("{app.schedule.plan.start}") }
   if ui.is_pressed(:char('c'), help: "combine") { app.combine() }
   if ui.is_pressed(:char('u'), help: "undo") { app.undo() }
-  if ui.is_pressed(:char('p'), help: if app.tab is :bookings { "print and quit" } else { "" }) {
+  if app.tab is :bookings and ui.is_pressed(:char('p'), help: "print and quit") {
     app.wants_print = true
     ui.quit()
   }

@@ -57,6 +57,16 @@ test "whatever is pressed, undoing it all gives back the first plan" (gestures: 
   plan = plan_of([lane, lane.reversed(), []])
   var screen = Screen.new(plan)
   for gesture in gestures { _ = screen.press(gesture.keys) }
-  _ = screen.press(screens.escape.repeat(2) + "u".repeat(gestures.size))
+  _ = screen.press(
+    screens.escape.repeat(2) + "u".repeat(gestures.sum(gesture => gesture.keys.size))
+  )
   expect screen.plan() == plan
+}
+
+test "a p that's typed outside the booking lists doesn't quit" {
+  var screen = Screen.new(plan_of([[job("tiler")]]))
+
+  // While a tie is being chosen, the a opens no form.
+  _ = screen.press("taCoat\tplasterer")
+  expect not screen.session.has_quit()
 }
