@@ -50,7 +50,8 @@ test "the gaps agree with living through the work day by day" (
 ) {
   schedule = drawn.schedule()
   found = gaps(schedule, facility)
-  var working = if facility is :sink { drawn.sinks } else { drawn.showers }
+  var working =
+    schedule.plan.rooms.map(room => if facility is :sink { room.has_sink } else { room.has_shower })
   for day in schedule.plan.start.day_number()..(schedule.last_day() else january(20)) + 3 {
     for room, lane in schedule.plan.rooms {
       for step, work in lane.jobs {

@@ -1,8 +1,9 @@
 // Plans for the tests of every module.
+import random
 import time
 import ./days { Day }
 import ./plans { Effect, Job, Place, Plan, Room }
-import ./schedules { Schedule }
+import ./schedules { Refusal, Schedule }
 
 // A Monday.
 pub const start = time.Date { year: 2027, month: 1, day: 11 }
@@ -23,12 +24,20 @@ pub fn plan_of(lanes: [List<Job>]) -> Plan {
   plan
 }
 
-// Generated plans have few rooms, trades and ties, so that jobs often meet.
+pub fn refusal_of(plan: Plan) -> Refusal? {
+  _ = Schedule.of(plan) catch refusal { return refusal }
+  none
+}
+
+// Generated plans have few lengths and ties, so that jobs often meet.
 pub type Pick = Int where 0 <= it <= 2
 
+const max_rooms = 8
+const trades = ["plumber", "plasterer", "tiler", "painter", "joiner"]
+
 pub data DrawnJob {
-  room: Pick,
-  trade: Pick,
+  room: u8,
+  trade: u8,
   work: Pick,
   drying: Pick,
   tie: Pick,
@@ -36,22 +45,35 @@ pub data DrawnJob {
   shower: Effect,
 }
 
-pub data DrawnPlan { weekday: u8, sinks: [Bool; 3], showers: [Bool; 3], jobs: List<DrawnJob> }
+// It has from three to eight rooms, and from three to five trades.
+pub data DrawnPlan {
+  weekday: u8,
+  extra_rooms: u8,
+  extra_trades: Pick,
+  sinks: [Bool; max_rooms],
+  showers: [Bool; max_rooms],
+  jobs: List<DrawnJob>,
+}
 
 // The plan may have a circle.
 pub fn DrawnPlan.plan(self) -> Plan {
-  var plan = plan_of([[], [], []])
+  rooms = 3 + Int(@extra_rooms) % (max_rooms - 2)
+  var plan = plan_of(List.filled(rooms, List<Job>()))
   plan.start = time.Date.from_day_number(january(11 + @weekday % 7))
   for index, edit room in plan.rooms {
     room.has_sink = @sinks[index]
     room.has_shower = @showers[index]
   }
 
-  for drawn in @jobs {
-    tie: Int? = if drawn.tie == 0 { none } else { drawn.trade * 2 + drawn.tie }
-    trade = ["plumber", "plasterer", "tiler"][drawn.trade]
-    plain = job(trade, 1 + drawn.work * drawn.work, drawn.drying * drawn.drying, tie)
-    plan.rooms[drawn.room].jobs.push(Job { ..plain, sink: drawn.sink, shower: drawn.shower })
+  for index, drawn in @jobs {
+    trade = Int(drawn.trade) % (3 + @extra_trades)
+    tie: Int? = if drawn.tie == 0 { none } else { trade * 2 + drawn.tie }
+    plan.rooms[Int(drawn.room) % rooms].jobs.push(Job {
+      ..job(trades[trade], 1 + drawn.work * drawn.work, drawn.drying * drawn.drying, tie),
+      name: "Job {index + 1}",
+      sink: drawn.sink,
+      shower: drawn.shower,
+    })
   }
 
   plan
@@ -68,4 +90,27 @@ pub fn DrawnPlan.schedule(self) -> Schedule {
   }
 
   Schedule.of(plan)
+}
+
+// Random ties close a short circle long before a long one, so long ones are made on purpose.
+pub data DrawnRing { house: DrawnPlan, seed: u64 }
+
+// Each room gets two more jobs, and the later is tied to the earlier one of another room. Those are
+// the only ties, numbered from 0, and they make one circle through all the rooms in some order.
+pub fn DrawnRing.plan(self) -> Plan {
+  var plan = @house.plan(), rng = random.new(@seed)
+  for place in plan.places() { plan.job(place).tie = none }
+  var order = List.filled_by(plan.rooms.size, room => room)
+  rng.shuffle(edit order)
+  for link, room in order {
+    var step = 0
+    for tie in [link, (link + 1) % order.size] {
+      step += rng.below(plan.rooms[room].jobs.size - step + 1)
+      linked = job(trades[tie % trades.size], 1, rng.below(2), tie)
+      plan.rooms[room].jobs.insert(step, Job { ..linked, name: "Link {tie}" })
+      step += 1
+    }
+  }
+
+  plan
 }

@@ -1,5 +1,5 @@
 import time
-import ./samples { DrawnPlan, at, january, job, plan_of }
+import ./samples { DrawnPlan, DrawnRing, at, january, job, plan_of, refusal_of }
 import ./visits { Wait }
 
 // Each visit's trade, with its first and last days of January.
@@ -92,6 +92,19 @@ test "a plan is refused exactly when it can't be carried out, with a real circle
   }
 
   expect can_be_carried_out(plan)
+}
+
+test "a circle through every room is found, and is gone once any of its ties is" (ring: DrawnRing) {
+  plan = ring.plan()
+  expect refusal_of(plan) is some(:circle(circle))
+    and is_real(plan, circle)
+    and circle.waits.size == plan.rooms.size
+
+  for place in plan.places().filter(listed => plan.job(listed).tie is not none) {
+    var opened = copy plan
+    opened.untie(place)
+    expect Schedule.of(opened) succeeds
+  }
 }
 
 fn weekday_from(earliest: Int) -> Int {
