@@ -25,6 +25,7 @@
 - Tying two jobs joins their whole visits. Untying takes out just the one job, and so does changing its trade.
 - Any change that would make a circle is refused as a tie is, such as moving a job. So is a file that has one.
 - A room has at most one sink and one shower. The day of a removal and the last day of its replacement both count as days without. One that's never replaced is out for good.
+- The foot of the screen gives each facility up to two rows. Stretches without that don't fit there are counted, and the calendar lists them all below its chart.
 - "Adds no day without" compares the number of days, for the sink and the shower separately. The days themselves may move.
 - Suggestions that leave the fewest days without come first, and then those that finish soonest.
 - The "done" date includes the last drying time, so it may be at a weekend.

@@ -1,3 +1,4 @@
+import ./by_hand
 import ./plans { Effect, Job, Plan }
 import ./samples { DrawnPlan, at, january, job, plan_of }
 
@@ -50,21 +51,9 @@ test "the gaps agree with living through the work day by day" (
 ) {
   schedule = drawn.schedule()
   found = gaps(schedule, facility)
-  var working =
-    schedule.plan.rooms.map(room => if facility is :sink { room.has_sink } else { room.has_shower })
-  for day in schedule.plan.start.day_number()..(schedule.last_day() else january(20)) + 3 {
-    for room, lane in schedule.plan.rooms {
-      for step, work in lane.jobs {
-        effect = if facility is :sink { work.sink } else { work.shower }
-        span = schedule.span(at(room, step))
-        if effect is :fits | :swaps and day == span.last + work.drying_days + 1 {
-          working[room] = true
-        }
-
-        if effect is :removes | :swaps and day == span.first { working[room] = false }
-      }
-    }
-
-    expect found.count(gap => gap.first <= day <= gap.last) == if working.has(true) { 0 } else { 1 }
+  until = (schedule.last_day() else january(20)) + 2
+  without = by_hand.days_without(schedule, facility, until)
+  for day in schedule.plan.start.day_number()..=until {
+    expect found.count(gap => gap.first <= day <= gap.last) == if without.has(day) { 1 } else { 0 }
   }
 }

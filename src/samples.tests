@@ -24,6 +24,15 @@ pub fn plan_of(lanes: [List<Job>]) -> Plan {
   plan
 }
 
+// The only shower is swapped this many times, for the first two days of each week.
+pub fn weekly_swaps(count: Size) -> Plan {
+  week: List<Job> = [Job { ..job("plumber", 2), shower: :swaps }, job("tiler", 3)]
+  var plan = plan_of([List.filled(count, week).flat_map(jobs => jobs)])
+  plan.rooms[0].has_sink = true
+  plan.rooms[0].has_shower = true
+  plan
+}
+
 pub fn refusal_of(plan: Plan) -> Refusal? {
   _ = Schedule.of(plan) catch refusal { return refusal }
   none
@@ -77,6 +86,18 @@ pub fn DrawnPlan.plan(self) -> Plan {
   }
 
   plan
+}
+
+// With a sink and a shower in the first room alone, there are often several stretches without.
+pub fn DrawnPlan.with_one_bathroom(self) -> DrawnPlan {
+  var house = DrawnPlan { ..self, sinks: [false; max_rooms], showers: [false; max_rooms] }
+  house.sinks[0] = true
+  house.showers[0] = true
+  for edit drawn in house.jobs {
+    if drawn.sink.puts_in or drawn.shower.puts_in { drawn.room = 0 }
+  }
+
+  house
 }
 
 // The same plan with only those of its ties that can be made, taking them in order.

@@ -31,3 +31,6 @@ pub fn Screen.press(edit self, keys: Str) -> Text {
 pub fn Screen.highlighted(edit self) -> Text { ui.highlighted_text(@frame()) }
 
 pub fn Screen.plan(self) -> Plan { @app.schedule.plan }
+
+// The screen's words with one space between them, wherever its rows happened to break.
+pub fn flowed(shown: Str) -> Text { shown.words().list().join(" ") }

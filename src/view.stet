@@ -14,6 +14,9 @@ import ./schedules { Schedule }
 import ./styles
 import ./suggestions_view
 
+// How many rows at the foot of the screen each facility may take from the open tab.
+const max_outage_rows = 2
+
 // This runs again after every key or timer, so the state only changes inside a handler.
 pub fn show(edit app: App) {
   ui.intercept_keys(_ => {
@@ -29,7 +32,7 @@ pub fn show(edit app: App) {
     :bookings => bookings_view.show(app.schedule)
   }
 
-  for facility in Facility.all { outage_line(app.schedule, facility) }
+  for facility in Facility.all { outage_lines(app.schedule, facility) }
   if not app.notice.is_empty() { ui.text(app.notice, style: styles.strong) }
 
   if ui.is_pressed(:char('d')) { app.form = :start("{app.schedule.plan.start}") }
@@ -68,16 +71,45 @@ fn summary(schedule: Schedule) -> Text {
   "{bookings.visit_count_text(schedule.visits.size)} · done {days.short_text(last)}"
 }
 
-fn outage_line(schedule: Schedule, facility: Facility) {
-  gaps = outages.gaps(schedule, facility)
-  runs: List<Run> = if gaps.is_empty() {
-    [Run { text: "There's a working {facility.name} every day.", style: styles.good }]
-  } else {
-    [
-      Run { text: "No {facility.name}: ", style: styles.bad },
-      Run { text: gaps.map(gap => outages.gap_text(gap)).join(", ") },
-    ]
+fn outage_lines(schedule: Schedule, facility: Facility) {
+  stretches = outages.gaps(schedule, facility).map(gap => outages.gap_text(gap))
+  if stretches.is_empty() {
+    return ui.label("There's a working {facility.name} every day.", style: styles.good)
   }
 
-  ui.styled_text(runs, wraps: false)
+  title = "No {facility.name}: "
+  ui.row(() => {
+    ui.label(title, style: styles.bad, width: :fixed(title.size))
+    ui.with_size(height: :fit, (columns, _) => {
+      for row in outage_rows(stretches, columns) { ui.label(row) }
+    })
+  })
+}
+
+// Stretches that there's no room for are counted, so that none goes unmentioned.
+fn outage_rows(stretches: [Text], columns: Size) -> List<Text> {
+  whole = packed(stretches, columns)
+  if whole.size <= max_outage_rows { return whole }
+
+  var shown = 0
+  while packed(abridged(stretches, shown + 1), columns).size <= max_outage_rows { shown += 1 }
+  packed(abridged(stretches, shown), columns)
+}
+
+fn abridged(stretches: [Text], shown: Size) -> List<Text> {
+  stretches[..shown] + ["and {stretches.size - shown} more in the calendar"]
+}
+
+// Puts as many whole items on each row as fit.
+fn packed(items: [Text], columns: Size) -> List<Text> {
+  var rows = List<Text>()
+  for item in items {
+    if rows.last() is some(row) and "{row}, {item}".char_count() <= columns {
+      rows[rows.size - 1] += ", {item}"
+    } else {
+      rows.push(item)
+    }
+  }
+
+  rows
 }

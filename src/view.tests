@@ -1,5 +1,6 @@
+import ./by_hand
 import ./plans { Job }
-import ./samples { DrawnPlan, job, plan_of }
+import ./samples { DrawnPlan, job, plan_of, weekly_swaps }
 import ./screens { Screen }
 
 test "the screen counts the visits, and shows the days without each facility" {
@@ -9,6 +10,46 @@ test "the screen counts the visits, and shows the days without each facility" {
   expect shown.contains("2 visits · done Wed 13 Jan")
   expect shown.contains("There's a working sink every day.")
   expect shown.contains("No shower: Mon 11 Jan – Tue 12 Jan (2 days)")
+}
+
+fn shower_rows(swaps: Size) -> List<Text> {
+  Screen.new(weekly_swaps(swaps)).press("").lines()[21..23].map(line => Text(line.trim_end()))
+}
+
+test "a third stretch without a shower is shown whole at 80 columns" {
+  expect shower_rows(3) == [
+    "No shower: Mon 11 Jan – Tue 12 Jan (2 days), Mon 18 Jan – Tue 19 Jan (2 days)",
+    "           Mon 25 Jan – Tue 26 Jan (2 days)",
+  ]
+}
+
+test "stretches that don't fit in two rows are counted" {
+  expect shower_rows(7) == [
+    "No shower: Mon 11 Jan – Tue 12 Jan (2 days), Mon 18 Jan – Tue 19 Jan (2 days)",
+    "           Mon 25 Jan – Tue 26 Jan (2 days), and 4 more in the calendar",
+  ]
+}
+
+// Each way to list the first few stretches without it and count the rest, less the commas.
+fn fair_notices(schedule: Schedule, facility: Facility) -> List<Text> {
+  stretches = by_hand.stretches_without(schedule, facility)
+  if stretches.is_empty() { return ["There's a working {facility.name} every day."] }
+  List.filled_by(stretches.size, left_out => {
+    listed = stretches[..stretches.size - left_out].join(" ").replace(",", "")
+    rest = if left_out == 0 { "" } else { " and {left_out} more in the calendar" }
+    "No {facility.name}: {listed}{rest}"
+  })
+}
+
+test "each stretch without is shown whole or counted, at any usual width" (
+  drawn: DrawnPlan,
+  extra_columns: u8,
+) {
+  schedule = drawn.with_one_bathroom().schedule()
+  shown = Screen.new(schedule.plan, (50 + Int(extra_columns), 24)).press("")
+  flowed = screens.flowed(shown).replace(",", "")
+  (sink, shower) = (fair_notices(schedule, :sink), fair_notices(schedule, :shower))
+  expect sink.any(first => shower.any(second => flowed.contains("{first} {second} r room")))
 }
 
 test "a screen of any size can be drawn" (drawn: DrawnPlan, columns: u8, rows: u8) {
