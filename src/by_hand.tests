@@ -1,8 +1,12 @@
 // What the owner should read, worked out slowly from a schedule's dates. None of this calls the
 // program's own code for days, outages or wording, so that a slip there isn't repeated here.
 import time
-import ./plans { Facility }
+import ./plans { Facility, Place }
 import ./schedules { Schedule }
+
+pub fn is_weekday(day: Int) -> Bool { time.Date.from_day_number(day).weekday() <= 5 }
+
+pub fn year_of(day: Int) -> Int { time.Date.from_day_number(day).year }
 
 // As in "Mon 11 Jan".
 pub fn day_text(day: Int) -> Text {
@@ -18,6 +22,10 @@ pub fn days_text(first: Int, last: Int) -> Text {
 
 pub fn counted(count: Int, noun: Str) -> Text {
   "{count} {noun}{if count == 1 { "" } else { "s" }}"
+}
+
+pub fn visit_number(schedule: Schedule, place: Place) -> Int {
+  1 + (schedule.visits.find_where(visit => visit.places.has(place)) else panic("it has no visit"))
 }
 
 // The last day of any work or drying, or the start if there's none.

@@ -1,6 +1,7 @@
+import ./by_hand
 import ./plans { Job, Plan }
-import ./samples { job, plan_of }
-import ./screens { Screen, left, right }
+import ./samples { DrawnPlan, at, job, plan_of, weekly_swaps }
+import ./screens { Screen, down, left, right }
 
 fn bathroom() -> Plan {
   var plan = plan_of([
@@ -38,4 +39,115 @@ test "it can be drawn at either end of the calendar" {
   var plan = plan_of([[job("tiler")]])
   plan.start = time.Date.parse(each("0000-01-01", "9999-12-31")) else panic("that's a date")
   expect Screen.new(plan).press("2{right}").contains("tiler")
+}
+
+// The rows above the foot of the screen that each give one stretch without.
+fn listed_stretches(shown: Str) -> List<Text> {
+  below = shown.cut_text("X is a day without.").1 else panic("the key to the chart isn't shown")
+  rows = below.lines()[1..].map(line => Text(line.trim_end()))
+  rows[..rows.find_where(row => not row.starts_with("No ")) else rows.size]
+}
+
+test "every stretch without a shower is listed, and can be scrolled to" {
+  var screen = Screen.new(weekly_swaps(10))
+  expect not screen.press("2").contains("Mon 15 Mar")
+  shown = screen.press(down.repeat(10))
+  for stretch in [
+    "Mon 11 Jan – Tue 12 Jan",
+    "Mon 18 Jan – Tue 19 Jan",
+    "Mon 25 Jan – Tue 26 Jan",
+    "Mon 1 Feb – Tue 2 Feb",
+    "Mon 8 Feb – Tue 9 Feb",
+    "Mon 15 Feb – Tue 16 Feb",
+    "Mon 22 Feb – Tue 23 Feb",
+    "Mon 1 Mar – Tue 2 Mar",
+    "Mon 8 Mar – Tue 9 Mar",
+    "Mon 15 Mar – Tue 16 Mar",
+  ] {
+    expect shown.contains("No shower: {stretch} (2 days)  ")
+  }
+}
+
+test "the list has exactly the stretches without, wherever there are several" (drawn: DrawnPlan) {
+  schedule = drawn.with_one_bathroom().schedule()
+  var expected = List<Text>()
+  for facility in Facility.all {
+    stretches = by_hand.stretches_without(schedule, facility)
+    if stretches.size > 1 {
+      expected += stretches.map(text => "No {facility.name}: {text}")
+    }
+  }
+
+  expect listed_stretches(Screen.new(schedule.plan, (80, 40 + expected.size)).press("2"))
+    == expected
+}
+
+// What the chart should have on that day, in a row that's about these jobs.
+fn mark_for(schedule: Schedule, places: [Place], day: Int, shows_drying: Bool) -> Text? {
+  for place in places {
+    span = schedule.dates[place.room][place.step]
+    if span.first <= day <= span.last and by_hand.is_weekday(day) {
+      return "{by_hand.visit_number(schedule, place)}"
+    }
+
+    if shows_drying and 0 < day - span.last <= schedule.plan.job(place).drying_days { return "~~~" }
+  }
+
+  none
+}
+
+fn expected_row(title: Str, monday: Int, mark: fn(Int) -> Text?) -> Text {
+  var row = title.pad_end(14)
+  for day in monday..monday + 21 {
+    idle = if by_hand.is_weekday(day) { "·" } else { "" }
+    row += (mark(day) else idle).pad_end(3)
+  }
+
+  row.trim_end()
+}
+
+// The three weeks from that Monday, without the blank rows and the rule.
+fn expected_chart(schedule: Schedule, monday: Int) -> List<Text> {
+  plan = schedule.plan
+  weeks = [monday, monday + 7, monday + 14].map(
+    day => "{by_hand.day_text(day)} {by_hand.year_of(day)}".pad_end(21)
+  )
+  var rows: List<Text> = [
+    " ".repeat(14) + weeks.join("").trim_end(),
+    expected_row("", monday, day => "{time.Date.from_day_number(day).day}"),
+  ]
+  for facility in Facility.all {
+    without = by_hand.days_without(schedule, facility, monday + 20)
+    rows.push(expected_row("No {facility.name}", monday, day => if without.has(day) {
+      "X"
+    } else {
+      none
+    }))
+  }
+
+  for index, room in plan.rooms {
+    lane = List.filled_by(room.jobs.size, step => at(index, step))
+    rows.push(expected_row(room.name, monday, day => mark_for(schedule, lane, day, true)))
+  }
+
+  for trade in Set.of(plan.places().map(place => plan.job(place).trade)).keys().sorted() {
+    jobs = plan.places().filter(place => plan.job(place).trade == trade)
+    rows.push(expected_row(trade, monday, day => mark_for(schedule, jobs, day, false)))
+  }
+
+  rows
+}
+
+test "every cell of the chart agrees with the dates, in any week" (drawn: DrawnPlan, weeks: u8) {
+  var small = drawn.with_one_bathroom()
+  small.jobs.truncate(30)
+  schedule = small.schedule()
+  start = schedule.plan.start
+  first_monday = start.day_number() - start.weekday() + 1
+  scrolled = Int(weeks) % ((by_hand.done_day(schedule) - first_monday) / 7 + 1)
+
+  shown = Screen.new(schedule.plan, (80, 70)).press("2" + right.repeat(scrolled))
+  rows = shown.cut_text("A number is a visit").0.lines()[1..].map(line => Text(line.trim_end()))
+  expect rows.filter(row => not row.is_empty() and not row.starts_with("─"))
+    == expected_chart(schedule, first_monday + 7 * scrolled)
 }
