@@ -1,5 +1,6 @@
-import ./samples { job, plan_of }
+import ./samples { DrawnPlan, DrawnRing, at, job, plan_of, refusal_of }
 import ./schedules { Schedule }
+import ./screens { Screen, page_down }
 
 fn explained(plan: Plan) -> Text {
   _ = Schedule.of(plan) catch refusal {
@@ -36,4 +37,78 @@ test "a visit can't wait for its own work to dry" {
 test "both jobs are named when their trades differ" {
   expect explained(plan_of([[job("tiler", tie: 1)], [job("joiner", tie: 1)]]))
     .ends_with("Room 1: tiler's job (tiler)\nRoom 2: joiner's job (joiner)")
+}
+
+// A line of the drawing, read back.
+data Link { place: Place, words: Text }
+
+fn read_links(plan: Plan, lines: [Text]) -> List<Link> {
+  expect lines.last() == "└─ the first job again"
+  List.filled_by(lines.size - 1, index => {
+    margin = if index == 0 { "┌▶ " } else { "│  " }
+    (named, words) = lines[index].cut_text(") ")
+    place = plan.places().first_where(listed => {
+      work = plan.job(listed)
+      named == "{margin}{plan.rooms[listed.room].name}: {work.name} ({work.trade}"
+    }) else panic("no job matches {named}")
+
+    Link { place, words: words else "" }
+  })
+}
+
+// Each line says something true of its job and the next, and together they can't all be obeyed.
+fn check_drawing(plan: Plan, drawing: Explanation) {
+  links = read_links(plan, drawing.lines)
+  var is_impossible = false
+  for index, link in links {
+    next = links[(index + 1) % links.size].place
+    work = plan.job(link.place)
+    is_tied = work.tie is not none and work.tie == plan.job(next).tie
+    expect links.count(other => other.place == link.place) == 1
+    if link.words == "shares a visit with" {
+      expect is_tied
+    } else {
+      expect next == at(link.place.room, link.place.step + 1)
+      expect link.words == if work.drying_days > 0 { "has to dry before" } else { "comes before" }
+      if not is_tied or work.drying_days > 0 { is_impossible = true }
+    }
+  }
+
+  ties = links.count(link => link.words == "shares a visit with")
+  expect is_impossible and drawing.title.ends_with(if ties == 1 { "itself" } else { "each other" })
+}
+
+test "every line of a drawn circle is true" (drawn: DrawnPlan) {
+  plan = drawn.plan()
+  check_drawing(plan, explain(plan, refusal_of(plan) else return))
+}
+
+test "a tie that closes a circle through every room is refused on screen, and drawn truly" (
+  ring: DrawnRing,
+) {
+  var small = ring
+  small.house.jobs.truncate(16)
+  closed = small.plan()
+  [one, other] =
+    closed.places().filter(place => closed.job(place).tie == 0) else panic("each tie has two jobs")
+  var plan = copy closed
+  plan.untie(one)
+
+  var screen = Screen.new(plan, (80, 50))
+  _ = screen.choose_tie(one, other)
+  shown = screen.press("\r")
+  drawing = screen.app.refusal else panic("it wasn't refused")
+  check_drawing(closed, drawing)
+  expect plan.rooms.all(room => drawing.lines.any(line => line.contains(room.name)))
+  expect drawing.lines.all(line => shown.contains(line)) and screen.plan() == plan
+}
+
+test "a circle that's taller than the screen can be read to its end" {
+  lane = List.filled_by(30, step => job(if step == 0 or step == 29 { "tiler" } else { "t{step}" }))
+  var screen = Screen.new(plan_of([lane]))
+  _ = screen.choose_tie(at(0, 0), at(0, 29))
+  (top, bottom) = (screen.press("\r"), screen.press(page_down))
+  drawing = screen.app.refusal else panic("it wasn't refused")
+  expect drawing.lines.size == 31 and bottom.contains("Press Enter to go back.")
+  expect drawing.lines.all(line => top.contains(line) or bottom.contains(line))
 }

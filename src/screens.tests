@@ -2,7 +2,7 @@
 import extra/term_ui as ui
 import extra/tui
 import ./app { App }
-import ./plans { Plan }
+import ./plans { Place, Plan }
 import ./schedules { Schedule }
 import ./view
 
@@ -10,6 +10,7 @@ pub const up = "\x1b[A"
 pub const down = "\x1b[B"
 pub const right = "\x1b[C"
 pub const left = "\x1b[D"
+pub const page_down = "\x1b[6~"
 pub const escape = "\x1b"
 
 pub type Screen { pub app: App, pub session: ui.Session }
@@ -26,6 +27,20 @@ pub fn Screen.frame(edit self) -> tui.Frame {
 pub fn Screen.press(edit self, keys: Str) -> Text {
   @session.send_keys(keys, uses_alt: false)
   @frame().text()
+}
+
+fn Screen.go_to(edit self, place: Place) -> Text {
+  across = place.room - @app.cursor.room
+  _ = @press((if across < 0 { "h" } else { "l" }).repeat(across.abs()))
+  along = place.step - @app.cursor.step
+  @press((if along < 0 { "k" } else { "j" }).repeat(along.abs()))
+}
+
+// Returns the screen just before Enter would tie these two jobs.
+pub fn Screen.choose_tie(edit self, one: Place, other: Place) -> Text {
+  _ = @go_to(one)
+  _ = @press("t")
+  @go_to(other)
 }
 
 pub fn Screen.highlighted(edit self) -> Text { ui.highlighted_text(@frame()) }
