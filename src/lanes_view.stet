@@ -27,7 +27,7 @@ pub fn show(edit app: App) {
 
 fn tie_prompt(edit app: App, first: Place) {
   ui.label("Tie {app.schedule.plan.describe(first)} to which job?", style: styles.strong)
-  ui.label(app.tie_preview())
+  ui.text(app.tie_preview())
   if ui.is_pressed(:enter, help: "tie") or ui.is_pressed(:char('t')) { app.finish_tie() }
   if ui.is_pressed(:escape, help: "cancel") { app.cancel_tie() }
 }
