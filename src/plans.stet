@@ -59,11 +59,53 @@ pub fn Plan.job(self, place: Place) -> edit Job { @rooms[place.room].jobs[place.
 // As in "Kitchen: Fit sink".
 pub fn Plan.describe(self, place: Place) -> Text { "{@rooms[place.room].name}: {@job(place).name}" }
 
+pub spec fn Plan.has_job(self, place: Place) -> Bool {
+  place.room < @rooms.size and place.step < @rooms[place.room].jobs.size
+}
+
+// They're the same job, or they're tied.
+pub spec fn Plan.shares_visit(self, one: Place, other: Place) -> Bool {
+  @has_job(one)
+    and @has_job(other)
+    and (one == other or (@job(one).tie is not none and @job(one).tie == @job(other).tie))
+}
+
+// No job is there twice, or ahead of one that's above it in its lane.
+pub spec fn is_in_lane_order(places: [Place]) -> Bool {
+  every j in 0..places.size {
+    every i in 0..j {
+      places[i].room != places[j].room or places[i].step < places[j].step
+    }
+  }
+}
+
 // Room by room, in the order of each lane.
 pub fn Plan.places(self) -> List<Place> {
+  claim every place: Place { result.has(place) == @has_job(place) }
+  claim is_in_lane_order(result)
+
   var places = List<Place>()
   for room, lane in @rooms {
-    for step in 0..lane.jobs.size { places.push(Place { room, step }) }
+    invariant is_in_lane_order(places)
+    invariant every place in places { @has_job(place) and place.room < room }
+    invariant every place: Place {
+      if @has_job(place) and place.room < room { places.has(place) }
+    }
+
+    for step in 0..lane.jobs.size {
+      invariant is_in_lane_order(places)
+      invariant every place in places {
+        @has_job(place) and (place.room < room or (place.room == room and place.step < step))
+      }
+
+      invariant every place: Place {
+        if @has_job(place) and (place.room < room or (place.room == room and place.step < step)) {
+          places.has(place)
+        }
+      }
+
+      places.push(Place { room, step })
+    }
   }
 
   places

@@ -15,10 +15,78 @@ pub data Wait { room: Size, earlier: Size, later: Size }
 // back to the first.
 pub data Circle { waits: List<Wait> }
 
+// These are a job and all that are tied to it, each once, and they're for one trade.
+pub spec fn is_whole_visit(plan: Plan, places: [Place]) -> Bool {
+  places.size > 0
+    and plans.is_in_lane_order(places)
+    and (every place in places {
+      plan.shares_visit(places[0], place) and plan.job(place).trade == plan.job(places[0]).trade
+    })
+    and every place: Place {
+      if plan.shares_visit(places[0], place) { places.has(place) }
+    }
+}
+
+spec fn index_in(visit_at: [List<Size>], place: Place) -> Size? {
+  if place.room < visit_at.size and place.step < visit_at[place.room].size {
+    visit_at[place.room][place.step]
+  } else {
+    none
+  }
+}
+
+pub spec fn Visits.is_sound(self, plan: Plan) -> Bool {
+  (every place: Place {
+    if plan.has_job(place) {
+      index_in(@visit_at, place) is some(index)
+        and index < @members.size
+        and @members[index].has(place)
+    }
+  })
+    and every index, places in @members {
+      is_whole_visit(plan, places) and every place in places { index_in(@visit_at, place) == index }
+    }
+}
+
+pub spec fn MixedTrades.is_real(self, plan: Plan) -> Bool {
+  plan.shares_visit(@one, @other) and plan.job(@one).trade != plan.job(@other).trade
+}
+
 pub fn Visits.of(plan: Plan) -> Visits {
+  claim if succeeds { result.is_sound(plan) }
+  claim if fails mixed { mixed.is_real(plan) }
+
   var members = List<List<Place>>(), visit_of_tie = Map<Int, Size>()
   var visit_at = List.filled(plan.rooms.size, List<Size>())
-  for place in plan.places() {
+  all = plan.places()
+  for count, place in all {
+    invariant visit_at.size == plan.rooms.size
+    invariant every i, seen in all { (seen.step < visit_at[seen.room].size) == (i < count) }
+    invariant every seen: Place {
+      if index_in(visit_at, seen) is some(index) {
+        plan.has_job(seen)
+          and index < members.size
+          and members[index].has(seen)
+          and if plan.job(seen).tie is some(tie) { visit_of_tie.get(tie) == index }
+      }
+    }
+
+    invariant every places in members { places.size > 0 and plans.is_in_lane_order(places) }
+    invariant every index, places in members {
+      every seen in places {
+        index_in(visit_at, seen) == index
+          and plan.shares_visit(places[0], seen)
+          and plan.job(seen).trade == plan.job(places[0]).trade
+      }
+    }
+
+    invariant every tie, index in visit_of_tie {
+      index < members.size and plan.job(members[index][0]).tie == tie
+    }
+
+    spec next = Place { room: place.room, step: visit_at[place.room].size }
+    prove all.has(next)
+    prove next == place
     job = plan.job(place)
     visit = if job.tie is some(tie) {
       visit_of_tie.get_or_insert(tie, members.size)
@@ -35,7 +103,15 @@ pub fn Visits.of(plan: Plan) -> Visits {
     visit_at[place.room].push(visit)
   }
 
+  spec gathered = members
+  prove every places in gathered { is_whole_visit(plan, places) }
   for edit places in members {
+    invariant members.size == gathered.size
+    invariant every index, listed in members {
+      is_whole_visit(plan, listed)
+        and every place: Place { listed.has(place) == gathered[index].has(place) }
+    }
+
     if places.size > 1 { places = in_working_order(plan, places) }
   }
 
@@ -45,6 +121,11 @@ pub fn Visits.of(plan: Plan) -> Visits {
 // A plumber who has one sink to fit and another to take out should fit first. The sort is stable,
 // so each room's jobs stay together and in the order of their lane.
 fn in_working_order(plan: Plan, places: [Place]) -> List<Place> {
+  proved require is_whole_visit(plan, places)
+  claim every place: Place { result.has(place) == places.has(place) }
+  claim plans.is_in_lane_order(result)
+  claim is_whole_visit(plan, result)
+
   places.sorted_by(place => {
     places.sum(other => if other.room == place.room { disruption(plan, other) } else { 0 })
   })
