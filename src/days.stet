@@ -41,6 +41,10 @@ pub spec fn is_work(span: Span, count: Int) -> Bool {
     and work_days_before(span.last + 1) - work_days_before(span.first) == count
 }
 
+pub spec fn is_next_work_day(day: Day, next: Day) -> Bool {
+  day < next and not is_weekend(next) and every skipped in day + 1..next { is_weekend(skipped) }
+}
+
 // Returns that day, or the Monday after it if it's at a weekend.
 pub fn work_day_from(day: Int) -> Int {
   claim day <= result <= day + 2 and not is_weekend(result)

@@ -1,12 +1,21 @@
 // Gives jobs their dates, one at a time. The rules about dates hold in whatever order the rooms are
 // served, so choosing that order is left to the schedule.
 import ./days { Day, Span }
-import ./plans { Job, Plan }
+import ./plans { Job, Place, Plan }
 
 // `dates` has a list for each room, with the days on which its first so many jobs are worked.
 pub type Diary { pub readonly dates: List<List<Span>>, last_booked: Map<Text, Day> }
 
 pub data PastCalendar {}
+
+// The days on which a job is worked, or none if it has no dates.
+pub spec fn span_in(dates: [List<Span>], place: Place) -> Span? {
+  if place.room < dates.size and place.step < dates[place.room].size {
+    dates[place.room][place.step]
+  } else {
+    none
+  }
+}
 
 // The job gets its full number of weekdays, and no earlier than the plan's start.
 pub spec fn is_worked_in_full(plan: Plan, job: Job, span: Span) -> Bool {
@@ -52,8 +61,17 @@ pub spec fn Diary.is_sound(self, plan: Plan) -> Bool {
   }
 }
 
+// The last day on which the trade has work.
+pub spec fn Diary.booked_until(self, trade: Text) -> Day? { @last_booked.get(trade) }
+
+pub spec fn Diary.is_free_from(self, trade: Text, day: Int) -> Bool {
+  if @booked_until(trade) is some(last) { last < day } else { true }
+}
+
 pub fn Diary.new(plan: Plan) -> Diary {
   claim result.is_sound(plan)
+  claim every place: Place { span_in(result.dates, place) is none }
+  claim every trade: Text { result.booked_until(trade) is none }
 
   Diary { dates: List.filled(plan.rooms.size, List<Span>()), last_booked: Map() }
 }
@@ -78,6 +96,34 @@ pub fn Diary.earliest_start(self, plan: Plan, room: Size) -> Int {
 pub fn Diary.book_next(edit self, plan: Plan, room: Size, not_before: Int) -> Span {
   proved require @is_sound(plan)
   claim @is_sound(plan)
+
+  // That job alone gets dates, and its trade alone is booked further.
+  spec next = Place { room, step: (old self).next_step(room) }
+  claim if succeeds {
+    plan.has_job(next) and days.is_work(result, plan.job(next).work_days)
+  }
+
+  claim if succeeds {
+    every place: Place {
+      span_in(@dates, place)
+        == if place == next { some(result) } else { span_in(old @dates, place) }
+    }
+  }
+
+  claim if succeeds {
+    every trade: Text {
+      @booked_until(trade)
+        == if trade == plan.job(next).trade {
+          some(result.last)
+        } else {
+          (old self).booked_until(trade)
+        }
+    }
+  }
+
+  claim if succeeds {
+    result.first == days.work_day_from(max(not_before, (old self).earliest_start(plan, room)))
+  }
 
   job = plan.rooms[room].jobs[@next_step(room)]
   earliest = max(not_before, @earliest_start(plan, room))

@@ -63,6 +63,11 @@ pub spec fn Plan.has_job(self, place: Place) -> Bool {
   place.room < @rooms.size and place.step < @rooms[place.room].jobs.size
 }
 
+// The job that's just before this one in its lane.
+pub spec fn Plan.job_above(self, place: Place) -> Place? {
+  if @has_job(place) and place.step > 0 { Place { ..place, step: place.step - 1 } } else { none }
+}
+
 // They're the same job, or they're tied.
 pub spec fn Plan.shares_visit(self, one: Place, other: Place) -> Bool {
   @has_job(one)

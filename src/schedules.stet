@@ -1,9 +1,10 @@
 // Dates a plan's visits. A Schedule only exists for a plan that can be carried out, so whatever
 // holds one needn't check the plan again.
 import ./days { Day, Span }
-import ./diary { Diary, PastCalendar }
+import ./diary { Diary, PastCalendar, span_in }
 import ./plans { Place, Plan }
-import ./visits { Circle, MixedTrades, Visits }
+import ./visit_rules as rules
+import ./visits { Circle, MixedTrades, Visits, follows_on, is_whole_visit, splits_no_visit }
 
 // One call-out. Its jobs are done one after another, in this order.
 pub data Visit { trade: Text, places: List<Place>, span: Span }
@@ -18,6 +19,13 @@ pub type Schedule {
   claim diary.keeps_trades_apart(@plan, @dates)
   // No job is left without dates.
   claim every room in 0..@dates.size { @dates[room].size == @plan.rooms[room].jobs.size }
+  claim rules.lists_each_job_once(@dates, @visits)
+  claim every visit in @visits { rules.keeps_ties(@plan, visit) }
+  claim every visit in @visits { rules.is_unbroken(@dates, visit.places, visit.span) }
+  // No visit starts until every room in it is ready.
+  claim every visit in @visits {
+    every place in visit.places { rules.is_ready(@plan, @dates, place, visit.span.first) }
+  }
 
 pub type Refusal = circle(Circle) | mixed_trades(MixedTrades) | past_calendar
 
@@ -28,7 +36,24 @@ pub fn Schedule.of(take plan: Plan) -> Schedule fails Refusal {
   grouped = Visits.of(plan) catch mixed { fail Refusal.mixed_trades(mixed) }
   var booked = Diary.new(plan), visits = List<Visit>()
   loop {
+    invariant booked.is_sound(plan)
+    invariant rules.lists_each_job_once(booked.dates, visits)
+    invariant every visit in visits { rules.keeps_ties(plan, visit) }
+    invariant every visit in visits { rules.is_unbroken(booked.dates, visit.places, visit.span) }
+    invariant every visit in visits {
+      every place in visit.places { rules.is_ready(plan, booked.dates, place, visit.span.first) }
+    }
+
+    invariant every one: Place {
+      every other: Place {
+        if plan.shares_visit(one, other) {
+          (span_in(booked.dates, one) is none) == (span_in(booked.dates, other) is none)
+        }
+      }
+    }
+
     done: List<Size> = booked.dates.map(lane => lane.size)
+    prove splits_no_visit(plan, done)
     unfinished = first_unfinished(plan, done) else break
     (places, first_day) = soonest_visit(plan, grouped, booked, done)
       else fail Refusal.circle(grouped.circle_from(plan, done, unfinished))
@@ -50,17 +75,32 @@ fn first_unfinished(plan: Plan, done: [Size]) -> Size? {
   none
 }
 
+// This job's visit has no dates yet, and its rooms and its trade would let it start on that day.
+spec fn can_book(plan: Plan, booked: Diary, place: Place, day: Int) -> Bool {
+  plan.has_job(place)
+    and (every other: Place {
+      if plan.shares_visit(place, other) { span_in(booked.dates, other) is none }
+    })
+    and rules.is_ready(plan, booked.dates, place, day)
+    and booked.is_free_from(plan.job(place).trade, day)
+}
+
 // Returns the jobs and the first day of the soonest visit that isn't held up.
 fn soonest_visit(plan: Plan, grouped: Visits, booked: Diary, done: [Size]) -> (List<Place>, Int)? {
+  proved require grouped.is_sound(plan) and booked.is_sound(plan) and splits_no_visit(plan, done)
+  proved require every room, count in done { count == booked.dates[room].size }
+  claim if result is some((places, day)) {
+    is_whole_visit(plan, places) and can_book(plan, booked, places[0], day)
+  }
+
   var soonest: (Place, Int)? = none
   for room, lane in plan.rooms {
+    invariant if soonest is some((place, day)) { can_book(plan, booked, place, day) }
+
     if done[room] == lane.jobs.size or grouped.hold_up(plan, done, room) is not none { continue }
     next = Place { room, step: done[room] }
-    var first_day = booked.earliest_start(plan, room)
-    for place in grouped.with_job(next) {
-      first_day = max(first_day, booked.earliest_start(plan, place.room))
-    }
-
+    first_day = earliest_start(plan, booked, grouped.with_job(next))
+    prove can_book(plan, booked, next, first_day)
     if soonest is some((_, day)) and day <= first_day { continue }
     soonest = (next, first_day)
   }
@@ -69,13 +109,100 @@ fn soonest_visit(plan: Plan, grouped: Visits, booked: Diary, done: [Size]) -> (L
   (copy grouped.with_job(place), day)
 }
 
+// The first day for a visit that isn't held up.
+fn earliest_start(plan: Plan, booked: Diary, places: [Place]) -> Int {
+  proved require booked.is_sound(plan) and is_whole_visit(plan, places)
+  proved require every place in places {
+    place.step == booked.dates[place.room].size
+      or (place.step > booked.dates[place.room].size and follows_on(plan, place))
+  }
+
+  claim can_book(plan, booked, places[0], result)
+
+  prove not follows_on(plan, places[0])
+  var first_day = booked.earliest_start(plan, places[0].room)
+  for index in 1..places.size {
+    invariant first_day >= plan.start.day_number() and not days.is_weekend(first_day)
+    invariant booked.is_free_from(plan.job(places[0]).trade, first_day)
+    invariant every i in 0..index {
+      rules.is_room_ready(plan, booked.dates, places[i], first_day)
+    }
+
+    first_day = max(first_day, booked.earliest_start(plan, places[index].room))
+  }
+
+  first_day
+}
+
 fn book_visit(edit booked: Diary, plan: Plan, places: [Place], first_day: Int) -> Visit {
   proved require booked.is_sound(plan)
+  proved require is_whole_visit(plan, places) and can_book(plan, booked, places[0], first_day)
   claim booked.is_sound(plan)
+  claim if succeeds {
+    result.places == places and result.span.first == first_day and rules.keeps_ties(plan, result)
+  }
 
+  claim if succeeds { rules.is_unbroken(booked.dates, places, result.span) }
+
+  // No other job's dates change, and no other trade is booked further.
+  claim if succeeds {
+    every place: Place {
+      places.has(place) or span_in(booked.dates, place) == span_in(old booked.dates, place)
+    }
+  }
+
+  claim if succeeds {
+    every trade: Text {
+      booked.booked_until(trade)
+        == if trade == result.trade {
+          some(result.span.last)
+        } else {
+          (old booked).booked_until(trade)
+        }
+    }
+  }
+
+  prove not follows_on(plan, places[0])
+  prove rules.is_room_ready(plan, booked.dates, places[0], first_day)
+  prove places[0].step == booked.dates[places[0].room].size
   var span = booked.book_next(plan, places[0].room, first_day)
-  for place in places[1..] {
+  for index in 1..places.size {
+    invariant booked.is_sound(plan) and span.first == first_day and span.first <= span.last
+    invariant rules.is_unbroken(booked.dates, places[..index], span)
+    invariant every place: Place {
+      places[..index].has(place) or span_in(booked.dates, place) == span_in(old booked.dates, place)
+    }
+
+    invariant every trade: Text {
+      booked.booked_until(trade)
+        == if trade == plan.job(places[0]).trade {
+          some(span.last)
+        } else {
+          (old booked).booked_until(trade)
+        }
+    }
+
+    place = places[index]
+    prove not places[..index].has(place)
+    prove span_in(booked.dates, place) is none
+    prove rules.is_room_ready(plan, old booked.dates, place, first_day)
+    prove if follows_on(plan, place) and plan.job_above(place) is some(above) {
+      places[..index].has(above)
+    }
+
+    prove if plan.job_above(place) is some(above) {
+      span_in(booked.dates, above) is some(before)
+        and before.last + plan.job(above).drying_days <= span.last
+    }
+
+    prove place.step == booked.dates[place.room].size
+    spec previous = span.last
+    prove booked.earliest_start(plan, place.room) == days.work_day_from(previous + 1)
     span.last = booked.book_next(plan, place.room, first_day).last
+    prove span_in(booked.dates, place) is some(added)
+      and days.is_next_work_day(previous, added.first)
+      and added.first <= added.last
+      and added.last == span.last
   }
 
   Visit { trade: plan.job(places[0]).trade, places, span }

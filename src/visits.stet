@@ -27,6 +27,13 @@ pub spec fn is_whole_visit(plan: Plan, places: [Place]) -> Bool {
     }
 }
 
+// The job above this one is in the same visit, and needs no time to dry.
+pub spec fn follows_on(plan: Plan, place: Place) -> Bool {
+  plan.job_above(place) is some(above)
+    and plan.shares_visit(above, place)
+    and plan.job(above).drying_days == 0
+}
+
 spec fn index_in(visit_at: [List<Size>], place: Place) -> Size? {
   if place.room < visit_at.size and place.step < visit_at[place.room].size {
     visit_at[place.room][place.step]
@@ -143,15 +150,51 @@ pub fn Visits.with_job(self, place: Place) -> [Place] {
   @members[@visit_at[place.room][place.step]]
 }
 
+// With this many jobs done in each lane, every visit is either over or not begun.
+pub spec fn splits_no_visit(plan: Plan, done: [Size]) -> Bool {
+  done.size == plan.rooms.size and every one: Place {
+    every other: Place {
+      if plan.shares_visit(one, other) {
+        (one.step < done[one.room]) == (other.step < done[other.room])
+      }
+    }
+  }
+}
+
 // Returns what holds up the visit of a room's next job, given how many jobs each lane has had. A
 // job needn't wait for one in its own visit, unless that has to dry.
 pub fn Visits.hold_up(self, plan: Plan, done: [Size], room: Size) -> Wait? {
-  for place in @with_job(Place { room, step: done[room] }) {
+  proved require @is_sound(plan) and splits_no_visit(plan, done)
+  proved require room < done.size and done[room] < plan.rooms[room].jobs.size
+  spec next = Place { room, step: done[room] }
+  claim (result is none) == every place: Place {
+    if plan.shares_visit(next, place) { place.step == done[place.room] or follows_on(plan, place) }
+  }
+
+  claim if result is some(wait) {
+    later = Place { room: wait.room, step: wait.later }
+    plan.shares_visit(next, later)
+      and wait.earlier == done[wait.room]
+      and wait.earlier < wait.later
+      and not follows_on(plan, later)
+  }
+
+  places = @with_job(Place { room, step: done[room] })
+  prove every place: Place { places.has(place) == plan.shares_visit(next, place) }
+  for index, place in places {
+    invariant every i in 0..index {
+      places[i].step == done[places[i].room] or follows_on(plan, places[i])
+    }
+
     if place.step == done[place.room] { continue }
+    prove plan.shares_visit(next, place) and place.step > done[place.room]
     lane = @visit_at[place.room]
-    follows_on = lane[place.step - 1] == lane[place.step]
+    can_follow = lane[place.step - 1] == lane[place.step]
       and plan.rooms[place.room].jobs[place.step - 1].drying_days == 0
-    if not follows_on {
+    spec above = Place { ..place, step: place.step - 1 }
+    prove plan.has_job(above) and index_in(@visit_at, above) == lane[place.step - 1]
+    prove can_follow == follows_on(plan, place)
+    if not can_follow {
       return Wait { room: place.room, earlier: done[place.room], later: place.step }
     }
   }
@@ -161,8 +204,13 @@ pub fn Visits.hold_up(self, plan: Plan, done: [Size], room: Size) -> Wait? {
 
 // When every unfinished room is held up, following the waits from any of them comes round again.
 pub fn Visits.circle_from(self, plan: Plan, done: [Size], stuck_room: Size) -> Circle {
+  proved require @is_sound(plan) and splits_no_visit(plan, done)
+  proved require stuck_room < done.size and done[stuck_room] < plan.rooms[stuck_room].jobs.size
+
   var waits = List<Wait>(), room = stuck_room
   loop {
+    invariant room < done.size and done[room] < plan.rooms[room].jobs.size
+
     wait = @hold_up(plan, done, room) else panic("every unfinished room is held up")
     if waits.find_where(seen => seen.room == wait.room) is some(first) {
       return Circle { waits: [wait] + waits[first + 1..].reversed() }

@@ -1,0 +1,51 @@
+// The terms in which a Schedule's claims describe its visits. Only proofs use them. `dates` has the
+// shape of the lanes, and may cover just the first jobs of each.
+import ./days { Span }
+import ./diary { span_in }
+import ./plans { Place, Plan }
+import ./schedules { Visit }
+import ./visits
+
+// Each job that has dates is in exactly one visit, and no other job is in any.
+pub spec fn lists_each_job_once(dates: [List<Span>], listed: [Visit]) -> Bool {
+  every place: Place {
+    listed.count(visit => visit.places.has(place))
+      == if span_in(dates, place) is none { 0 } else { 1 }
+  }
+}
+
+// It has a job and all that are tied to it, and nothing else, and they're all for its trade.
+pub spec fn keeps_ties(plan: Plan, visit: Visit) -> Bool {
+  visits.is_whole_visit(plan, visit.places) and visit.trade == plan.job(visit.places[0]).trade
+}
+
+// It runs from the start of its first job to the end of its last, and nothing but a weekend comes
+// between one job and the next.
+pub spec fn is_unbroken(dates: [List<Span>], places: [Place], whole: Span) -> Bool {
+  every index, place in places {
+    span_in(dates, place) is some(span)
+      and whole.first <= span.first
+      and span.last <= whole.last
+      and (index < places.size - 1 or span.last == whole.last)
+      and if index == 0 {
+        span.first == whole.first
+      } else {
+        span_in(dates, places[index - 1]) is some(previous)
+          and days.is_next_work_day(previous.last, span.first)
+      }
+  }
+}
+
+// The job above this one is finished and dry by that day, unless this follows straight on from it.
+pub spec fn is_room_ready(plan: Plan, dates: [List<Span>], place: Place, day: Int) -> Bool {
+  above = plan.job_above(place) else return true
+  visits.follows_on(plan, place)
+    or (span_in(dates, above) is some(span) and span.last + plan.job(above).drying_days < day)
+}
+
+// It's a working day, and every room in this job's visit is ready.
+pub spec fn is_ready(plan: Plan, dates: [List<Span>], place: Place, day: Int) -> Bool {
+  day >= plan.start.day_number() and not days.is_weekend(day) and every other: Place {
+    if plan.shares_visit(place, other) { is_room_ready(plan, dates, other, day) }
+  }
+}
