@@ -1,5 +1,7 @@
 // Dates a plan's visits. A Schedule only exists for a plan that can be carried out, so whatever
 // holds one needn't check the plan again.
+part schedules_proof
+
 import ./days { Day, Span }
 import ./diary { Diary, PastCalendar, span_in }
 import ./plans { Place, Plan }
@@ -22,10 +24,8 @@ pub type Schedule {
   claim rules.lists_each_job_once(@dates, @visits)
   claim every visit in @visits { rules.keeps_ties(@plan, visit) }
   claim every visit in @visits { rules.is_unbroken(@dates, visit.places, visit.span) }
-  // No visit starts until every room in it is ready.
-  claim every visit in @visits {
-    every place in visit.places { rules.is_ready(@plan, @dates, place, visit.span.first) }
-  }
+  claim every visit in @visits { rules.starts_on_time(@plan, @dates, @visits, visit) }
+  claim rules.is_in_date_order(@visits)
 
 pub type Refusal = circle(Circle) | mixed_trades(MixedTrades) | past_calendar
 
@@ -37,30 +37,21 @@ pub fn Schedule.of(take plan: Plan) -> Schedule fails Refusal {
   var booked = Diary.new(plan), visits = List<Visit>()
   loop {
     invariant booked.is_sound(plan)
-    invariant rules.lists_each_job_once(booked.dates, visits)
-    invariant every visit in visits { rules.keeps_ties(plan, visit) }
-    invariant every visit in visits { rules.is_unbroken(booked.dates, visit.places, visit.span) }
-    invariant every visit in visits {
-      every place in visit.places { rules.is_ready(plan, booked.dates, place, visit.span.first) }
-    }
-
-    invariant every one: Place {
-      every other: Place {
-        if plan.shares_visit(one, other) {
-          (span_in(booked.dates, one) is none) == (span_in(booked.dates, other) is none)
-        }
-      }
-    }
+    invariant has_whole_visits(plan, booked.dates, visits)
+    invariant has_lost_no_time(plan, booked, visits)
 
     done: List<Size> = booked.dates.map(lane => lane.size)
     prove splits_no_visit(plan, done)
     unfinished = first_unfinished(plan, done) else break
     (places, first_day) = soonest_visit(plan, grouped, booked, done)
       else fail Refusal.circle(grouped.circle_from(plan, done, unfinished))
+    spec before = booked
     visit = book_visit(edit booked, plan, places, first_day) catch PastCalendar(_) {
       fail Refusal.past_calendar
     }
 
+    proof visits_stay_whole(plan, before, booked, visits, visit)
+    proof no_time_is_lost(plan, before, booked, visits, visit)
     visits.push(visit)
   }
 
@@ -75,16 +66,6 @@ fn first_unfinished(plan: Plan, done: [Size]) -> Size? {
   none
 }
 
-// This job's visit has no dates yet, and its rooms and its trade would let it start on that day.
-spec fn can_book(plan: Plan, booked: Diary, place: Place, day: Int) -> Bool {
-  plan.has_job(place)
-    and (every other: Place {
-      if plan.shares_visit(place, other) { span_in(booked.dates, other) is none }
-    })
-    and rules.is_ready(plan, booked.dates, place, day)
-    and booked.is_free_from(plan.job(place).trade, day)
-}
-
 // Returns the jobs and the first day of the soonest visit that isn't held up.
 fn soonest_visit(plan: Plan, grouped: Visits, booked: Diary, done: [Size]) -> (List<Place>, Int)? {
   proved require grouped.is_sound(plan) and booked.is_sound(plan) and splits_no_visit(plan, done)
@@ -93,9 +74,20 @@ fn soonest_visit(plan: Plan, grouped: Visits, booked: Diary, done: [Size]) -> (L
     is_whole_visit(plan, places) and can_book(plan, booked, places[0], day)
   }
 
+  claim if result is some((_, day)) { has_nothing_before(plan, booked, day) }
+
   var soonest: (Place, Int)? = none
   for room, lane in plan.rooms {
     invariant if soonest is some((place, day)) { can_book(plan, booked, place, day) }
+    invariant every place: Place {
+      every day: Day {
+        if can_book(plan, booked, place, day)
+            and place.room < room
+            and place.step == done[place.room] {
+          soonest is some((_, found)) and found <= day
+        }
+      }
+    }
 
     if done[room] == lane.jobs.size or grouped.hold_up(plan, done, room) is not none { continue }
     next = Place { room, step: done[room] }
@@ -106,6 +98,16 @@ fn soonest_visit(plan: Plan, grouped: Visits, booked: Diary, done: [Size]) -> (L
   }
 
   (place, day) = try soonest
+  prove every other: Place {
+    every when: Day {
+      if can_book(plan, booked, other, when) { day <= when }
+    }
+  } by {
+    leader = grouped.with_job(other)[0]
+    prove plan.shares_visit(leader, other) and not follows_on(plan, leader)
+    prove can_book(plan, booked, leader, when) and leader.step == done[leader.room]
+  }
+
   (copy grouped.with_job(place), day)
 }
 
@@ -118,6 +120,9 @@ fn earliest_start(plan: Plan, booked: Diary, places: [Place]) -> Int {
   }
 
   claim can_book(plan, booked, places[0], result)
+  claim every day: Day {
+    if can_book(plan, booked, places[0], day) { result <= day }
+  }
 
   prove not follows_on(plan, places[0])
   var first_day = booked.earliest_start(plan, places[0].room)
@@ -128,6 +133,11 @@ fn earliest_start(plan: Plan, booked: Diary, places: [Place]) -> Int {
       rules.is_room_ready(plan, booked.dates, places[i], first_day)
     }
 
+    invariant every day: Day {
+      if can_book(plan, booked, places[0], day) { first_day <= day }
+    }
+
+    proof has_next_job(plan, booked, places, places[index])
     first_day = max(first_day, booked.earliest_start(plan, places[index].room))
   }
 
@@ -138,29 +148,8 @@ fn book_visit(edit booked: Diary, plan: Plan, places: [Place], first_day: Int) -
   proved require booked.is_sound(plan)
   proved require is_whole_visit(plan, places) and can_book(plan, booked, places[0], first_day)
   claim booked.is_sound(plan)
-  claim if succeeds {
-    result.places == places and result.span.first == first_day and rules.keeps_ties(plan, result)
-  }
-
-  claim if succeeds { rules.is_unbroken(booked.dates, places, result.span) }
-
-  // No other job's dates change, and no other trade is booked further.
-  claim if succeeds {
-    every place: Place {
-      places.has(place) or span_in(booked.dates, place) == span_in(old booked.dates, place)
-    }
-  }
-
-  claim if succeeds {
-    every trade: Text {
-      booked.booked_until(trade)
-        == if trade == result.trade {
-          some(result.span.last)
-        } else {
-          (old booked).booked_until(trade)
-        }
-    }
-  }
+  claim if succeeds { result.places == places and result.span.first == first_day }
+  claim if succeeds { adds_visit(plan, old booked, booked, result) }
 
   prove not follows_on(plan, places[0])
   prove rules.is_room_ready(plan, booked.dates, places[0], first_day)

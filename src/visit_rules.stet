@@ -1,6 +1,6 @@
 // The terms in which a Schedule's claims describe its visits. Only proofs use them. `dates` has the
 // shape of the lanes, and may cover just the first jobs of each.
-import ./days { Span }
+import ./days { Day, Span }
 import ./diary { span_in }
 import ./plans { Place, Plan }
 import ./schedules { Visit }
@@ -24,8 +24,7 @@ pub spec fn keeps_ties(plan: Plan, visit: Visit) -> Bool {
 pub spec fn is_unbroken(dates: [List<Span>], places: [Place], whole: Span) -> Bool {
   every index, place in places {
     span_in(dates, place) is some(span)
-      and whole.first <= span.first
-      and span.last <= whole.last
+      and whole.first <= span.first <= span.last <= whole.last
       and (index < places.size - 1 or span.last == whole.last)
       and if index == 0 {
         span.first == whole.first
@@ -47,5 +46,40 @@ pub spec fn is_room_ready(plan: Plan, dates: [List<Span>], place: Place, day: In
 pub spec fn is_ready(plan: Plan, dates: [List<Span>], place: Place, day: Int) -> Bool {
   day >= plan.start.day_number() and not days.is_weekend(day) and every other: Place {
     if plan.shares_visit(place, other) { is_room_ready(plan, dates, other, day) }
+  }
+}
+
+pub spec fn is_busy(listed: [Visit], trade: Text, day: Day) -> Bool {
+  any visit in listed {
+    visit.trade == trade and visit.span.first <= day <= visit.span.last
+  }
+}
+
+// On every earlier day on which this job's visit was ready, its trade was at another one.
+pub spec fn has_to_wait_until(
+  plan: Plan,
+  dates: [List<Span>],
+  listed: [Visit],
+  place: Place,
+  first_day: Int,
+) -> Bool {
+  every day: Day {
+    if plan.has_job(place) and day < first_day and is_ready(plan, dates, place, day) {
+      is_busy(listed, plan.job(place).trade, day)
+    }
+  }
+}
+
+// It starts on the very first working day on which its rooms are ready and its trade is free.
+pub spec fn starts_on_time(plan: Plan, dates: [List<Span>], listed: [Visit], visit: Visit) -> Bool {
+  every place in visit.places {
+    is_ready(plan, dates, place, visit.span.first)
+      and has_to_wait_until(plan, dates, listed, place, visit.span.first)
+  }
+}
+
+pub spec fn is_in_date_order(listed: [Visit]) -> Bool {
+  every j in 0..listed.size {
+    every i in 0..j { listed[i].span.first <= listed[j].span.first }
   }
 }

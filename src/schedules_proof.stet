@@ -1,0 +1,164 @@
+// Why booking the soonest visit, again and again, keeps a Schedule's claims.
+part of schedules
+
+// This job's visit has no dates yet, and its rooms and its trade would let it start on that day.
+spec fn can_book(plan: Plan, booked: Diary, place: Place, day: Int) -> Bool {
+  plan.has_job(place)
+    and (every other: Place {
+      if plan.shares_visit(place, other) { span_in(booked.dates, other) is none }
+    })
+    and rules.is_ready(plan, booked.dates, place, day)
+    and booked.is_free_from(plan.job(place).trade, day)
+}
+
+spec fn has_nothing_before(plan: Plan, booked: Diary, first_day: Int) -> Bool {
+  every place: Place {
+    every day: Day {
+      if can_book(plan, booked, place, day) { first_day <= day }
+    }
+  }
+}
+
+// The visit's jobs get their dates, and its trade is booked until it ends. Nothing else changes.
+spec fn adds_visit(plan: Plan, before: Diary, after: Diary, visit: Visit) -> Bool {
+  rules.keeps_ties(plan, visit)
+    and can_book(plan, before, visit.places[0], visit.span.first)
+    and rules.is_unbroken(after.dates, visit.places, visit.span)
+    and (every place: Place {
+      visit.places.has(place) or span_in(after.dates, place) == span_in(before.dates, place)
+    })
+    and every trade: Text {
+      after.booked_until(trade)
+        == if trade == visit.trade { some(visit.span.last) } else { before.booked_until(trade) }
+    }
+}
+
+spec fn has_whole_visits(plan: Plan, dates: [List<Span>], listed: [Visit]) -> Bool {
+  rules.lists_each_job_once(dates, listed)
+    and (every visit in listed {
+      rules.keeps_ties(plan, visit) and rules.is_unbroken(dates, visit.places, visit.span)
+    })
+    and every one: Place {
+      every other: Place {
+        if plan.shares_visit(one, other) {
+          (span_in(dates, one) is none) == (span_in(dates, other) is none)
+        }
+      }
+    }
+}
+
+// The visits so far start on time, and none that's left could have started before any of them.
+spec fn has_lost_no_time(plan: Plan, booked: Diary, listed: [Visit]) -> Bool {
+  rules.is_in_date_order(listed)
+    and (every visit in listed { rules.starts_on_time(plan, booked.dates, listed, visit) })
+    and (every visit in listed {
+      the_rest_wait_until(plan, booked.dates, listed, visit.span.first)
+    })
+    and (every visit in listed {
+      booked.booked_until(visit.trade) is some(last) and visit.span.last <= last
+    })
+    and every trade: Text {
+      if booked.booked_until(trade) is some(last) {
+        any visit in listed { visit.trade == trade and visit.span.last == last }
+      }
+    }
+}
+
+spec fn the_rest_wait_until(plan: Plan, dates: [List<Span>], listed: [Visit], day: Day) -> Bool {
+  every place: Place {
+    if span_in(dates, place) is none { rules.has_to_wait_until(plan, dates, listed, place, day) }
+  }
+}
+
+// A visit that isn't held up has the next job of each of its rooms.
+proof fn has_next_job(plan: Plan, booked: Diary, places: [Place], place: Place) {
+  require booked.is_sound(plan), is_whole_visit(plan, places), places.has(place)
+  require every other in places {
+    other.step == booked.dates[other.room].size
+      or (other.step > booked.dates[other.room].size and follows_on(plan, other))
+  }
+
+  claim places.has(Place { ..place, step: booked.next_step(place.room) })
+  decreases place.step
+
+  if place.step > booked.next_step(place.room) and plan.job_above(place) is some(above) {
+    has_next_job(plan, booked, places, above)
+  }
+}
+
+proof fn visits_stay_whole(plan: Plan, before: Diary, after: Diary, listed: [Visit], visit: Visit) {
+  require has_whole_visits(plan, before.dates, listed), adds_visit(plan, before, after, visit)
+  claim has_whole_visits(plan, after.dates, listed + [visit])
+}
+
+// A visit that's ready and can't be booked is waiting for the end of its trade's latest visit.
+proof fn nothing_is_passed_over(plan: Plan, booked: Diary, listed: [Visit], first_day: Day) {
+  require has_whole_visits(plan, booked.dates, listed), has_lost_no_time(plan, booked, listed)
+  require has_nothing_before(plan, booked, first_day)
+  claim the_rest_wait_until(plan, booked.dates, listed, first_day)
+
+  prove every place: Place {
+    every day: Day {
+      if plan.has_job(place)
+          and span_in(booked.dates, place) is none
+          and day < first_day
+          and rules.is_ready(plan, booked.dates, place, day) {
+        rules.is_busy(listed, plan.job(place).trade, day)
+      }
+    }
+  } by {
+    trade = plan.job(place).trade
+    prove not can_book(plan, booked, place, day)
+    prove not booked.is_free_from(trade, day)
+    if listed.first_where(visit => visit.trade == trade and visit.span.last >= day)
+        is some(latest) {
+      prove rules.has_to_wait_until(plan, booked.dates, listed, place, latest.span.first)
+    }
+  }
+}
+
+proof fn no_time_is_lost(plan: Plan, before: Diary, after: Diary, listed: [Visit], visit: Visit) {
+  require has_lost_no_time(plan, before, listed), adds_visit(plan, before, after, visit)
+  require has_whole_visits(plan, before.dates, listed)
+  require has_nothing_before(plan, before, visit.span.first)
+  claim has_lost_no_time(plan, after, listed + [visit])
+
+  first_day = visit.span.first
+  prove every place in visit.places {
+    span_in(before.dates, place) is none
+      and span_in(after.dates, place) is some(span)
+      and span.last >= first_day
+  }
+
+  // The new dates make nothing ready until the visit has begun.
+  prove every place: Place {
+    every day: Day {
+      if day <= first_day {
+        rules.is_room_ready(plan, after.dates, place, day)
+          == rules.is_room_ready(plan, before.dates, place, day)
+      }
+    }
+  }
+
+  prove every place: Place {
+    every day: Day {
+      if day <= first_day {
+        rules.is_ready(plan, after.dates, place, day)
+          == rules.is_ready(plan, before.dates, place, day)
+      }
+    }
+  }
+
+  // If it were sooner than an earlier visit, it would have been left waiting with its trade free.
+  prove not rules.is_busy(listed, visit.trade, first_day)
+  prove every earlier in listed { earlier.span.first <= first_day }
+
+  nothing_is_passed_over(plan, before, listed, first_day)
+  prove every place: Place {
+    every day: Day {
+      if day <= first_day and rules.has_to_wait_until(plan, before.dates, listed, place, day) {
+        rules.has_to_wait_until(plan, after.dates, listed + [visit], place, day)
+      }
+    }
+  }
+}
