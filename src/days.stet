@@ -64,6 +64,14 @@ pub fn work_span(earliest: Int, count: WorkDays) -> Span? {
   Span { first, last: try Day.of(first + count - 1 + 2 * weekends) }
 }
 
+// Work that may start by the first working day from `latest` loses at most a weekend for each week.
+pub proof fn work_takes_a_weekend_a_week(earliest: Day, latest: Day, count: WorkDays) {
+  require earliest <= work_day_from(latest)
+
+  spec end = latest + count + 2 * count.ceil_div(5)
+  claim if end <= last_day { work_span(earliest, count) is some(span) and span.last < end }
+}
+
 const weekday_names = ["Mon", "Tue", "Wed", "Thu", "Fri", "Sat", "Sun"]
 
 pub fn weekday_name(day: Day) -> Str { weekday_names[weekday(day)] }

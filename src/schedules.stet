@@ -6,7 +6,7 @@ import ./days { Day, Span }
 import ./diary { Diary, PastCalendar, span_in }
 import ./plans { Place, Plan }
 import ./visit_rules as rules
-import ./visits { Circle, MixedTrades, Visits, follows_on, is_whole_visit, splits_no_visit }
+import ./visits { Circle, MixedTrades, Visits, Wait, follows_on, is_whole_visit, splits_no_visit }
 
 // One call-out. Its jobs are done one after another, in this order.
 pub data Visit { trade: Text, places: List<Place>, span: Span }
@@ -33,12 +33,18 @@ pub type Refusal = circle(Circle) | mixed_trades(MixedTrades) | past_calendar
 pub fn Schedule.of(take plan: Plan) -> Schedule fails Refusal {
   claim if succeeds { result.plan == old plan }
 
+  // A plan is only refused for a reason that's true of it.
+  claim if fails :circle(circle) { circle.is_real(old plan) }
+  claim if fails :mixed_trades(mixed) { mixed.is_real(old plan) }
+  claim if fails :past_calendar { not diary.fits_end_to_end(old plan) }
+
   grouped = Visits.of(plan) catch mixed { fail Refusal.mixed_trades(mixed) }
   var booked = Diary.new(plan), visits = List<Visit>()
   loop {
     invariant booked.is_sound(plan)
     invariant has_whole_visits(plan, booked.dates, visits)
     invariant has_lost_no_time(plan, booked, visits)
+    invariant if diary.fits_end_to_end(plan) { booked.keeps_pace(plan) }
 
     done: List<Size> = booked.dates.map(lane => lane.size)
     prove splits_no_visit(plan, done)
@@ -46,6 +52,7 @@ pub fn Schedule.of(take plan: Plan) -> Schedule fails Refusal {
     (places, first_day) = soonest_visit(plan, grouped, booked, done)
       else fail Refusal.circle(grouped.circle_from(plan, done, unfinished))
     spec before = booked
+    proof soonest_keeps_pace(plan, booked, places[0], first_day)
     visit = book_visit(edit booked, plan, places, first_day) catch PastCalendar(_) {
       fail Refusal.past_calendar
     }
@@ -56,6 +63,35 @@ pub fn Schedule.of(take plan: Plan) -> Schedule fails Refusal {
   }
 
   Schedule { plan, dates: booked.dates, visits }
+}
+
+// No plan that has a real circle is ever accepted.
+pub proof fn has_no_circle(schedule: Schedule, circle: Circle) {
+  claim not circle.is_real(schedule.plan)
+
+  // Each visit on the way round would start later than the one before.
+  if circle.is_real(schedule.plan) {
+    prove every wait in circle.waits {
+      visit_start(schedule, wait.earlier_job()) < visit_start(schedule, wait.later_job())
+    } by {
+      waiting_takes_time(schedule, wait)
+    }
+
+    prove every one: Place {
+      every other: Place {
+        if schedule.plan.shares_visit(one, other) {
+          visit_start(schedule, one) == visit_start(schedule, other)
+        }
+      }
+    } by {
+      tied_jobs_start_together(schedule, one, other)
+    }
+
+    prove every i in 0..circle.waits.size {
+      visit_start(schedule, circle.waits[0].earlier_job())
+        < visit_start(schedule, circle.waits[i].later_job())
+    }
+  }
 }
 
 fn first_unfinished(plan: Plan, done: [Size]) -> Size? {
@@ -150,6 +186,7 @@ fn book_visit(edit booked: Diary, plan: Plan, places: [Place], first_day: Int) -
   claim booked.is_sound(plan)
   claim if succeeds { result.places == places and result.span.first == first_day }
   claim if succeeds { adds_visit(plan, old booked, booked, result) }
+  claim if (old booked).can_wait_until(plan, first_day) { succeeds and booked.keeps_pace(plan) }
 
   prove not follows_on(plan, places[0])
   prove rules.is_room_ready(plan, booked.dates, places[0], first_day)
@@ -157,6 +194,10 @@ fn book_visit(edit booked: Diary, plan: Plan, places: [Place], first_day: Int) -
   var span = booked.book_next(plan, places[0].room, first_day)
   for index in 1..places.size {
     invariant booked.is_sound(plan) and span.first == first_day and span.first <= span.last
+    invariant if (old booked).can_wait_until(plan, first_day) {
+      booked.can_wait_until(plan, first_day)
+    }
+
     invariant rules.is_unbroken(booked.dates, places[..index], span)
     invariant every place: Place {
       places[..index].has(place) or span_in(booked.dates, place) == span_in(old booked.dates, place)

@@ -162,3 +162,47 @@ proof fn no_time_is_lost(plan: Plan, before: Diary, after: Diary, listed: [Visit
     }
   }
 }
+
+// Any visit that isn't held up could start once all the work so far is over and dry.
+proof fn soonest_keeps_pace(plan: Plan, booked: Diary, place: Place, first_day: Int) {
+  require booked.is_sound(plan)
+  require can_book(plan, booked, place, first_day), has_nothing_before(plan, booked, first_day)
+  claim if diary.fits_end_to_end(plan) and booked.keeps_pace(plan) {
+    booked.can_wait_until(plan, first_day)
+  }
+
+  prove every day: Day {
+    if booked.keeps_pace(plan) and day >= booked.horizon(plan) and not days.is_weekend(day) {
+      can_book(plan, booked, place, day)
+    }
+  }
+}
+
+spec fn visit_start(schedule: Schedule, place: Place) -> Int {
+  index = schedule.visits.find_where(visit => visit.places.has(place)) else return 0
+  schedule.visits[index].span.first
+}
+
+proof fn tied_jobs_start_together(schedule: Schedule, one: Place, other: Place) {
+  require schedule.plan.shares_visit(one, other)
+  claim visit_start(schedule, one) == visit_start(schedule, other)
+
+  prove every visit in schedule.visits { visit.places.has(one) == visit.places.has(other) }
+}
+
+proof fn waiting_takes_time(schedule: Schedule, wait: Wait) {
+  require wait.is_real(schedule.plan)
+  claim visit_start(schedule, wait.earlier_job()) < visit_start(schedule, wait.later_job())
+
+  lane = schedule.dates[wait.room]
+  prove schedule.visits.any(visit => visit.places.has(wait.earlier_job()))
+  prove schedule.visits.any(visit => visit.places.has(wait.later_job()))
+  prove visit_start(schedule, wait.earlier_job()) <= lane[wait.earlier].last
+  prove every step in wait.earlier..wait.later { lane[wait.earlier].last <= lane[step].last }
+  prove rules.is_room_ready(
+    schedule.plan,
+    schedule.dates,
+    wait.later_job(),
+    visit_start(schedule, wait.later_job()),
+  )
+}

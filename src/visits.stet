@@ -59,6 +59,22 @@ pub spec fn MixedTrades.is_real(self, plan: Plan) -> Bool {
   plan.shares_visit(@one, @other) and plan.job(@one).trade != plan.job(@other).trade
 }
 
+pub spec fn Wait.earlier_job(self) -> Place { Place { room: @room, step: @earlier } }
+
+pub spec fn Wait.later_job(self) -> Place { Place { room: @room, step: @later } }
+
+// The later job's visit can't start until the earlier job is over.
+pub spec fn Wait.is_real(self, plan: Plan) -> Bool {
+  @earlier < @later and plan.has_job(@later_job()) and not follows_on(plan, @later_job())
+}
+
+pub spec fn Circle.is_real(self, plan: Plan) -> Bool {
+  @waits.size > 0 and every index, wait in @waits {
+    next = @waits[if index + 1 < @waits.size { index + 1 } else { 0 }]
+    wait.is_real(plan) and plan.shares_visit(wait.later_job(), next.earlier_job())
+  }
+}
+
 pub fn Visits.of(plan: Plan) -> Visits {
   claim if succeeds { result.is_sound(plan) }
   claim if fails mixed { mixed.is_real(plan) }
@@ -172,11 +188,9 @@ pub fn Visits.hold_up(self, plan: Plan, done: [Size], room: Size) -> Wait? {
   }
 
   claim if result is some(wait) {
-    later = Place { room: wait.room, step: wait.later }
-    plan.shares_visit(next, later)
+    wait.is_real(plan)
+      and plan.shares_visit(next, wait.later_job())
       and wait.earlier == done[wait.room]
-      and wait.earlier < wait.later
-      and not follows_on(plan, later)
   }
 
   places = @with_job(Place { room, step: done[room] })
@@ -206,10 +220,17 @@ pub fn Visits.hold_up(self, plan: Plan, done: [Size], room: Size) -> Wait? {
 pub fn Visits.circle_from(self, plan: Plan, done: [Size], stuck_room: Size) -> Circle {
   proved require @is_sound(plan) and splits_no_visit(plan, done)
   proved require stuck_room < done.size and done[stuck_room] < plan.rooms[stuck_room].jobs.size
+  claim result.is_real(plan)
 
   var waits = List<Wait>(), room = stuck_room
   loop {
     invariant room < done.size and done[room] < plan.rooms[room].jobs.size
+    invariant every seen in waits { seen.is_real(plan) and seen.earlier == done[seen.room] }
+    invariant every i in 1..waits.size {
+      plan.shares_visit(waits[i].later_job(), waits[i - 1].earlier_job())
+    }
+
+    invariant waits.is_empty() or waits[waits.size - 1].room == room
 
     wait = @hold_up(plan, done, room) else panic("every unfinished room is held up")
     if waits.find_where(seen => seen.room == wait.room) is some(first) {
