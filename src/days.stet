@@ -46,7 +46,7 @@ pub spec fn is_next_work_day(day: Day, next: Day) -> Bool {
 }
 
 // Returns that day, or the Monday after it if it's at a weekend.
-pub fn work_day_from(day: Int) -> Int {
+pub inline fn work_day_from(day: Int) -> Int {
   claim day <= result <= day + 2 and not is_weekend(result)
   claim every skipped in day..result { is_weekend(skipped) }
 
@@ -54,7 +54,7 @@ pub fn work_day_from(day: Int) -> Int {
 }
 
 // Returns the days taken by work that starts as soon as it can, or none if the calendar ends first.
-pub fn work_span(earliest: Int, count: WorkDays) -> Span? {
+pub inline fn work_span(earliest: Int, count: WorkDays) -> Span? {
   claim if result is some(span) {
     span.first == work_day_from(earliest) and is_work(span, count)
   }

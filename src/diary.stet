@@ -162,8 +162,14 @@ pub fn Diary.new(plan: Plan) -> Diary {
 // The position of the first job in that room that has no dates yet.
 pub fn Diary.next_step(self, room: Size) -> Size { @dates[room].size }
 
+spec fn Diary.has_next_job(self, plan: Plan, room: Size) -> Bool {
+  room < @dates.size and plan.has_job(Place { room, step: @dates[room].size })
+}
+
 // The first weekday on which both the room and the trade are free for the room's next job.
 pub fn Diary.earliest_start(self, plan: Plan, room: Size) -> Int {
+  proved require @has_next_job(plan, room)
+
   jobs = plan.rooms[room].jobs
   step = @next_step(room)
   var earliest: Int = plan.start.day_number()
@@ -177,7 +183,7 @@ pub fn Diary.earliest_start(self, plan: Plan, room: Size) -> Int {
 
 // Dates the room's next job as early as it can be done, but not before that day.
 pub fn Diary.book_next(edit self, plan: Plan, room: Size, not_before: Int) -> Span {
-  proved require @is_sound(plan)
+  proved require @is_sound(plan) and @has_next_job(plan, room) and not days.is_weekend(not_before)
   claim @is_sound(plan)
 
   // That job alone gets dates, and its trade alone is booked further.

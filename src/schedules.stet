@@ -6,7 +6,9 @@ import ./days { Day, Span }
 import ./diary { Diary, PastCalendar, span_in }
 import ./plans { Place, Plan }
 import ./visit_rules as rules
-import ./visits { Circle, MixedTrades, Visits, Wait, follows_on, is_whole_visit, splits_no_visit }
+import ./visits {
+  Circle, MixedTrades, Visits, Wait, follows_on, is_stuck, is_whole_visit, splits_no_visit,
+}
 
 // One call-out. Its jobs are done one after another, in this order.
 pub data Visit { trade: Text, places: List<Place>, span: Span }
@@ -38,13 +40,19 @@ pub fn Schedule.of(take plan: Plan) -> Schedule fails Refusal {
   claim if fails :mixed_trades(mixed) { mixed.is_real(old plan) }
   claim if fails :past_calendar { not diary.fits_end_to_end(old plan) }
 
+  // Nor does it give up in any other way.
+  claim never panics
+  claim terminates
+
   grouped = Visits.of(plan) catch mixed { fail Refusal.mixed_trades(mixed) }
   var booked = Diary.new(plan), visits = List<Visit>()
+  spec jobs = plan.places()
   loop {
     invariant booked.is_sound(plan)
     invariant has_whole_visits(plan, booked.dates, visits)
     invariant has_lost_no_time(plan, booked, visits)
     invariant if diary.fits_end_to_end(plan) { booked.keeps_pace(plan) }
+    decreases undated_count(booked, jobs)
 
     done: List<Size> = booked.dates.map(lane => lane.size)
     prove splits_no_visit(plan, done)
@@ -59,6 +67,7 @@ pub fn Schedule.of(take plan: Plan) -> Schedule fails Refusal {
 
     proof visits_stay_whole(plan, before, booked, visits, visit)
     proof no_time_is_lost(plan, before, booked, visits, visit)
+    proof fewer_are_left(plan, before, booked, visit, jobs)
     visits.push(visit)
   }
 
@@ -95,6 +104,8 @@ pub proof fn has_no_circle(schedule: Schedule, circle: Circle) {
 }
 
 fn first_unfinished(plan: Plan, done: [Size]) -> Size? {
+  proved require done.size == plan.rooms.size
+
   for room, lane in plan.rooms {
     if done[room] < lane.jobs.size { return room }
   }
@@ -111,10 +122,17 @@ fn soonest_visit(plan: Plan, grouped: Visits, booked: Diary, done: [Size]) -> (L
   }
 
   claim if result is some((_, day)) { has_nothing_before(plan, booked, day) }
+  claim if result is none {
+    every room in 0..done.size { is_stuck(plan, done, room) }
+  }
 
   var soonest: (Place, Int)? = none
   for room, lane in plan.rooms {
     invariant if soonest is some((place, day)) { can_book(plan, booked, place, day) }
+    invariant if soonest is none {
+      every passed in 0..room { is_stuck(plan, done, passed) }
+    }
+
     invariant every place: Place {
       every day: Day {
         if can_book(plan, booked, place, day)

@@ -163,6 +163,26 @@ proof fn no_time_is_lost(plan: Plan, before: Diary, after: Diary, listed: [Visit
   }
 }
 
+spec fn undated_count(booked: Diary, jobs: [Place]) -> Int {
+  jobs.count(place => span_in(booked.dates, place) is none)
+}
+
+proof fn fewer_are_left(plan: Plan, before: Diary, after: Diary, visit: Visit, jobs: [Place]) {
+  require adds_visit(plan, before, after, visit), jobs.has(visit.places[0])
+  claim undated_count(after, jobs) < undated_count(before, jobs)
+
+  first = visit.places[0]
+  prove span_in(before.dates, first) is none and span_in(after.dates, first) is not none
+  prove every place in jobs {
+    span_in(before.dates, place) is none or span_in(after.dates, place) is not none
+  }
+
+  prove every count in 0..=jobs.size {
+    undated_count(after, jobs[..count]) + Int(jobs[..count].has(first))
+      <= undated_count(before, jobs[..count])
+  }
+}
+
 // Any visit that isn't held up could start once all the work so far is over and dry.
 proof fn soonest_keeps_pace(plan: Plan, booked: Diary, place: Place, first_day: Int) {
   require booked.is_sound(plan)

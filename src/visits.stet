@@ -177,16 +177,24 @@ pub spec fn splits_no_visit(plan: Plan, done: [Size]) -> Bool {
   }
 }
 
+// The room has no job left, or its next one is tied to a job whose turn hasn't come.
+pub spec fn is_stuck(plan: Plan, done: [Size], room: Size) -> Bool {
+  step = done.get(room) else return true
+  next = Place { room, step }
+  not plan.has_job(next) or any place: Place {
+    plan.shares_visit(next, place)
+      and done.get(place.room) != place.step
+      and not follows_on(plan, place)
+  }
+}
+
 // Returns what holds up the visit of a room's next job, given how many jobs each lane has had. A
 // job needn't wait for one in its own visit, unless that has to dry.
 pub fn Visits.hold_up(self, plan: Plan, done: [Size], room: Size) -> Wait? {
   proved require @is_sound(plan) and splits_no_visit(plan, done)
   proved require room < done.size and done[room] < plan.rooms[room].jobs.size
   spec next = Place { room, step: done[room] }
-  claim (result is none) == every place: Place {
-    if plan.shares_visit(next, place) { place.step == done[place.room] or follows_on(plan, place) }
-  }
-
+  claim (result is not none) == is_stuck(plan, done, room)
   claim if result is some(wait) {
     wait.is_real(plan)
       and plan.shares_visit(next, wait.later_job())
@@ -220,6 +228,7 @@ pub fn Visits.hold_up(self, plan: Plan, done: [Size], room: Size) -> Wait? {
 pub fn Visits.circle_from(self, plan: Plan, done: [Size], stuck_room: Size) -> Circle {
   proved require @is_sound(plan) and splits_no_visit(plan, done)
   proved require stuck_room < done.size and done[stuck_room] < plan.rooms[stuck_room].jobs.size
+  proved require every room in 0..done.size { is_stuck(plan, done, room) }
   claim result.is_real(plan)
 
   var waits = List<Wait>(), room = stuck_room
@@ -231,6 +240,8 @@ pub fn Visits.circle_from(self, plan: Plan, done: [Size], stuck_room: Size) -> C
     }
 
     invariant waits.is_empty() or waits[waits.size - 1].room == room
+    invariant waits.all_distinct(seen => Int(seen.room)) and waits.size <= done.size
+    decreases done.size - waits.size
 
     wait = @hold_up(plan, done, room) else panic("every unfinished room is held up")
     if waits.find_where(seen => seen.room == wait.room) is some(first) {
@@ -238,6 +249,7 @@ pub fn Visits.circle_from(self, plan: Plan, done: [Size], stuck_room: Size) -> C
     }
 
     waits.push(wait)
+    proof pigeonhole_in_range(waits, seen => Int(seen.room), 0, done.size)
     room = wait.room
   }
 }
