@@ -33,6 +33,21 @@ spec fn works_anywhere(schedule: Schedule, facility: Facility, day: Int) -> Bool
   }
 }
 
+// How many days from the plan's start, and before `end`, have no working one in any room.
+spec fn days_without_before(schedule: Schedule, facility: Facility, end: Int) -> Int {
+  range_list(schedule.plan.start.day_number(), end)
+    .count(day => not works_anywhere(schedule, facility, day))
+}
+
+pub spec fn days_without(schedule: Schedule, facility: Facility) -> Int {
+  days_without_before(schedule, facility, days.last_day + 1)
+}
+
+pub spec fn adds_no_day_without(before: Schedule, after: Schedule) -> Bool {
+  days_without(after, :sink) <= days_without(before, :sink)
+    and days_without(after, :shower) <= days_without(before, :shower)
+}
+
 // Whether something works on some day, and a day until which that's sure not to change.
 data Status { works: Bool, until: Day }
 
@@ -84,9 +99,26 @@ pub fn gaps(schedule: Schedule, facility: Facility) -> List<Span> {
     result.any(gap => gap.has(day)) == not works_anywhere(schedule, facility, day)
   }
 
+  // No stretch is empty, begins before the plan does, or touches the next.
+  claim every gap in result { schedule.plan.start.day_number() <= gap.first <= gap.last }
+  claim are_apart(result)
+  claim result.sum(gap => gap.size()) == days_without(schedule, facility)
+
   var found = List<Span>(), from: Int = schedule.plan.start.day_number()
   while from <= days.last_day {
+    invariant every gap in found {
+      schedule.plan.start.day_number() <= gap.first <= gap.last < from
+    }
+
+    invariant are_apart(found)
+    invariant found.sum(gap => gap.size()) == days_without_before(schedule, facility, from)
+
     status = house_status(schedule, facility, from)
+    prove every end in from..=status.until + 1 {
+      days_without_before(schedule, facility, end)
+        == days_without_before(schedule, facility, from) + if status.works { 0 } else { end - from }
+    }
+
     if not status.works {
       add_gap(edit found, Span { first: from, last: status.until })
     }
@@ -97,10 +129,16 @@ pub fn gaps(schedule: Schedule, facility: Facility) -> List<Span> {
   found
 }
 
+spec fn are_apart(spans: [Span]) -> Bool {
+  every i in 1..spans.size { spans[i - 1].last + 1 < spans[i].first }
+}
+
 // A gap that directly follows the last one is joined to it.
 fn add_gap(edit found: List<Span>, added: Span) {
   proved require added.first <= added.last and found.all(gap => gap.first <= gap.last < added.first)
   claim found.all(gap => gap.first <= gap.last <= added.last)
+  claim if are_apart(old found) { are_apart(found) }
+  claim found.sum(gap => gap.size()) == (old found).sum(gap => gap.size()) + added.size()
   claim every day: Int {
     found.any(gap => gap.has(day)) == ((old found).any(gap => gap.has(day)) or added.has(day))
   }
@@ -116,6 +154,9 @@ fn add_gap(edit found: List<Span>, added: Span) {
 pub data Hardship { sink: Int, shower: Int }
 
 pub fn Hardship.of(schedule: Schedule) -> Hardship {
+  claim result.sink == days_without(schedule, :sink)
+  claim result.shower == days_without(schedule, :shower)
+
   Hardship {
     sink: gaps(schedule, :sink).sum(gap => gap.size()),
     shower: gaps(schedule, :shower).sum(gap => gap.size()),
