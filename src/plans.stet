@@ -123,22 +123,100 @@ pub fn Plan.trades(self) -> List<Text> {
   trades.sorted()
 }
 
+// They differ in nothing but their ties.
+pub spec fn Plan.has_same_work(self, other: Plan) -> Bool {
+  @start == other.start and @rooms.size == other.rooms.size and every index, room in @rooms {
+    theirs = other.rooms[index]
+    room == Room { ..theirs, jobs: room.jobs }
+      and room.jobs.size == theirs.jobs.size
+      and every step, job in room.jobs { job == Job { ..theirs.jobs[step], tie: job.tie } }
+  }
+}
+
+// The work is the same, and jobs that shared a visit still do.
+pub spec fn Plan.only_adds_ties_to(self, before: Plan) -> Bool {
+  @has_same_work(before) and every a: Place {
+    every b: Place {
+      if before.shares_visit(a, b) { @shares_visit(a, b) }
+    }
+  }
+}
+
+// The visits of these two jobs have become one, and every other visit is as it was.
+pub spec fn Plan.joins(self, before: Plan, one: Place, other: Place) -> Bool {
+  @has_same_work(before) and every a: Place {
+    every b: Place {
+      @shares_visit(a, b)
+        == (before.shares_visit(a, b)
+          or (before.shares_visit(a, one) and before.shares_visit(b, other))
+          or (before.shares_visit(a, other) and before.shares_visit(b, one)))
+    }
+  }
+}
+
 // Puts two jobs in one visit, along with all that either is tied to.
 pub fn Plan.tie(edit self, one: Place, other: Place) {
+  claim @joins(old self, one, other)
+
   tie = @job(one).tie else @unused_tie()
   if @job(other).tie is some(absorbed) {
-    for edit room in @rooms {
-      for edit job in room.jobs {
-        if job.tie == absorbed { job.tie = tie }
+    for index in 0..@rooms.size {
+      invariant @rooms.size == old @rooms.size
+      invariant every i, room in old @rooms {
+        if i < index { @rooms[i].is_renumbered(room, absorbed, tie) } else { @rooms[i] == room }
+      }
+
+      @rooms[index].renumber_tie(absorbed, tie)
+    }
+
+    prove every place: Place {
+      if @has_job(place) {
+        @job(place).tie
+          == if (old self).job(place).tie == absorbed {
+            some(tie)
+          } else {
+            (old self).job(place).tie
+          }
       }
     }
   }
 
   @job(one).tie = tie
   @job(other).tie = tie
+  prove @has_same_work(old self)
+  prove every place: Place {
+    if @has_job(place) {
+      @job(place).tie
+        == if (old self).shares_visit(place, one) or (old self).shares_visit(place, other) {
+          some(tie)
+        } else {
+          (old self).job(place).tie
+        }
+    }
+  }
+}
+
+spec fn Room.is_renumbered(self, before: Room, from: Int, to: Int) -> Bool {
+  self == Room { ..before, jobs: @jobs }
+    and @jobs.size == before.jobs.size
+    and every step, job in before.jobs {
+      @jobs[step] == if job.tie == from { Job { ..job, tie: to } } else { job }
+    }
+}
+
+fn Room.renumber_tie(edit self, from: Int, to: Int) {
+  claim @is_renumbered(old self, from, to)
+
+  for edit job in @jobs {
+    if job.tie == from { job.tie = to }
+  }
 }
 
 fn Plan.unused_tie(self) -> Int {
+  claim every place: Place {
+    if @has_job(place) { @job(place).tie != result }
+  }
+
   var tie = 1
   while @tie_size(tie) > 0 { tie += 1 }
   tie

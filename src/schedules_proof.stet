@@ -226,3 +226,53 @@ proof fn waiting_takes_time(schedule: Schedule, wait: Wait) {
     visit_start(schedule, wait.later_job()),
   )
 }
+
+spec fn visit_position(schedule: Schedule, place: Place) -> Int {
+  schedule.visits.find_where(visit => visit.places.has(place)) else 0
+}
+
+proof fn visits_are_apart(schedule: Schedule, i: Int, j: Int) {
+  require 0 <= i < j < schedule.visits.size
+  claim not schedule.plan.shares_visit(schedule.visits[i].places[0], schedule.visits[j].places[0])
+
+  place = schedule.visits[j].places[0]
+  count_join(schedule.visits[..j], schedule.visits[j..], visit => visit.places.has(place))
+  prove schedule.visits[j..].count(visit => visit.places.has(place)) > 0
+  prove schedule.visits[..j].count(visit => visit.places.has(place)) == 0
+  prove not schedule.visits[i].places.has(place)
+}
+
+// Each visit afterward can be matched with a different one from before, and none with the second.
+pub proof fn joining_saves_a_visit(before: Schedule, after: Schedule, first: Size, second: Size) {
+  require first < second < before.visits.size
+  require after.plan.joins(
+    before.plan,
+    before.visits[first].places[0],
+    before.visits[second].places[0],
+  )
+  claim after.visits.size < before.visits.size
+
+  sources = after.visits.map(visit => {
+    position = visit_position(before, visit.places[0])
+    if position == second { first } else { position }
+  })
+
+  prove every i, source in sources {
+    0 <= source < before.visits.size
+      and source != second
+      and after.plan.shares_visit(after.visits[i].places[0], before.visits[source].places[0])
+  } by {
+    place = after.visits[i].places[0]
+    prove before.plan.has_job(place)
+    prove before.visits.any(visit => visit.places.has(place))
+    prove before.plan.shares_visit(place, before.visits[visit_position(before, place)].places[0])
+  }
+
+  prove every j in 0..sources.size {
+    every i in 0..j { sources[i] != sources[j] }
+  } by {
+    visits_are_apart(after, i, j)
+  }
+
+  pigeonhole_in_range(sources + [second], source => source, 0, before.visits.size)
+}
