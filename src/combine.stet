@@ -18,7 +18,17 @@ data Candidate { schedule: Schedule, rank: Rank }
 data Rank { is_harder: Bool, facilities_lost: Size, visits: Size, days_without: Int, last_day: Int }
 Rank is Ordered
 
+spec fn Candidate.comes_from(self, original: Schedule) -> Bool {
+  @schedule.plan.only_adds_ties_to(original.plan)
+    and @rank.is_harder == not outages.adds_no_day_without(original, @schedule)
+}
+
 fn Candidate.of(take schedule: Schedule, limit: Hardship) -> Candidate {
+  claim result.schedule == old schedule
+  claim result.rank.is_harder
+    == (outages.days_without(old schedule, :sink) > limit.sink
+      or outages.days_without(old schedule, :shower) > limit.shower)
+
   hardship = Hardship.of(schedule)
   rank = Rank {
     is_harder: not hardship.is_within(limit),
@@ -41,11 +51,18 @@ fn Guide.key(self, rank: Rank) -> (Bool, Int, Rank) {
 
 // The owner's ties are kept, and nothing is left to suggest afterward.
 pub fn combine(schedule: Schedule) -> Schedule {
+  claim result.plan.only_adds_ties_to(schedule.plan)
+  claim outages.adds_no_day_without(schedule, result)
+  claim suggestions.has_no_harmless_tie(result)
+
   jobs = schedule.plan.places().size
   if jobs == 0 { return schedule }
 
   var best = best_found(schedule, max(1, effort / jobs / jobs))
   while suggest(best).first() is some(missed) {
+    invariant best.plan.only_adds_ties_to(schedule.plan)
+    invariant outages.adds_no_day_without(schedule, best)
+
     best = with_tie(best, missed.one, missed.other) else panic("a suggested tie can be made")
   }
 
@@ -53,23 +70,40 @@ pub fn combine(schedule: Schedule) -> Schedule {
 }
 
 fn best_found(schedule: Schedule, width: Size) -> Schedule {
+  proved require width > 0
+  claim result.plan.only_adds_ties_to(schedule.plan)
+  claim outages.adds_no_day_without(schedule, result)
+
   found = Guide.all.flat_map(guide => search(schedule, guide, width))
+  prove every candidate in found { candidate.comes_from(schedule) }
+  prove any candidate in found { not candidate.rank.is_harder }
   (found.min_by(candidate => candidate.rank) else panic("a search keeps a plan")).schedule
 }
 
 // A plan that's harder on the family stays in the beam if there's room, since a later tie may mend
 // it. It can't win, because the best plan so far can always be left as it is.
 fn search(schedule: Schedule, guide: Guide, width: Size) -> List<Candidate> {
+  proved require width > 0
+  claim every candidate in result { candidate.comes_from(schedule) }
+  claim result.size > 0 and not result[0].rank.is_harder
+
   limit = Hardship.of(schedule)
   var beam: List<Candidate> = [Candidate.of(schedule, limit)]
   for index, visit in schedule.visits {
+    invariant every candidate in beam { candidate.comes_from(schedule) }
+    invariant beam.size > 0 and not beam[0].rank.is_harder
+
     earlier = schedule.visits[..index].filter_map(before => {
       if before.trade == visit.trade { some(before.places[0]) } else { none }
     })
 
     var tied = List<Candidate>()
     for candidate in beam {
+      invariant every added in tied { added.comes_from(schedule) }
+
       for partner in one_per_visit(candidate.schedule, earlier) {
+        invariant every added in tied { added.comes_from(schedule) }
+
         next = with_tie(candidate.schedule, partner, visit.places[0]) else continue
         tied.push(Candidate.of(next, limit))
       }
@@ -77,6 +111,8 @@ fn search(schedule: Schedule, guide: Guide, width: Size) -> List<Candidate> {
 
     beam.append(tied)
     beam.sort_by(candidate => guide.key(candidate.rank))
+    prove any candidate in beam { not candidate.rank.is_harder }
+    prove not beam[0].rank.is_harder
     beam.truncate(width)
   }
 

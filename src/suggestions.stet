@@ -58,6 +58,12 @@ spec fn is_missed(schedule: Schedule, found: [Suggestion], first: Int, second: I
     and not found.any(tie => tie.one == one and tie.other == other)
 }
 
+pub spec fn has_no_harmless_tie(schedule: Schedule) -> Bool {
+  every i: Size {
+    every j: Size { not is_missed(schedule, [], i, j) }
+  }
+}
+
 // Returns every such tie. Those that leave the fewest days without come first, and then those that
 // finish soonest.
 pub fn suggest(schedule: Schedule) -> List<Suggestion> {
