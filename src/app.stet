@@ -3,6 +3,7 @@ import ./combine
 import ./consequences
 import ./days
 import ./forms { JobForm, Mistake, RoomForm }
+import ./outages
 import ./plans { Place, Plan, Room }
 import ./refusals { Explanation }
 import ./schedules { Schedule }
@@ -45,6 +46,8 @@ pub type App {
   // A line that's shown until the next key.
   pub notice: Text = "",
 }
+  // No suggestion is left over from an earlier plan.
+  claim every tie in @suggestions { tie.is_good_for(@schedule) }
 
 pub fn App.new(take schedule: Schedule) -> App { App { schedule: Frozen.of(schedule) } }
 
@@ -71,22 +74,39 @@ pub fn App.scroll_weeks(edit self, weeks: Int) {
   @first_week = (@first_week + weeks).clamp(0, last_week)
 }
 
-// Every change to the plan comes through here. Returns false if it's refused.
+// Returns false if the plan is refused.
 fn App.adopt(edit self, plan: Plan, cursor: Place) -> Bool {
   claim if result { @schedule.plan == plan } else { @schedule == old @schedule }
 
-  schedule = Schedule.of(plan) catch refusal {
+  schedule = @date_or_refuse(plan) else return false
+  @advance(schedule, cursor)
+  true
+}
+
+fn App.date_or_refuse(edit self, plan: Plan) -> Schedule? {
+  claim @schedule == old @schedule
+  claim if result is some(schedule) { schedule.plan == plan } else { @refusal is not none }
+
+  Schedule.of(plan) catch refusal {
     @refusal = refusals.explain(plan, refusal)
-    return false
+    none
+  }
+}
+
+// Every change to the plan comes through here, so that it can be undone.
+fn App.advance(edit self, take schedule: Schedule, cursor: Place) {
+  claim @schedule == old schedule
+
+  if schedule.plan != @schedule.plan {
+    @past.push(Version { schedule: @schedule, cursor: @cursor })
   }
 
-  if plan != @schedule.plan { @past.push(Version { schedule: @schedule, cursor: @cursor }) }
   @restore(Version { schedule: Frozen.of(schedule), cursor })
-  true
 }
 
 fn App.restore(edit self, take version: Version) {
   @schedule = version.schedule
+  @suggestions = Frozen.of([])
   @cursor = version.cursor
   @tying = none
   @move_cursor(0, 0)
@@ -210,13 +230,9 @@ pub fn App.tie_preview(self) -> Text {
 
 pub fn App.finish_tie(edit self) {
   (one, other) = @chosen_pair() else return
-  @tie(one, other)
-}
-
-fn App.tie(edit self, one: Place, other: Place) {
   var plan = copy @schedule.plan
   plan.tie(one, other)
-  @adopt_ties(plan, "Tied")
+  if @date_or_refuse(plan) is some(tied) { @adopt_ties(tied, "Tied") }
 }
 
 pub fn App.untie(edit self) {
@@ -224,27 +240,36 @@ pub fn App.untie(edit self) {
   var plan = copy @schedule.plan
   if plan.job(place).tie is none { return @notice.add("That job isn't tied.") }
   plan.untie(place)
-  @adopt_ties(plan, "Untied")
+  if @date_or_refuse(plan) is some(untied) { @adopt_ties(untied, "Untied") }
 }
 
 pub fn App.accept_suggestion(edit self) {
-  chosen = copy (@suggestions.get(@selected_suggestion) else return)
-  @tie(chosen.one, chosen.other)
+  claim outages.adds_no_day_without(old @schedule, @schedule)
+  claim if (old @suggestions).get(old @selected_suggestion) is some(tie) {
+    @schedule.plan.joins(old @schedule.plan, tie.one, tie.other)
+      and @schedule.visits.size < old @schedule.visits.size
+  }
+
+  chosen = @suggestions.get(@selected_suggestion) else return
+  tied = suggestions.with_tie(@schedule, chosen.one, chosen.other)
+    else panic("a suggested tie can be made")
+  @adopt_ties(tied, "Tied")
 }
 
 pub fn App.combine(edit self) {
+  claim outages.adds_no_day_without(old @schedule, @schedule)
+  claim @schedule.plan.only_adds_ties_to(old @schedule.plan)
+
   combined = combine.combine(@schedule)
   (before, after) = (@schedule.visits.size, combined.visits.size)
   if after == before {
     return @notice.add("No further tie was found that keeps the house as livable.")
   }
 
-  @adopt_ties(combined.plan, "Combined {before} visits into {after}")
+  @adopt_ties(combined, "Combined {before} visits into {after}")
 }
 
-fn App.adopt_ties(edit self, plan: Plan, action: Str) {
-  before = @schedule
-  if @adopt(plan, @cursor) {
-    @notice = "{action}: {consequences.compare(before, @schedule)}."
-  }
+fn App.adopt_ties(edit self, take schedule: Schedule, action: Str) {
+  @notice = "{action}: {consequences.compare(@schedule, schedule)}."
+  @advance(schedule, @cursor)
 }
