@@ -22,6 +22,11 @@ fn weekday(day: Int) -> Int { (day.floor_mod(7) + 3) % 7 }
 
 pub fn is_weekend(day: Int) -> Bool { weekday(day) >= 5 }
 
+// The code and its claims both go by `is_weekend`, so it's checked against the real calendar.
+pub proof fn weekends_are_saturdays_and_sundays(date: time.Date) {
+  claim is_weekend(date.day_number()) == (date.weekday() >= 6)
+}
+
 pub fn monday_of(day: Day) -> Int { day - weekday(day) }
 
 // A running count of working days, so that two of them differ by the working days in between.

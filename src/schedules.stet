@@ -265,7 +265,21 @@ pub fn Schedule.finish_day(self, place: Place) -> Day {
 }
 
 // The day on which everything is done and dry, or none if there are no jobs.
-pub fn Schedule.last_day(self) -> Day? { @plan.places().map(place => @finish_day(place)).max() }
+pub fn Schedule.last_day(self) -> Day? {
+  claim every place: Place {
+    if @plan.has_job(place) {
+      result is some(day) and @span(place).last + @plan.job(place).drying_days <= day
+    }
+  }
+
+  claim if result is some(day) {
+    any place: Place {
+      @plan.has_job(place) and @span(place).last + @plan.job(place).drying_days == day
+    }
+  }
+
+  @plan.places().map(place => @finish_day(place)).max()
+}
 
 // The position in `visits` of the one that has this job.
 pub fn Schedule.visit_index(self, place: Place) -> Size {
