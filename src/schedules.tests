@@ -144,3 +144,45 @@ test "each visit has just its tied jobs, unbroken and as early as they can be" (
   expect finished.size == plan.places().size and schedule.last_day() == finished.values().max()
   expect schedule.visits.map(visit => visit.span.first).is_sorted()
 }
+
+fn leftmost_room(visit: Visit) -> Size { visit.places.map(place => place.room).sorted()[0] }
+
+fn was_ready(schedule: Schedule, visit: Visit, day: Day) -> Bool {
+  visit.places.filter(place => place.step > 0).all(place => {
+    above = at(place.room, place.step - 1)
+    visit.places.has(above)
+      or schedule.span(above).last + schedule.plan.job(above).drying_days < day
+  })
+}
+
+test "of the visits that are ready for a trade, the one furthest left gets it" (drawn: DrawnPlan) {
+  schedule = drawn.schedule()
+  for index, visit in schedule.visits {
+    for later in schedule.visits[index + 1..] {
+      if later.trade == visit.trade and was_ready(schedule, later, visit.span.first) {
+        expect leftmost_room(visit) < leftmost_room(later)
+      }
+    }
+  }
+}
+
+test "within a visit, rooms that gain a facility come first and those that lose one last" (
+  drawn: DrawnPlan,
+) {
+  schedule = drawn.schedule()
+  for visit in schedule.visits {
+    order = visit.places.map(place => {
+      jobs = visit.places
+        .filter(other => other.room == place.room)
+        .map(other => copy schedule.plan.job(other))
+      effects = jobs.map(work => work.sink) + jobs.map(work => work.shower)
+      (
+        effects.count(effect => effect is :removes) - effects.count(effect => effect is :fits),
+        place.room,
+        place.step,
+      )
+    })
+
+    expect order.is_sorted()
+  }
+}

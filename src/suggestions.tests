@@ -1,4 +1,5 @@
-import ./plans { Job, Plan }
+import ./by_hand
+import ./plans { Facility, Job, Plan }
 import ./samples { DrawnPlan, at, job, plan_of }
 
 fn suggested(plan: Plan) -> List<(Place, Place)> {
@@ -50,4 +51,21 @@ test "the suggestions are just the ties that save a visit and add no day without
       expect times_offered == if is_good { 1 } else { 0 }
     }
   }
+}
+
+test "those that leave the fewest days without come first, and then the soonest done" (
+  drawn: DrawnPlan,
+) {
+  var small = drawn.with_one_bathroom()
+  small.jobs.truncate(12)
+  schedule = small.schedule()
+  outcomes = suggest(schedule)
+    .map(tie => with_tie(schedule, tie.one, tie.other) else panic("it can be made"))
+  until = outcomes.map(tied => by_hand.done_day(tied)).max() else return
+  merits = outcomes.map(tied => {
+    without = Facility.all.sum(facility => by_hand.days_without(tied, facility, until).size)
+    (without, by_hand.done_day(tied))
+  })
+
+  expect merits.is_sorted()
 }
