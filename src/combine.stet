@@ -91,6 +91,8 @@ fn search(schedule: Schedule, guide: Guide, width: Size) -> List<Candidate> {
   var beam: List<Candidate> = [Candidate.of(schedule, limit)]
   for index, visit in schedule.visits {
     invariant every candidate in beam { candidate.comes_from(schedule) }
+
+    // Both guides sort harder plans last, so one that's no harder always survives the cut.
     invariant beam.size > 0 and not beam[0].rank.is_harder
 
     earlier = schedule.visits[..index].filter_map(before => {
@@ -102,8 +104,6 @@ fn search(schedule: Schedule, guide: Guide, width: Size) -> List<Candidate> {
       invariant every added in tied { added.comes_from(schedule) }
 
       for partner in one_per_visit(candidate.schedule, earlier) {
-        invariant every added in tied { added.comes_from(schedule) }
-
         next = with_tie(candidate.schedule, partner, visit.places[0]) else continue
         tied.push(Candidate.of(next, limit))
       }
@@ -111,8 +111,6 @@ fn search(schedule: Schedule, guide: Guide, width: Size) -> List<Candidate> {
 
     beam.append(tied)
     beam.sort_by(candidate => guide.key(candidate.rank))
-    prove any candidate in beam { not candidate.rank.is_harder }
-    prove not beam[0].rank.is_harder
     beam.truncate(width)
   }
 

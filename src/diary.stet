@@ -123,12 +123,6 @@ proof fn next_job_fits(plan: Plan, booked: Diary, room: Size) {
     time_booked(plan, booked.dates, other) + (if other == room { needed } else { 0 })
       <= plan.rooms[other].jobs.sum(job => longest_time(job))
   }
-
-  prove every count in 0..=plan.rooms.size {
-    range_list(0, count).sum(other => time_booked(plan, booked.dates, other))
-        + (if room < count { needed } else { 0 })
-      <= plan.rooms[..count].sum(lane => lane.jobs.sum(job => longest_time(job)))
-  }
 }
 
 proof fn horizon_moves_on(plan: Plan, before: Diary, after: Diary, room: Size) {

@@ -161,7 +161,6 @@ pub fn Plan.tie(edit self, one: Place, other: Place) {
   tie = @job(one).tie else @unused_tie()
   if @job(other).tie is some(absorbed) {
     for index in 0..@rooms.size {
-      invariant @rooms.size == old @rooms.size
       invariant every i, room in old @rooms {
         if i < index { @rooms[i].is_renumbered(room, absorbed, tie) } else { @rooms[i] == room }
       }

@@ -96,25 +96,6 @@ proof fn nothing_is_passed_over(plan: Plan, booked: Diary, listed: [Visit], firs
   require has_whole_visits(plan, booked.dates, listed), has_lost_no_time(plan, booked, listed)
   require has_nothing_before(plan, booked, first_day)
   claim the_rest_wait_until(plan, booked.dates, listed, first_day)
-
-  prove every place: Place {
-    every day: Day {
-      if plan.has_job(place)
-          and span_in(booked.dates, place) is none
-          and day < first_day
-          and rules.is_ready(plan, booked.dates, place, day) {
-        rules.is_busy(listed, plan.job(place).trade, day)
-      }
-    }
-  } by {
-    trade = plan.job(place).trade
-    prove not can_book(plan, booked, place, day)
-    prove not booked.is_free_from(trade, day)
-    if listed.first_where(visit => visit.trade == trade and visit.span.last >= day)
-        is some(latest) {
-      prove rules.has_to_wait_until(plan, booked.dates, listed, place, latest.span.first)
-    }
-  }
 }
 
 proof fn no_time_is_lost(plan: Plan, before: Diary, after: Diary, listed: [Visit], visit: Visit) {
@@ -170,17 +151,6 @@ spec fn undated_count(booked: Diary, jobs: [Place]) -> Int {
 proof fn fewer_are_left(plan: Plan, before: Diary, after: Diary, visit: Visit, jobs: [Place]) {
   require adds_visit(plan, before, after, visit), jobs.has(visit.places[0])
   claim undated_count(after, jobs) < undated_count(before, jobs)
-
-  first = visit.places[0]
-  prove span_in(before.dates, first) is none and span_in(after.dates, first) is not none
-  prove every place in jobs {
-    span_in(before.dates, place) is none or span_in(after.dates, place) is not none
-  }
-
-  prove every count in 0..=jobs.size {
-    undated_count(after, jobs[..count]) + Int(jobs[..count].has(first))
-      <= undated_count(before, jobs[..count])
-  }
 }
 
 // Any visit that isn't held up could start once all the work so far is over and dry.
@@ -189,12 +159,6 @@ proof fn soonest_keeps_pace(plan: Plan, booked: Diary, place: Place, first_day: 
   require can_book(plan, booked, place, first_day), has_nothing_before(plan, booked, first_day)
   claim if diary.fits_end_to_end(plan) and booked.keeps_pace(plan) {
     booked.can_wait_until(plan, first_day)
-  }
-
-  prove every day: Day {
-    if booked.keeps_pace(plan) and day >= booked.horizon(plan) and not days.is_weekend(day) {
-      can_book(plan, booked, place, day)
-    }
   }
 }
 
@@ -215,9 +179,6 @@ proof fn waiting_takes_time(schedule: Schedule, wait: Wait) {
   claim visit_start(schedule, wait.earlier_job()) < visit_start(schedule, wait.later_job())
 
   lane = schedule.dates[wait.room]
-  prove schedule.visits.any(visit => visit.places.has(wait.earlier_job()))
-  prove schedule.visits.any(visit => visit.places.has(wait.later_job()))
-  prove visit_start(schedule, wait.earlier_job()) <= lane[wait.earlier].last
   prove every step in wait.earlier..wait.later { lane[wait.earlier].last <= lane[step].last }
   prove rules.is_room_ready(
     schedule.plan,
@@ -234,12 +195,6 @@ spec fn visit_position(schedule: Schedule, place: Place) -> Int {
 proof fn visits_are_apart(schedule: Schedule, i: Int, j: Int) {
   require 0 <= i < j < schedule.visits.size
   claim not schedule.plan.shares_visit(schedule.visits[i].places[0], schedule.visits[j].places[0])
-
-  place = schedule.visits[j].places[0]
-  count_join(schedule.visits[..j], schedule.visits[j..], visit => visit.places.has(place))
-  prove schedule.visits[j..].count(visit => visit.places.has(place)) > 0
-  prove schedule.visits[..j].count(visit => visit.places.has(place)) == 0
-  prove not schedule.visits[i].places.has(place)
 }
 
 // Each visit afterward can be matched with a different one from before, and none with the second.

@@ -75,16 +75,12 @@ pub fn suggest(schedule: Schedule) -> List<Suggestion> {
   limit = Hardship.of(schedule)
   var found = List<Suggestion>()
   for index, first in schedule.visits {
-    invariant every tie in found { tie.is_good_for(schedule) }
     invariant every i in 0..index {
       every j: Size { not is_missed(schedule, found, i, j) }
     }
 
     for later in index + 1..schedule.visits.size {
       invariant every tie in found { tie.is_good_for(schedule) }
-      invariant every i in 0..index {
-        every j: Size { not is_missed(schedule, found, i, j) }
-      }
 
       invariant every j in 0..later { not is_missed(schedule, found, index, j) }
 

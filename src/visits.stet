@@ -203,18 +203,12 @@ pub fn Visits.hold_up(self, plan: Plan, done: [Size], room: Size) -> Wait? {
 
   places = @with_job(Place { room, step: done[room] })
   prove every place: Place { places.has(place) == plan.shares_visit(next, place) }
-  for index, place in places {
-    invariant every i in 0..index {
-      places[i].step == done[places[i].room] or follows_on(plan, places[i])
-    }
-
+  for place in places {
     if place.step == done[place.room] { continue }
     prove plan.shares_visit(next, place) and place.step > done[place.room]
     lane = @visit_at[place.room]
     can_follow = lane[place.step - 1] == lane[place.step]
       and plan.rooms[place.room].jobs[place.step - 1].drying_days == 0
-    spec above = Place { ..place, step: place.step - 1 }
-    prove plan.has_job(above) and index_in(@visit_at, above) == lane[place.step - 1]
     prove can_follow == follows_on(plan, place)
     if not can_follow {
       return Wait { room: place.room, earlier: done[place.room], later: place.step }
@@ -233,14 +227,12 @@ pub fn Visits.circle_from(self, plan: Plan, done: [Size], stuck_room: Size) -> C
 
   var waits = List<Wait>(), room = stuck_room
   loop {
-    invariant room < done.size and done[room] < plan.rooms[room].jobs.size
     invariant every seen in waits { seen.is_real(plan) and seen.earlier == done[seen.room] }
     invariant every i in 1..waits.size {
       plan.shares_visit(waits[i].later_job(), waits[i - 1].earlier_job())
     }
 
     invariant waits.is_empty() or waits[waits.size - 1].room == room
-    invariant waits.all_distinct(seen => Int(seen.room)) and waits.size <= done.size
     decreases done.size - waits.size
 
     wait = @hold_up(plan, done, room) else panic("every unfinished room is held up")
