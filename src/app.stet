@@ -39,7 +39,7 @@ pub type App {
   pub form: Form? = none,
   pub mistake: Mistake? = none,
   // Why the last change was refused, until that's dismissed.
-  pub refusal: Explanation? = none,
+  pub readonly refusal: Explanation? = none,
   pub shows_help: Bool = false,
   // The booking lists are to be printed once the screen has closed.
   pub wants_print: Bool = false,
@@ -48,6 +48,8 @@ pub type App {
 }
   // No suggestion is left over from an earlier plan.
   claim every tie in @suggestions { tie.is_good_for(@schedule) }
+  // Whatever is refused leaves the plan and its dates as they were.
+  claim every method { @refusal == old @refusal or @schedule == old @schedule }
 
 pub fn App.new(take schedule: Schedule) -> App { App { schedule: Frozen.of(schedule) } }
 
@@ -92,6 +94,8 @@ fn App.date_or_refuse(edit self, plan: Plan) -> Schedule? {
     none
   }
 }
+
+pub fn App.dismiss_refusal(edit self) { @refusal = none }
 
 // Every change to the plan comes through here, so that it can be undone.
 fn App.advance(edit self, take schedule: Schedule, cursor: Place) {
@@ -229,6 +233,12 @@ pub fn App.tie_preview(self) -> Text {
 }
 
 pub fn App.finish_tie(edit self) {
+  // Just the chosen tie is made, or else the owner is told why not.
+  claim if (old self).chosen_pair() is some((first, second)) {
+    @schedule.plan.joins(old @schedule.plan, first, second)
+      or (@refusal is not none and @schedule == old @schedule)
+  }
+
   (one, other) = @chosen_pair() else return
   var plan = copy @schedule.plan
   plan.tie(one, other)

@@ -92,7 +92,7 @@ fn refusal_dialog(edit app: App) {
     for line in refusal.lines { ui.text(line) }
     ui.label("")
     ui.label("Nothing has changed. Press Enter to go back.", style: styles.muted)
-    if ui.is_pressed(:enter) or ui.is_pressed(:escape) { app.refusal = none }
+    if ui.is_pressed(:enter) or ui.is_pressed(:escape) { app.dismiss_refusal() }
   })
 }
 
