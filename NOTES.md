@@ -12,7 +12,7 @@
 3. Tied jobs are done in one unbroken visit by one trade, and no trade is booked in two places at once.
 4. A tie that would make visits wait for each other is refused, changes nothing, and the circle that's shown is real. No other tie within a trade is refused for a circle.
 5. The days shown without a sink or a shower are exactly those on which no room has a working one.
-6. A suggested tie saves a visit, and never adds to the family's days without a sink or without a shower.
+6. A suggested tie saves a visit. Neither it nor combining ever adds to the family's days without a sink or without a shower.
 7. My plan is never lost or overwritten without my being told.
 
 ## Other rules

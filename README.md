@@ -27,20 +27,38 @@ Name a file that doesn't exist to start a new plan. Changes are saved as you mak
 NOTES.md has the finer rules.
 
 ## What's proved
-For every plan that the program accepts:
+**Dates,** for every plan that the program accepts:
 - Every job has dates, from the start date on, and begins only after the job before it in its room has finished and had all of its drying days.
-- A job's work begins and ends on a weekday, and takes exactly its number of weekdays.
-- No trade has two jobs on one day.
-- The days that are worked out to have no sink, or no shower, are exactly those on which no room has a working one. Putting them on the screen is only tested.
+- A job's work begins and ends on a weekday, and takes exactly its number of weekdays. No trade has two jobs on one day.
+- A visit starts on the very first weekday on which all its rooms are ready and its trade isn't at another visit. So drying goes on over weekends. Which of two ready visits gets the trade is only tested.
+- The "done" date is the last day of any work or drying.
+
+**Visits:**
+- Each job is in exactly one visit, which has just the jobs that are tied to it, all of one trade. The visits are in order of date.
+- A visit is unbroken: nothing but a weekend comes between its jobs. The order of its rooms is only tested.
+- Making a tie joins those two visits, and changes no other tie and no job. Untying and the other edits are only tested.
+
+**Refusals:**
+- Dating a plan always ends, without a crash, in dates or in a refusal.
+- A plan with a circle is always refused, and a circle that's reported is real.
+- Any other plan is accepted, unless it ties two trades together, or its jobs would reach the end of 9999 if laid end to end, each with a weekend for every week of work that it begins. What happens to a plan that long is only tested.
 - A change that's refused leaves the plan and its dates as they were.
 
-## What's only tested
-These are compared with slow, plain models on generated plans:
-- A plan is refused for a circle only if it has one, and always then, and the circle that's reported is real.
-- Tied jobs make one unbroken visit, which starts as soon as its rooms and its trade are free. So drying does go on over weekends.
-- The suggestions are exactly the ties that save a visit and add no day without.
-- Combining keeps your ties and adds no day without. For up to seven jobs it does as well as trying every set of ties. For more, it's a search that may miss the best.
+**The sink and the shower:**
+- The days that are worked out to have no sink, or no shower, are exactly those on which no room has a working one, and they're counted exactly.
+- Every suggestion saves a visit, and adds no day without a sink and none without a shower. The search for them misses no such tie that would be accepted, and none is left over from an earlier plan. Their order and their finishing dates are only tested.
+- Combining changes nothing but ties, keeps yours, adds no day without either, and leaves nothing to suggest. How few visits it reaches is only tested.
 
-The screens, the booking lists, undo and saving are tested too, including a full disk, a power cut and two copies that edit one file.
+Apart from dating a plan, these are about the answers that the program gives. That it doesn't crash or hang on the way is only tested. The proofs also stop short of anything that's drawn, printed or saved.
+
+## What's only tested
+These are compared with slow, plain models, on generated plans of up to eight rooms and five trades:
+- The booking lists, every cell of the calendar, and the stretches without, in the calendar and at the foot of the screen.
+- Every line of a drawn circle, including circles through all eight rooms.
+- What a tie, untying, a suggestion or combining is said to cost.
+- The three orders above: of visits that want one trade, of the rooms in a visit, and of the suggestions.
+- For up to seven jobs, combining does as well as trying every set of ties. For more, it's a search that may miss the best.
+
+The lanes, the forms, undo and saving are tested too, including a full disk, a power cut and two copies that edit one file.
 
 At 200 jobs, the suggestions take about half a second and combining a second and a half. At 500, the suggestions take some 17 seconds, and the screen waits for them.
