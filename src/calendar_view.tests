@@ -146,7 +146,9 @@ test "every cell of the chart agrees with the dates, in any week" (drawn: DrawnP
   first_monday = start.day_number() - start.weekday() + 1
   scrolled = Int(weeks) % ((by_hand.done_day(schedule) - first_monday) / 7 + 1)
 
-  shown = Screen.new(schedule.plan, (80, 70)).press("2" + right.repeat(scrolled))
+  // Each job may add two stretches to the list below, and a shorter screen would have a scroll bar.
+  shown =
+    Screen.new(schedule.plan, (80, 40 + 2 * small.jobs.size)).press("2" + right.repeat(scrolled))
   rows = shown.cut_text("A number is a visit").0.lines()[1..].map(line => Text(line.trim_end()))
   expect rows.filter(row => not row.is_empty() and not row.starts_with("─"))
     == expected_chart(schedule, first_monday + 7 * scrolled)
