@@ -24,6 +24,20 @@ test "it staggers two bathrooms, though doing both at once would take fewer visi
   expect Hardship.of(combined).shower == 0
 }
 
+test "seven rooms that each take six steps of one ten-step routine need just ten visits" {
+  lanes = """
+    plumber joiner plasterer joiner painter electrician
+    plumber joiner joiner tiler plumber electrician
+    joiner joiner plumber painter electrician floorer
+    plumber joiner plumber painter electrician floorer
+    joiner electrician plasterer joiner painter electrician
+    plumber joiner plasterer joiner plumber electrician
+    plumber joiner joiner plumber painter floorer
+    """
+  plan = plan_of(lanes.lines().map(lane => lane.words().map(trade => job(trade))))
+  expect combine(Schedule.of(plan)).visits.size == 10
+}
+
 test "a plan with no jobs is left alone" {
   expect combine(Schedule.of(plan_of([[]]))).plan == plan_of([[]])
 }
