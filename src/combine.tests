@@ -1,5 +1,5 @@
 import ./plans { Job, Plan }
-import ./samples { DrawnPlan, job, plan_of }
+import ./samples { DrawnPlan, Pick, job, plan_of }
 
 fn trades_in_order(schedule: Schedule) -> Text {
   schedule.visits.map(visit => visit.trade).join(" ")
@@ -104,4 +104,27 @@ test "for a small house it does as well as trying every set of ties" (drawn: Dra
   after = combine(before)
   var plan = copy before.plan
   expect best_possible(edit plan, 0, Hardship.of(before)) == score(after)
+}
+
+// `rooms` has a bit for each of the other rooms that needs this job too.
+data RoutineJob { trade: u8, work: Pick, drying: Pick, rooms: u8 }
+
+// The larger the house, the narrower its search, so this gives a small house the narrowest.
+test "rooms that need only some of another room's jobs cost no further call-out" (
+  drawn: List<RoutineJob>,
+  position: u8,
+) {
+  var routine = List<Job>(), lanes = List.filled(8, List<Job>())
+  for step in drawn.first_items(10) {
+    work = job("trade {step.trade % 5}", 1 + step.work, step.drying)
+    routine.push(work)
+    for room, edit lane in lanes {
+      if (Int(step.rooms) >> room) % 2 == 1 { lane.push(work) }
+    }
+  }
+
+  if routine.is_empty() { return }
+  lanes.insert(position % 9, routine)
+  alone = combine(Schedule.of(plan_of([routine])))
+  expect best_found(Schedule.of(plan_of(lanes)), 1).visits.size == alone.visits.size
 }
