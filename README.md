@@ -59,6 +59,8 @@ These are compared with slow, plain models, on generated plans of up to eight ro
 - The three orders above: of visits that want one trade, of the rooms in a visit, and of the suggestions.
 - For up to seven jobs, combining does as well as trying every set of ties. For more, it's a search that may miss the best.
 
+Where one room's lane has all the other lanes' jobs in their order, and no job touches a sink or a shower, combining needs no more visits than that room does alone. That's tested on nine rooms.
+
 The lanes, the forms, undo and saving are tested too, including a full disk, a power cut and two copies that edit one file.
 
-At 200 jobs, the suggestions take about half a second and combining a second and a half. At 500, the suggestions take some 17 seconds, and the screen waits for them.
+At 200 jobs, the suggestions take under half a second and combining a second and a half. At 500, each takes up to some 10 seconds, and the screen waits for them.

@@ -2,8 +2,12 @@
 //
 // There are too many sets to try, so this is a beam search. It takes the visits in order of date,
 // and leaves each alone or ties it to an earlier one, keeping only the best plans so far.
+//
+// That's short-sighted, since a tie that saves a visit now may rule out several later. So it's run
+// again with just the ties that `rounds` has found to go well together.
 import ./outages { Hardship }
 import ./plans { Place }
+import ./rounds
 import ./schedules { Schedule }
 import ./suggestions { suggest, with_tie }
 
@@ -74,15 +78,26 @@ fn best_found(schedule: Schedule, width: Size) -> Schedule {
   claim result.plan.only_adds_ties_to(schedule.plan)
   claim outages.adds_no_day_without(schedule, result)
 
-  found = Guide.all.flat_map(guide => search(schedule, guide, width))
+  one_group = List.filled(schedule.visits.size, Size(0))
+  by_round = rounds.find(schedule, width)
+  var found = List<Candidate>()
+  for guide in Guide.all {
+    invariant every candidate in found { candidate.comes_from(schedule) }
+
+    found += search(schedule, one_group, guide, width)
+    found += search(schedule, by_round, guide, width)
+  }
+
   prove every candidate in found { candidate.comes_from(schedule) }
   prove any candidate in found { not candidate.rank.is_harder }
   (found.min_by(candidate => candidate.rank) else panic("a search keeps a plan")).schedule
 }
 
+// `groups` has a number for each visit, and only those that have the same one are tied.
+//
 // A plan that's harder on the family stays in the beam if there's room, since a later tie may mend
 // it. It can't win, because the best plan so far can always be left as it is.
-fn search(schedule: Schedule, guide: Guide, width: Size) -> List<Candidate> {
+fn search(schedule: Schedule, groups: [Size], guide: Guide, width: Size) -> List<Candidate> {
   proved require width > 0
   claim every candidate in result { candidate.comes_from(schedule) }
   claim result.size > 0 and not result[0].rank.is_harder
@@ -95,9 +110,12 @@ fn search(schedule: Schedule, guide: Guide, width: Size) -> List<Candidate> {
     // Both guides sort harder plans last, so one that's no harder always survives the cut.
     invariant beam.size > 0 and not beam[0].rank.is_harder
 
-    earlier = schedule.visits[..index].filter_map(before => {
-      if before.trade == visit.trade { some(before.places[0]) } else { none }
-    })
+    var earlier = List<Place>()
+    for other, before in schedule.visits[..index] {
+      if before.trade == visit.trade and groups[other] == groups[index] {
+        earlier.push(before.places[0])
+      }
+    }
 
     var tied = List<Candidate>()
     for candidate in beam {
