@@ -41,6 +41,19 @@ test "it can be drawn at either end of the calendar" {
   expect Screen.new(plan).press("2{right}").contains("tiler")
 }
 
+// The words in the tiler's row, in the last week of this many visits on consecutive weekdays.
+fn last_week_of(visits: Size) -> List<Text> {
+  var screen = Screen.new(plan_of([List.filled(visits, job("tiler"))]))
+  screen.app.scroll_weeks(visits)
+  shown = screen.press("2")
+  row = shown.lines().first_where(line => line.starts_with("tiler")) else panic("it has a row")
+  row.words().filter(word => word != "tiler" and word != "·").map(word => Text(word))
+}
+
+test "visit numbers of three digits don't run together" {
+  expect last_week_of(103) == ["101", "102", "103"]
+}
+
 // The rows above the foot of the screen that each give one stretch without.
 fn listed_stretches(shown: Str) -> List<Text> {
   below = shown.cut_text("X is a day without.").1 else panic("the key to the chart isn't shown")
