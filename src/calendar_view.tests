@@ -54,6 +54,12 @@ test "visit numbers of three digits don't run together" {
   expect last_week_of(103) == ["101", "102", "103"]
 }
 
+test "a visit's number can be read in full, however many digits it has" {
+  visits = Int(10).pow(each(1, 2, 3)) + each(-1, 0, 1)
+  first = visits - (visits - 1) % 5
+  expect last_week_of(visits) == List.filled_by(visits - first + 1, day => "{first + day}")
+}
+
 // The rows above the foot of the screen that each give one stretch without.
 fn listed_stretches(shown: Str) -> List<Text> {
   below = shown.cut_text("X is a day without.").1 else panic("the key to the chart isn't shown")
