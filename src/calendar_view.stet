@@ -10,11 +10,16 @@ import ./schedules { Schedule }
 import ./styles
 
 const label_width = 14
-const cell_width = 3
+
+// `fill` takes up the rest of the day's column.
+data Cell { text: Text, style: Style, fill: u8 = ' ' }
+
+// There's room for a day of the month or the highest visit number, and a space.
+fn cell_width(schedule: Schedule) -> Size { max(2, "{schedule.visits.size}".size) + 1 }
 
 pub fn show(edit app: App) {
   ui.with_size((columns, _) => {
-    weeks = max(1, (columns - label_width) / (7 * cell_width))
+    weeks = max(1, (columns - label_width) / (7 * cell_width(app.schedule)))
     monday = days.monday_of(app.schedule.plan.start.day_number()) + 7 * app.first_week
     chart(
       app.schedule,
@@ -27,17 +32,18 @@ pub fn show(edit app: App) {
 }
 
 fn chart(schedule: Schedule, shown: [Day]) {
+  width = cell_width(schedule)
   ui.row(() => {
     ui.label("", width: :fixed(label_width))
     for week in shown.chunks_by(day => days.monday_of(day)) {
-      ui.label(days.long_text(week[0]), style: styles.strong, width: :fixed(week.size * cell_width))
+      ui.label(days.long_text(week[0]), style: styles.strong, width: :fixed(week.size * width))
     }
   })
 
-  chart_row("", styles.plain, shown.map(day => date_cell(day)))
+  chart_row("", styles.plain, width, shown.map(day => date_cell(day)))
   for facility in Facility.all {
     gaps = outages.gaps(schedule, facility)
-    chart_row("No {facility.name}", styles.strong, shown.map(day => outage_cell(gaps, day)))
+    chart_row("No {facility.name}", styles.strong, width, shown.map(day => outage_cell(gaps, day)))
   }
 
   ui.separator()
@@ -51,14 +57,16 @@ fn chart(schedule: Schedule, shown: [Day]) {
 
 fn work_rows(schedule: Schedule, shown: [Day]) {
   trades = schedule.plan.trades()
+  width = cell_width(schedule)
   for index, room in schedule.plan.rooms {
-    chart_row(room.name, styles.plain, shown.map(day => room_cell(schedule, trades, index, day)))
+    cells = shown.map(day => room_cell(schedule, trades, index, day))
+    chart_row(room.name, styles.plain, width, cells)
   }
 
   ui.label("")
   for trade in trades {
     cells = shown.map(day => trade_cell(schedule, trades, trade, day))
-    chart_row(trade, styles.for_trade(trades, trade), cells)
+    chart_row(trade, styles.for_trade(trades, trade), width, cells)
   }
 }
 
@@ -71,38 +79,36 @@ fn gap_lines(schedule: Schedule) {
   }
 }
 
-fn chart_row(title: Str, style: Style, take cells: List<Run>) {
+fn chart_row(title: Str, style: Style, width: Size, cells: [Cell]) {
+  runs = cells.map(cell => Run { text: cell.text.pad_end(width, cell.fill), style: cell.style })
   ui.row(gap: 1, () => {
     ui.label(title, style: style, width: :fixed(label_width - 1))
-    ui.styled_text(cells, wraps: false)
+    ui.styled_text(runs, wraps: false)
   })
 }
 
-fn cell(text: Str, style: Style) -> Run { Run { text: text.pad_end(cell_width), style } }
-
-fn date_cell(day: Day) -> Run {
-  cell("{time.Date.from_day_number(day).day}", Style { dim: days.is_weekend(day) })
+fn date_cell(day: Day) -> Cell {
+  Cell { text: "{time.Date.from_day_number(day).day}", style: Style { dim: days.is_weekend(day) } }
 }
 
-fn idle_cell(day: Day) -> Run {
-  cell(if days.is_weekend(day) { "" } else { "·" }, styles.muted)
+fn idle_cell(day: Day) -> Cell {
+  Cell { text: if days.is_weekend(day) { "" } else { "·" }, style: styles.muted }
 }
 
-fn outage_cell(gaps: [Span], day: Day) -> Run {
+fn outage_cell(gaps: [Span], day: Day) -> Cell {
   if gaps.any(gap => gap.has(day)) {
-    cell("X", Style { ..styles.bad, reverse: true })
+    Cell { text: "X", style: Style { ..styles.bad, reverse: true } }
   } else {
     idle_cell(day)
   }
 }
 
-fn visit_cell(schedule: Schedule, trades: [Text], index: Size) -> Run {
-  number = "{index + 1}"
+fn visit_cell(schedule: Schedule, trades: [Text], index: Size) -> Cell {
   style = styles.for_trade(trades, schedule.visits[index].trade)
-  cell(if number.size <= cell_width { number } else { "#" }, Style { ..style, reverse: true })
+  Cell { text: "{index + 1}", style: Style { ..style, reverse: true } }
 }
 
-fn room_cell(schedule: Schedule, trades: [Text], room: Size, day: Day) -> Run {
+fn room_cell(schedule: Schedule, trades: [Text], room: Size, day: Day) -> Cell {
   for step, span in schedule.dates[room] {
     place = Place { room, step }
     if span.has(day) and not days.is_weekend(day) {
@@ -110,14 +116,15 @@ fn room_cell(schedule: Schedule, trades: [Text], room: Size, day: Day) -> Run {
     }
 
     if span.last < day <= schedule.finish_day(place) {
-      return cell("~~~", styles.for_trade(trades, schedule.plan.job(place).trade))
+      style = styles.for_trade(trades, schedule.plan.job(place).trade)
+      return Cell { text: "", style, fill: '~' }
     }
   }
 
   idle_cell(day)
 }
 
-fn trade_cell(schedule: Schedule, trades: [Text], trade: Str, day: Day) -> Run {
+fn trade_cell(schedule: Schedule, trades: [Text], trade: Str, day: Day) -> Cell {
   if days.is_weekend(day) { return idle_cell(day) }
   index = schedule.visits.find_where(visit => visit.trade == trade and visit.span.has(day))
     else return idle_cell(day)
