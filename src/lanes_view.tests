@@ -14,6 +14,11 @@ test "a card has its visit, trade, length, effects, date and drying time" {
   ]
 }
 
+test "on 80 columns, a card shows that its job removes both the sink and the shower" {
+  strip_out = Job { ..job("plumber"), sink: :removes, shower: :removes }
+  expect Screen.new(plan_of([[strip_out], [], []])).press("").contains(" 1d -sink -shower")
+}
+
 test "the cursor stops at the edges, and at the end of a shorter lane" {
   var screen = Screen.new(plan_of([[job("a"), job("b"), job("c")], [job("d"), job("e")], []]))
   _ = screen.press(up + left + down.repeat(5))
