@@ -1,3 +1,4 @@
+import ./plans { Effect }
 import ./samples { at, job, plan_of }
 import ./screens { Screen, down, left, right, up }
 
@@ -17,6 +18,24 @@ test "a card has its visit, trade, length, effects, date and drying time" {
 test "on 80 columns, a card shows that its job removes both the sink and the shower" {
   strip_out = Job { ..job("plumber"), sink: :removes, shower: :removes }
   expect Screen.new(plan_of([[strip_out], [], []])).press("").contains(" 1d -sink -shower")
+}
+
+test "every card has its days of work and its marks, whatever its trade and the screen's width" (
+  sink: Effect,
+  shower: Effect,
+  letters: u8,
+  extra_days: u8,
+  spare_columns: u8,
+) {
+  work = Job { ..job("x".repeat(1 + letters % 40), 1 + Int(extra_days)), sink, shower }
+  var expected = " {work.work_days}d"
+  for (effect, name) in [(sink, "sink"), (shower, "shower")] {
+    if effect is not :leaves { expected += " {["", "-", "+", "±"][Int(effect)]}{name}" }
+  }
+
+  columns = 26 + Int(spare_columns) % 100
+  row = Text(Screen.new(plan_of(List.filled(4, [work])), (columns, 24)).press("").lines()[3])
+  expect row.count(expected) == row.count("│") / 2 and row.count(expected) > 0
 }
 
 test "the cursor stops at the edges, and at the end of a shorter lane" {
