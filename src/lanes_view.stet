@@ -1,4 +1,5 @@
 // The board: a lane for each room, with a card for each job.
+import unicode
 import extra/term_ui as ui
 import extra/tui { Run, Style }
 import ./app { App }
@@ -123,11 +124,13 @@ fn card(app: App, trades: [Text], place: Place) {
     })
   })
 
-  details: List<Run> = [
-    Run { text: " {job.trade}", style: trade_style },
-    Run { text: " {job.work_days}d{effects_text(job)}" },
-  ]
-  ui.styled_text(details, wraps: false)
+  // In a narrow lane it's the trade that's cut short.
+  ui.with_size(height: :fit, (columns, _) => {
+    work = " {job.work_days}d{effects_text(job)}"
+    trade = unicode.truncate(" {job.trade}", columns - unicode.display_width(work))
+    ui.styled_text([Run { text: trade, style: trade_style }, Run { text: work }], wraps: false)
+  })
+
   ui.label(
     " {days.short_text(app.schedule.span(place).first)}{drying_text(job)}",
     style: styles.muted,
