@@ -1,6 +1,6 @@
 import ./samples { DrawnPlan, DrawnRing, at, job, plan_of, refusal_of }
 import ./schedules { Schedule }
-import ./screens { Screen, page_down }
+import ./screens { Screen, down, page_down }
 
 fn explained(plan: Plan) -> Text {
   _ = Schedule.of(plan) catch refusal {
@@ -103,12 +103,26 @@ test "a tie that closes a circle through every room is refused on screen, and dr
   expect drawing.lines.all(line => shown.contains(line)) and screen.plan() == plan
 }
 
+// The screen just after the two ends of a lane of this many jobs have been tied.
+fn refused_lane(jobs: Size, size: (Int, Int)) -> Screen {
+  ends = [0, jobs - 1]
+  lane = List.filled_by(jobs, step => job(if ends.has(step) { "tiler" } else { "t{step}" }))
+  var screen = Screen.new(plan_of([lane]), size)
+  _ = screen.choose_tie(at(0, 0), at(0, jobs - 1))
+  _ = screen.press("\r")
+  screen
+}
+
 test "a circle that's taller than the screen can be read to its end" {
-  lane = List.filled_by(30, step => job(if step == 0 or step == 29 { "tiler" } else { "t{step}" }))
-  var screen = Screen.new(plan_of([lane]))
-  _ = screen.choose_tie(at(0, 0), at(0, 29))
-  (top, bottom) = (screen.press("\r"), screen.press(page_down))
+  var screen = refused_lane(30, (80, 24))
+  (top, bottom) = (screen.press(""), screen.press(page_down))
   drawing = screen.app.refusal else panic("it wasn't refused")
   expect drawing.lines.size == 31 and bottom.contains("Press Enter to go back.")
   expect drawing.lines.all(line => top.contains(line) or bottom.contains(line))
+}
+
+test "a tall circle says how to go back, and the arrows scroll it" {
+  var screen = refused_lane(30, (80, 24))
+  expect screen.press("").contains("Press Enter to go back.")
+  expect screen.press(down.repeat(30)).contains("the first job again")
 }
