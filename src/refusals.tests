@@ -1,6 +1,6 @@
 import ./samples { DrawnPlan, DrawnRing, at, job, plan_of, refusal_of }
 import ./schedules { Schedule }
-import ./screens { Screen, down, page_down }
+import ./screens { Screen, down, escape, page_down }
 
 fn explained(plan: Plan) -> Text {
   _ = Schedule.of(plan) catch refusal {
@@ -125,4 +125,19 @@ test "a tall circle says how to go back, and the arrows scroll it" {
   var screen = refused_lane(30, (80, 24))
   expect screen.press("").contains("Press Enter to go back.")
   expect screen.press(down.repeat(30)).contains("the first job again")
+}
+
+test "on any screen, every line of a circle can be reached, with the way out in sight" (
+  extra_jobs: u8,
+  extra_rows: u8,
+) {
+  var screen = refused_lane(3 + Int(extra_jobs) % 40, (80, 10 + Int(extra_rows) % 30))
+  var unseen = copy (screen.app.refusal else panic("it wasn't refused")).lines
+  for step in 0..unseen.size {
+    shown = screen.press(if step == 0 { "" } else { down })
+    expect shown.contains("Press Enter to go back.")
+    unseen.retain(line => not shown.contains(line))
+  }
+
+  expect unseen.is_empty() and not screen.press(each("\r", escape)).contains("Refused")
 }
