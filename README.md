@@ -17,7 +17,7 @@ Name a file that doesn't exist to start a new plan. Changes are saved as you mak
 | `r` `R` `X` | Add, edit or remove a room |
 | `a` `e` `x` | Add, edit or remove a job |
 | `K` `J` | Move the job up or down its lane |
-| `t`, move, Enter | Tie the job to another. A tie that would make a circle is refused, and the circle is shown. Page Down scrolls a long one |
+| `t`, move, Enter | Tie the job to another. A tie that would make a circle is refused, and the circle is shown. The arrows scroll a long one |
 | `T` | Untie the job |
 | `c` | Combine the plan into as few visits as it can, adding no day without a sink or a shower |
 | `d` `u` `?` | Change the start date, undo, list the keys |

@@ -89,7 +89,10 @@ fn room_fields(edit form: RoomForm) -> Bool {
 fn refusal_dialog(edit app: App) {
   refusal = copy (app.refusal else return)
   ui.dialog("refusal", "Refused: {refusal.title}", width: :percent(94), () => {
-    for line in refusal.lines { ui.text(line) }
+    ui.scroll("reason", height: :fit, () => {
+      for line in refusal.lines { ui.text(line) }
+    })
+
     ui.label("")
     ui.label("Nothing has changed. Press Enter to go back.", style: styles.muted)
     if ui.is_pressed(:enter) or ui.is_pressed(:escape) { app.dismiss_refusal() }
