@@ -46,8 +46,9 @@ pub type App {
   // A line that's shown until the next key.
   pub notice: Text = "",
 }
-  // No suggestion is left over from an earlier plan.
+  // No suggestion is left over from an earlier plan, and their tab lacks none.
   claim every tie in @suggestions { tie.is_good_for(@schedule) }
+  claim if @tab is :suggestions { suggestions.misses_no_tie(@schedule, @suggestions) }
   // Whatever is refused leaves the plan and its dates as they were.
   claim every method { @refusal == old @refusal or @schedule == old @schedule }
 
@@ -110,23 +111,23 @@ fn App.advance(edit self, take schedule: Schedule, cursor: Place) {
 
 fn App.restore(edit self, take version: Version) {
   @schedule = version.schedule
-  @suggestions = Frozen.of([])
+  @suggestions = suggestions_on(@tab, @schedule)
+  @selected_suggestion = 0
   @cursor = version.cursor
   @tying = none
   @move_cursor(0, 0)
   @scroll_weeks(0)
-  @refresh_suggestions()
 }
 
-fn App.refresh_suggestions(edit self) {
-  @suggestions = Frozen.of(if @tab is :suggestions { suggestions.suggest(@schedule) } else { [] })
-  @selected_suggestion = 0
+fn suggestions_on(tab: Tab, schedule: Schedule) -> Frozen<List<Suggestion>> {
+  Frozen.of(if tab is :suggestions { suggestions.suggest(schedule) } else { [] })
 }
 
 pub fn App.open_tab(edit self, tab: Tab) {
   @tab = tab
+  @suggestions = suggestions_on(tab, @schedule)
+  @selected_suggestion = 0
   @tying = none
-  @refresh_suggestions()
 }
 
 pub fn App.undo(edit self) {
@@ -269,14 +270,17 @@ pub fn App.accept_suggestion(edit self) {
 pub fn App.combine(edit self) {
   claim outages.adds_no_day_without(old @schedule, @schedule)
   claim @schedule.plan.only_adds_ties_to(old @schedule.plan)
+  claim suggestions.has_no_harmless_tie(@schedule)
 
   combined = combine.combine(@schedule)
   (before, after) = (@schedule.visits.size, combined.visits.size)
-  if after == before {
-    return @notice.add("No further tie was found that keeps the house as livable.")
+  @notice = if after == before {
+    "No further tie was found that keeps the house as livable."
+  } else {
+    "Combined {before} visits into {after}: {consequences.compare(@schedule, combined)}."
   }
 
-  @adopt_ties(combined, "Combined {before} visits into {after}")
+  @advance(combined, @cursor)
 }
 
 fn App.adopt_ties(edit self, take schedule: Schedule, action: Str) {

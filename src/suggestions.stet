@@ -58,19 +58,19 @@ spec fn is_missed(schedule: Schedule, found: [Suggestion], first: Int, second: I
     and not found.any(tie => tie.one == one and tie.other == other)
 }
 
-pub spec fn has_no_harmless_tie(schedule: Schedule) -> Bool {
+pub spec fn misses_no_tie(schedule: Schedule, found: [Suggestion]) -> Bool {
   every i: Size {
-    every j: Size { not is_missed(schedule, [], i, j) }
+    every j: Size { not is_missed(schedule, found, i, j) }
   }
 }
+
+pub spec fn has_no_harmless_tie(schedule: Schedule) -> Bool { misses_no_tie(schedule, []) }
 
 // Returns every such tie. Those that leave the fewest days without come first, and then those that
 // finish soonest.
 pub fn suggest(schedule: Schedule) -> List<Suggestion> {
   claim every tie in result { tie.is_good_for(schedule) }
-  claim every i: Size {
-    every j: Size { not is_missed(schedule, result, i, j) }
-  }
+  claim misses_no_tie(schedule, result)
 
   limit = Hardship.of(schedule)
   var found = List<Suggestion>()
