@@ -80,6 +80,7 @@ pub fn App.scroll_weeks(edit self, weeks: Int) {
 // Returns false if the plan is refused.
 fn App.adopt(edit self, plan: Plan, cursor: Place) -> Bool {
   claim if result { @schedule.plan == plan } else { @schedule == old @schedule }
+  claim result or schedules.has_fault(plan)
 
   schedule = @date_or_refuse(plan) else return false
   @advance(schedule, cursor)
@@ -89,6 +90,7 @@ fn App.adopt(edit self, plan: Plan, cursor: Place) -> Bool {
 fn App.date_or_refuse(edit self, plan: Plan) -> Schedule? {
   claim @schedule == old @schedule
   claim if result is some(schedule) { schedule.plan == plan } else { @refusal is not none }
+  claim result is not none or schedules.has_fault(plan)
 
   Schedule.of(plan) catch refusal {
     @refusal = refusals.explain(plan, refusal)
@@ -234,10 +236,12 @@ pub fn App.tie_preview(self) -> Text {
 }
 
 pub fn App.finish_tie(edit self) {
-  // Just the chosen tie is made, or else the owner is told why not.
+  // Just the chosen tie is made, unless there's a fault in it, and then the owner is told.
   claim if (old self).chosen_pair() is some((first, second)) {
     @schedule.plan.joins(old @schedule.plan, first, second)
-      or (@refusal is not none and @schedule == old @schedule)
+      or (@refusal is not none and @schedule == old @schedule and any tied: Plan {
+        tied.joins(old @schedule.plan, first, second) and schedules.has_fault(tied)
+      })
   }
 
   (one, other) = @chosen_pair() else return

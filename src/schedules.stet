@@ -31,6 +31,13 @@ pub type Schedule {
 
 pub type Refusal = circle(Circle) | mixed_trades(MixedTrades) | past_calendar
 
+// It has a circle, ties two trades together, or might outlast the calendar.
+pub spec fn has_fault(plan: Plan) -> Bool {
+  (any circle: Circle { circle.is_real(plan) })
+    or (any mixed: MixedTrades { mixed.is_real(plan) })
+    or not diary.fits_end_to_end(plan)
+}
+
 // Books the visit that can start soonest, again and again. The room further left wins a draw.
 pub fn Schedule.of(take plan: Plan) -> Schedule fails Refusal {
   claim if succeeds { result.plan == old plan }
