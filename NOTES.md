@@ -5,6 +5,7 @@
 - **Is a replacement "finished" before it has dried?** Taken as no, since a shower with wet sealant can't be used. Its drying days count as days without it.
 - **May two jobs in one room be tied?** The spec only speaks of different rooms. It's allowed where one directly follows the other with no drying between, since that saves a call-out too.
 - **Which comes first, fewer visits or a livable house?** Combining pays for extra visits if that keeps a sink or a shower working throughout. Where it finds no such way, as in a house with one shower, it goes for the fewest visits that add no day without. The owner may still make a tie that adds some by hand, and is told what it costs.
+- **How large can a plan be?** Taken as one house, of up to some 200 jobs. Larger ones work, but the screen waits for the suggestions and for combining. Working those out in the background would keep it responsive.
 
 ## Rules that must always hold
 1. No job starts until the one before it in its room is finished and dry.

@@ -29,7 +29,7 @@ NOTES.md has the finer rules.
 ## What's proved
 **Dates,** for every plan that the program accepts:
 - Every job has dates, from the start date on, and begins only after the job before it in its room has finished and had all of its drying days.
-- A job's work begins and ends on a weekday, and takes exactly its number of weekdays. No trade has two jobs on one day.
+- A job's work begins and ends on a weekday, and takes exactly its number of weekdays. No trade has two jobs on one day. Taking two spellings as one trade is only tested.
 - A visit starts on the very first weekday on which all its rooms are ready and its trade isn't at another visit. So drying goes on over weekends. Which of two ready visits gets the trade is only tested.
 - The "done" date is the last day of any work or drying.
 
@@ -45,11 +45,11 @@ NOTES.md has the finer rules.
 - A change that's refused leaves the plan and its dates as they were.
 
 **The sink and the shower:**
-- The days that are worked out to have no sink, or no shower, are exactly those on which no room has a working one, and they're counted exactly.
-- Every suggestion saves a visit, and adds no day without a sink and none without a shower. The search for them misses no such tie that would be accepted, and none is left over from an earlier plan. Their order and their finishing dates are only tested.
+- The days that are worked out to have no sink, or no shower, are exactly those on which no room has a working one, and they're counted exactly. Reading which of the two a room starts with, and what a job does to each, is only tested.
+- Every suggestion saves a visit, and adds no day without a sink and none without a shower. The list of them misses no such tie that would be accepted, and none is left over from an earlier plan. Their order and their finishing dates are only tested.
 - Combining changes nothing but ties, keeps yours, adds no day without either, and leaves nothing to suggest. How few visits it reaches is only tested.
 
-Apart from dating a plan, these are about the answers that the program gives. That it doesn't crash or hang on the way is only tested. The proofs also stop short of anything that's drawn, printed or saved.
+"Adds no day" is about the number of days, which may move. Apart from dating a plan, these are about the answers that the program gives. That it doesn't crash or hang on the way is only tested. The proofs also stop short of anything that's drawn, printed or saved.
 
 ## What's only tested
 These are compared with slow, plain models, on generated plans of up to eight rooms and five trades:
