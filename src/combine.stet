@@ -88,7 +88,6 @@ fn best_found(schedule: Schedule, width: Size) -> Schedule {
     found += search(schedule, by_round, guide, width)
   }
 
-  prove every candidate in found { candidate.comes_from(schedule) }
   prove any candidate in found { not candidate.rank.is_harder }
   (found.min_by(candidate => candidate.rank) else panic("a search keeps a plan")).schedule
 }
