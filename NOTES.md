@@ -1,11 +1,7 @@
 # Notes
 
 ## Open questions about the spec
-- **Does "no working sink or shower" mean neither, or either?** Taken as either. The days with no sink anywhere in the house and the days with no shower are shown separately.
-- **Is a replacement "finished" before it has dried?** Taken as no, since a shower with wet sealant can't be used. Its drying days count as days without it.
-- **May two jobs in one room be tied?** The spec only speaks of different rooms. It's allowed where one directly follows the other with no drying between, since that saves a call-out too.
-- **Which comes first, fewer visits or a livable house?** Combining pays for extra visits if that keeps a sink or a shower working throughout. Where it finds no such way, as in a house with one shower, it goes for the fewest visits that add no day without. The owner may still make a tie that adds some by hand, and is told what it costs.
-- **How large can a plan be?** Taken as one house, of up to some 200 jobs. Larger ones work, but the screen waits for the suggestions and for combining. Working those out in the background would keep it responsive.
+None.
 
 ## Rules that must always hold
 1. No job starts until the one before it in its room is finished and dry.
@@ -15,19 +11,32 @@
 5. The days shown without a sink or a shower are exactly those on which no room has a working one.
 6. A suggested tie saves a visit. Neither it nor combining ever adds to the family's days without a sink or without a shower.
 7. My plan is never lost or overwritten without my being told.
+8. No job in a booked visit ever changes its dates or loses its booking, unless I rebook it, release it, undo, or agree to a list that names it.
+9. Rules 1 and 3 hold whatever is booked.
 
 ## Other rules
 - Work and drying are in whole days. There are no public holidays, and dates end with the year 9999.
-- A trade is one person or crew, so a visit lasts as long as its jobs added together. "Plumber" and "plumber" are one trade.
+- A trade is one person or crew, so a visit lasts as long as its jobs added together. "Plumber" and "plumber" are one trade, but "Straßenbauer" and "STRASSENBAUER" are two.
 - A visit starts only when every room in it is ready. Each job's drying starts the day after that job ends, even if the visit goes on.
-- The visit that can start soonest gets its trade first. In a draw, the one with a room further left does.
+- A booked visit starts on exactly its date, and no other visit gets its trade on its days. An unbooked one starts on the first weekday on which its rooms are ready and its trade is free for the whole of it, so it's never split around a booked one.
+- Otherwise the visit that can start soonest gets its trade first. In a draw, the one with a room further left does. That order is never changed to rescue a booking.
 - Within a visit, rooms that get a sink or a shower back come first, and rooms that lose one come last.
 - Visits that aren't tied count as separate call-outs, even on consecutive days.
+- Two jobs in one room may be tied where one directly follows the other with no drying between.
 - Tying two jobs joins their whole visits. Untying takes out just the one job, and so does changing its trade.
 - Any change that would make a circle is refused as a tie is, such as moving a job. So is a file that has one.
-- A room has at most one sink and one shower. The day of a removal and the last day of its replacement both count as days without. One that's never replaced is out for good.
+- A booking is refused if its date is at a weekend or before the start, if it overlaps another booked visit of its trade, or if its own rooms wouldn't be ready. The visit or job in the way is named. Booking a visit on its present date is always accepted, and moves nothing.
+- A change breaks a booking if it alters which jobs are in that visit, their trade or any of their working dates, or if the visit could no longer start on its date. Such a change waits, and every booking that it would break is listed by booked date. Enter makes it and releases just those, as one step to undo. Esc goes back to the form or the half-chosen tie, as after a refusal.
+- The visits that a change itself alters are released first. Then the earliest booking that can't be kept is (in a draw, the one with a room further left), and the plan is dated again, until the rest can be kept. If that comes to the visit that's being booked, the booking is refused.
+- Suggestions and combining never tie anything to a booked visit, and never break a booking.
+- A file with a booking that can't be kept is refused, naming that visit, and is left untouched. So is one whose tied jobs aren't all booked alike.
+- The top line counts the booked visits, if there are any. To fit, it drops the weekday of the "done" date, and then the word "visits".
+- The days with no sink anywhere in the house and the days with no shower are shown separately.
+- A room has at most one sink and one shower. The day of a removal and every day until its replacement is finished and dry count as days without. One that's never replaced is out for good.
 - The foot of the screen gives each facility up to two rows. Stretches without that don't fit there are counted, and the calendar lists them all below its chart.
 - "Adds no day without" compares the number of days, for the sink and the shower separately. The days themselves may move.
+- Combining pays for extra visits if that keeps a sink or a shower working throughout. Where it finds no such way, it goes for the fewest visits that add no day without. The owner may still make a tie that adds some by hand, and is told what it costs.
+- A plan is one house, of up to some 200 jobs. Larger ones work, but the screen waits for the suggestions and for combining.
 - Suggestions that leave the fewest days without come first, and then those that finish soonest.
 - The "done" date includes the last drying time, so it may be at a weekend.
 - A new plan starts next Monday, going by UTC, and its file isn't made until the first change. Dates never depend on today's.
