@@ -6,7 +6,7 @@ import ./days { Day, Span }
 import ./plans { Job, Place, Plan }
 
 // `dates` has a list for each room, with the days on which its first so many jobs are worked.
-pub type Diary { pub readonly dates: List<List<Span>>, last_booked: Map<Text, Day> }
+pub type Diary { pub readonly dates: List<List<Span>>, last_busy: Map<Text, Day> }
 
 pub data PastCalendar {}
 
@@ -57,17 +57,17 @@ pub spec fn keeps_trades_apart(plan: Plan, dates: [List<Span>]) -> Bool {
 pub spec fn Diary.is_sound(self, plan: Plan) -> Bool {
   keeps_lanes(plan, @dates) and keeps_trades_apart(plan, @dates) and every room in 0..@dates.size {
     every step in 0..@dates[room].size {
-      @last_booked.get(plan.rooms[room].jobs[step].trade) is some(last)
+      @last_busy.get(plan.rooms[room].jobs[step].trade) is some(last)
         and @dates[room][step].last <= last
     }
   }
 }
 
 // The last day on which the trade has work.
-pub spec fn Diary.booked_until(self, trade: Text) -> Day? { @last_booked.get(trade) }
+pub spec fn Diary.busy_until(self, trade: Text) -> Day? { @last_busy.get(trade) }
 
 pub spec fn Diary.is_free_from(self, trade: Text, day: Int) -> Bool {
-  if @booked_until(trade) is some(last) { last < day } else { true }
+  if @busy_until(trade) is some(last) { last < day } else { true }
 }
 
 // The most days that a job can take: its work, a weekend for each week of that, and its drying.
@@ -84,9 +84,9 @@ pub spec fn fits_end_to_end(plan: Plan) -> Bool {
 pub fn Diary.new(plan: Plan) -> Diary {
   claim result.is_sound(plan)
   claim every place: Place { span_in(result.dates, place) is none }
-  claim every trade: Text { result.booked_until(trade) is none }
+  claim every trade: Text { result.busy_until(trade) is none }
 
-  Diary { dates: List.filled(plan.rooms.size, List<Span>()), last_booked: Map() }
+  Diary { dates: List.filled(plan.rooms.size, List<Span>()), last_busy: Map() }
 }
 
 // The position of the first job in that room that has no dates yet.
@@ -107,16 +107,16 @@ pub fn Diary.earliest_start(self, plan: Plan, room: Size) -> Int {
     earliest = @dates[room][step - 1].last + jobs[step - 1].drying_days + 1
   }
 
-  if @last_booked.get(jobs[step].trade) is some(last) { earliest = max(earliest, last + 1) }
+  if @last_busy.get(jobs[step].trade) is some(last) { earliest = max(earliest, last + 1) }
   days.work_day_from(earliest)
 }
 
 // Dates the room's next job as early as it can be done, but not before that day.
-pub fn Diary.book_next(edit self, plan: Plan, room: Size, not_before: Int) -> Span {
+pub fn Diary.date_next(edit self, plan: Plan, room: Size, not_before: Int) -> Span {
   proved require @is_sound(plan) and @has_next_job(plan, room) and not days.is_weekend(not_before)
   claim @is_sound(plan)
 
-  // That job alone gets dates, and its trade alone is booked further.
+  // That job alone gets dates, and its trade alone is busy for longer.
   spec next = Place { room, step: (old self).next_step(room) }
   claim if succeeds {
     plan.has_job(next) and days.is_work(result, plan.job(next).work_days)
@@ -131,11 +131,11 @@ pub fn Diary.book_next(edit self, plan: Plan, room: Size, not_before: Int) -> Sp
 
   claim if succeeds {
     every trade: Text {
-      @booked_until(trade)
+      @busy_until(trade)
         == if trade == plan.job(next).trade {
           some(result.last)
         } else {
-          (old self).booked_until(trade)
+          (old self).busy_until(trade)
         }
     }
   }
@@ -173,7 +173,7 @@ pub fn Diary.book_next(edit self, plan: Plan, room: Size, not_before: Int) -> Sp
   if span.last + job.drying_days > days.last_day { fail PastCalendar {} }
 
   @dates[room].push(span)
-  @last_booked[job.trade] = span.last
+  @last_busy[job.trade] = span.last
   proof horizon_moves_on(plan, old self, self, room)
   span
 }

@@ -1,7 +1,7 @@
 // Why a plan that fits end to end never runs out of calendar.
 part of diary
 
-spec fn time_booked(plan: Plan, dates: [List<Span>], room: Int) -> Int {
+spec fn time_dated(plan: Plan, dates: [List<Span>], room: Int) -> Int {
   claim result >= 0
 
   if not 0 <= room < min(dates.size, plan.rooms.size) { return 0 }
@@ -14,7 +14,7 @@ pub spec fn Diary.horizon(self, plan: Plan) -> Int {
   claim result >= plan.start.day_number()
 
   plan.start.day_number()
-    + range_list(0, plan.rooms.size).sum(room => time_booked(plan, @dates, room))
+    + range_list(0, plan.rooms.size).sum(room => time_dated(plan, @dates, room))
 }
 
 // The work is no slower than that.
@@ -33,16 +33,16 @@ pub spec fn Diary.can_wait_until(self, plan: Plan, first_day: Int) -> Bool {
   }
 }
 
-proof fn next_job_fits(plan: Plan, booked: Diary, room: Size) {
-  require keeps_lanes(plan, booked.dates), room < plan.rooms.size
-  require booked.dates[room].size < plan.rooms[room].jobs.size
+proof fn next_job_fits(plan: Plan, dated: Diary, room: Size) {
+  require keeps_lanes(plan, dated.dates), room < plan.rooms.size
+  require dated.dates[room].size < plan.rooms[room].jobs.size
 
-  spec needed = longest_time(plan.rooms[room].jobs[booked.dates[room].size])
-  claim if fits_end_to_end(plan) { booked.horizon(plan) + needed <= days.last_day }
+  spec needed = longest_time(plan.rooms[room].jobs[dated.dates[room].size])
+  claim if fits_end_to_end(plan) { dated.horizon(plan) + needed <= days.last_day }
 
   rooms = range_list(0, plan.rooms.size)
   prove every other in rooms {
-    time_booked(plan, booked.dates, other) + (if other == room { needed } else { 0 })
+    time_dated(plan, dated.dates, other) + (if other == room { needed } else { 0 })
       <= plan.rooms[other].jobs.sum(job => longest_time(job))
   }
 }
@@ -62,7 +62,7 @@ proof fn horizon_moves_on(plan: Plan, before: Diary, after: Diary, room: Size) {
   sum_differs_at(
     range_list(0, plan.rooms.size),
     room,
-    other => time_booked(plan, before.dates, other),
-    other => time_booked(plan, after.dates, other),
+    other => time_dated(plan, before.dates, other),
+    other => time_dated(plan, after.dates, other),
   )
 }

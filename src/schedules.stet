@@ -38,7 +38,7 @@ pub spec fn has_fault(plan: Plan) -> Bool {
     or not diary.fits_end_to_end(plan)
 }
 
-// Books the visit that can start soonest, again and again. The room further left wins a draw.
+// Dates the visit that can start soonest, again and again. The room further left wins a draw.
 pub fn Schedule.of(take plan: Plan) -> Schedule fails Refusal {
   claim if succeeds { result.plan == old plan }
 
@@ -52,33 +52,33 @@ pub fn Schedule.of(take plan: Plan) -> Schedule fails Refusal {
   claim terminates
 
   grouped = Visits.of(plan) catch mixed { fail Refusal.mixed_trades(mixed) }
-  var booked = Diary.new(plan), visits = List<Visit>()
+  var dated = Diary.new(plan), visits = List<Visit>()
   spec jobs = plan.places()
   loop {
-    invariant booked.is_sound(plan)
-    invariant has_whole_visits(plan, booked.dates, visits)
-    invariant has_lost_no_time(plan, booked, visits)
-    invariant if diary.fits_end_to_end(plan) { booked.keeps_pace(plan) }
-    decreases undated_count(booked, jobs)
+    invariant dated.is_sound(plan)
+    invariant has_whole_visits(plan, dated.dates, visits)
+    invariant has_lost_no_time(plan, dated, visits)
+    invariant if diary.fits_end_to_end(plan) { dated.keeps_pace(plan) }
+    decreases undated_count(dated, jobs)
 
-    done: List<Size> = booked.dates.map(lane => lane.size)
+    done: List<Size> = dated.dates.map(lane => lane.size)
     prove splits_no_visit(plan, done)
     unfinished = first_unfinished(plan, done) else break
-    (places, first_day) = soonest_visit(plan, grouped, booked, done)
+    (places, first_day) = soonest_visit(plan, grouped, dated, done)
       else fail Refusal.circle(grouped.circle_from(plan, done, unfinished))
-    spec before = booked
-    proof soonest_keeps_pace(plan, booked, places[0], first_day)
-    visit = book_visit(edit booked, plan, places, first_day) catch PastCalendar(_) {
+    spec before = dated
+    proof soonest_keeps_pace(plan, dated, places[0], first_day)
+    visit = date_visit(edit dated, plan, places, first_day) catch PastCalendar(_) {
       fail Refusal.past_calendar
     }
 
-    proof visits_stay_whole(plan, before, booked, visits, visit)
-    proof no_time_is_lost(plan, before, booked, visits, visit)
-    proof fewer_are_left(plan, before, booked, visit, jobs)
+    proof visits_stay_whole(plan, before, dated, visits, visit)
+    proof no_time_is_lost(plan, before, dated, visits, visit)
+    proof fewer_are_left(plan, before, dated, visit, jobs)
     visits.push(visit)
   }
 
-  Schedule { plan, dates: booked.dates, visits }
+  Schedule { plan, dates: dated.dates, visits }
 }
 
 // No plan that has a real circle is ever accepted.
@@ -121,28 +121,28 @@ fn first_unfinished(plan: Plan, done: [Size]) -> Size? {
 }
 
 // Returns the jobs and the first day of the soonest visit that isn't held up.
-fn soonest_visit(plan: Plan, grouped: Visits, booked: Diary, done: [Size]) -> (List<Place>, Int)? {
-  proved require grouped.is_sound(plan) and booked.is_sound(plan) and splits_no_visit(plan, done)
-  proved require every room, count in done { count == booked.dates[room].size }
+fn soonest_visit(plan: Plan, grouped: Visits, dated: Diary, done: [Size]) -> (List<Place>, Int)? {
+  proved require grouped.is_sound(plan) and dated.is_sound(plan) and splits_no_visit(plan, done)
+  proved require every room, count in done { count == dated.dates[room].size }
   claim if result is some((places, day)) {
-    is_whole_visit(plan, places) and can_book(plan, booked, places[0], day)
+    is_whole_visit(plan, places) and can_start(plan, dated, places[0], day)
   }
 
-  claim if result is some((_, day)) { has_nothing_before(plan, booked, day) }
+  claim if result is some((_, day)) { has_nothing_before(plan, dated, day) }
   claim if result is none {
     every room in 0..done.size { is_stuck(plan, done, room) }
   }
 
   var soonest: (Place, Int)? = none
   for room, lane in plan.rooms {
-    invariant if soonest is some((place, day)) { can_book(plan, booked, place, day) }
+    invariant if soonest is some((place, day)) { can_start(plan, dated, place, day) }
     invariant if soonest is none {
       every passed in 0..room { is_stuck(plan, done, passed) }
     }
 
     invariant every place: Place {
       every day: Day {
-        if can_book(plan, booked, place, day)
+        if can_start(plan, dated, place, day)
             and place.room < room
             and place.step == done[place.room] {
           soonest is some((_, found)) and found <= day
@@ -152,8 +152,8 @@ fn soonest_visit(plan: Plan, grouped: Visits, booked: Diary, done: [Size]) -> (L
 
     if done[room] == lane.jobs.size or grouped.hold_up(plan, done, room) is not none { continue }
     next = Place { room, step: done[room] }
-    first_day = earliest_start(plan, booked, grouped.with_job(next))
-    prove can_book(plan, booked, next, first_day)
+    first_day = earliest_start(plan, dated, grouped.with_job(next))
+    prove can_start(plan, dated, next, first_day)
     if soonest is some((_, day)) and day <= first_day { continue }
     soonest = (next, first_day)
   }
@@ -161,100 +161,98 @@ fn soonest_visit(plan: Plan, grouped: Visits, booked: Diary, done: [Size]) -> (L
   (place, day) = try soonest
   prove every other: Place {
     every when: Day {
-      if can_book(plan, booked, other, when) { day <= when }
+      if can_start(plan, dated, other, when) { day <= when }
     }
   } by {
     leader = grouped.with_job(other)[0]
     prove plan.shares_visit(leader, other) and not follows_on(plan, leader)
-    prove can_book(plan, booked, leader, when) and leader.step == done[leader.room]
+    prove can_start(plan, dated, leader, when) and leader.step == done[leader.room]
   }
 
   (copy grouped.with_job(place), day)
 }
 
 // The first day for a visit that isn't held up.
-fn earliest_start(plan: Plan, booked: Diary, places: [Place]) -> Int {
-  proved require booked.is_sound(plan) and is_whole_visit(plan, places)
+fn earliest_start(plan: Plan, dated: Diary, places: [Place]) -> Int {
+  proved require dated.is_sound(plan) and is_whole_visit(plan, places)
   proved require every place in places {
-    place.step == booked.dates[place.room].size
-      or (place.step > booked.dates[place.room].size and follows_on(plan, place))
+    place.step == dated.dates[place.room].size
+      or (place.step > dated.dates[place.room].size and follows_on(plan, place))
   }
 
-  claim can_book(plan, booked, places[0], result)
+  claim can_start(plan, dated, places[0], result)
   claim every day: Day {
-    if can_book(plan, booked, places[0], day) { result <= day }
+    if can_start(plan, dated, places[0], day) { result <= day }
   }
 
   prove not follows_on(plan, places[0])
-  var first_day = booked.earliest_start(plan, places[0].room)
+  var first_day = dated.earliest_start(plan, places[0].room)
   for index in 1..places.size {
     invariant first_day >= plan.start.day_number() and not days.is_weekend(first_day)
-    invariant booked.is_free_from(plan.job(places[0]).trade, first_day)
-    invariant every i in 0..index {
-      rules.is_room_ready(plan, booked.dates, places[i], first_day)
-    }
+    invariant dated.is_free_from(plan.job(places[0]).trade, first_day)
+    invariant every i in 0..index { rules.is_room_ready(plan, dated.dates, places[i], first_day) }
 
     invariant every day: Day {
-      if can_book(plan, booked, places[0], day) { first_day <= day }
+      if can_start(plan, dated, places[0], day) { first_day <= day }
     }
 
-    proof has_next_job(plan, booked, places, places[index])
-    first_day = max(first_day, booked.earliest_start(plan, places[index].room))
+    proof has_next_job(plan, dated, places, places[index])
+    first_day = max(first_day, dated.earliest_start(plan, places[index].room))
   }
 
   first_day
 }
 
-fn book_visit(edit booked: Diary, plan: Plan, places: [Place], first_day: Int) -> Visit {
-  proved require booked.is_sound(plan)
-  proved require is_whole_visit(plan, places) and can_book(plan, booked, places[0], first_day)
-  claim booked.is_sound(plan)
+fn date_visit(edit dated: Diary, plan: Plan, places: [Place], first_day: Int) -> Visit {
+  proved require dated.is_sound(plan)
+  proved require is_whole_visit(plan, places) and can_start(plan, dated, places[0], first_day)
+  claim dated.is_sound(plan)
   claim if succeeds { result.places == places and result.span.first == first_day }
-  claim if succeeds { adds_visit(plan, old booked, booked, result) }
-  claim if (old booked).can_wait_until(plan, first_day) { succeeds and booked.keeps_pace(plan) }
+  claim if succeeds { adds_visit(plan, old dated, dated, result) }
+  claim if (old dated).can_wait_until(plan, first_day) { succeeds and dated.keeps_pace(plan) }
 
   prove not follows_on(plan, places[0])
-  prove rules.is_room_ready(plan, booked.dates, places[0], first_day)
-  prove places[0].step == booked.dates[places[0].room].size
-  var span = booked.book_next(plan, places[0].room, first_day)
+  prove rules.is_room_ready(plan, dated.dates, places[0], first_day)
+  prove places[0].step == dated.dates[places[0].room].size
+  var span = dated.date_next(plan, places[0].room, first_day)
   for index in 1..places.size {
-    invariant booked.is_sound(plan) and span.first == first_day and span.first <= span.last
-    invariant if (old booked).can_wait_until(plan, first_day) {
-      booked.can_wait_until(plan, first_day)
+    invariant dated.is_sound(plan) and span.first == first_day and span.first <= span.last
+    invariant if (old dated).can_wait_until(plan, first_day) {
+      dated.can_wait_until(plan, first_day)
     }
 
-    invariant rules.is_unbroken(booked.dates, places[..index], span)
+    invariant rules.is_unbroken(dated.dates, places[..index], span)
     invariant every place: Place {
-      places[..index].has(place) or span_in(booked.dates, place) == span_in(old booked.dates, place)
+      places[..index].has(place) or span_in(dated.dates, place) == span_in(old dated.dates, place)
     }
 
     invariant every trade: Text {
-      booked.booked_until(trade)
+      dated.busy_until(trade)
         == if trade == plan.job(places[0]).trade {
           some(span.last)
         } else {
-          (old booked).booked_until(trade)
+          (old dated).busy_until(trade)
         }
     }
 
     place = places[index]
     prove not places[..index].has(place)
-    prove span_in(booked.dates, place) is none
-    prove rules.is_room_ready(plan, old booked.dates, place, first_day)
+    prove span_in(dated.dates, place) is none
+    prove rules.is_room_ready(plan, old dated.dates, place, first_day)
     prove if follows_on(plan, place) and plan.job_above(place) is some(above) {
       places[..index].has(above)
     }
 
     prove if plan.job_above(place) is some(above) {
-      span_in(booked.dates, above) is some(before)
+      span_in(dated.dates, above) is some(before)
         and before.last + plan.job(above).drying_days <= span.last
     }
 
-    prove place.step == booked.dates[place.room].size
+    prove place.step == dated.dates[place.room].size
     spec previous = span.last
-    prove booked.earliest_start(plan, place.room) == days.work_day_from(previous + 1)
-    span.last = booked.book_next(plan, place.room, first_day).last
-    prove span_in(booked.dates, place) is some(added)
+    prove dated.earliest_start(plan, place.room) == days.work_day_from(previous + 1)
+    span.last = dated.date_next(plan, place.room, first_day).last
+    prove span_in(dated.dates, place) is some(added)
       and days.is_next_work_day(previous, added.first)
       and added.first <= added.last
       and added.last == span.last

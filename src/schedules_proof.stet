@@ -1,35 +1,35 @@
-// Why booking the soonest visit, again and again, keeps a Schedule's claims.
+// Why dating the soonest visit, again and again, keeps a Schedule's claims.
 part of schedules
 
 // This job's visit has no dates yet, and its rooms and its trade would let it start on that day.
-spec fn can_book(plan: Plan, booked: Diary, place: Place, day: Int) -> Bool {
+spec fn can_start(plan: Plan, dated: Diary, place: Place, day: Int) -> Bool {
   plan.has_job(place)
     and (every other: Place {
-      if plan.shares_visit(place, other) { span_in(booked.dates, other) is none }
+      if plan.shares_visit(place, other) { span_in(dated.dates, other) is none }
     })
-    and rules.is_ready(plan, booked.dates, place, day)
-    and booked.is_free_from(plan.job(place).trade, day)
+    and rules.is_ready(plan, dated.dates, place, day)
+    and dated.is_free_from(plan.job(place).trade, day)
 }
 
-spec fn has_nothing_before(plan: Plan, booked: Diary, first_day: Int) -> Bool {
+spec fn has_nothing_before(plan: Plan, dated: Diary, first_day: Int) -> Bool {
   every place: Place {
     every day: Day {
-      if can_book(plan, booked, place, day) { first_day <= day }
+      if can_start(plan, dated, place, day) { first_day <= day }
     }
   }
 }
 
-// The visit's jobs get their dates, and its trade is booked until it ends. Nothing else changes.
+// The visit's jobs get their dates, and its trade is busy until it ends. Nothing else changes.
 spec fn adds_visit(plan: Plan, before: Diary, after: Diary, visit: Visit) -> Bool {
   rules.keeps_ties(plan, visit)
-    and can_book(plan, before, visit.places[0], visit.span.first)
+    and can_start(plan, before, visit.places[0], visit.span.first)
     and rules.is_unbroken(after.dates, visit.places, visit.span)
     and (every place: Place {
       visit.places.has(place) or span_in(after.dates, place) == span_in(before.dates, place)
     })
     and every trade: Text {
-      after.booked_until(trade)
-        == if trade == visit.trade { some(visit.span.last) } else { before.booked_until(trade) }
+      after.busy_until(trade)
+        == if trade == visit.trade { some(visit.span.last) } else { before.busy_until(trade) }
     }
 }
 
@@ -48,17 +48,17 @@ spec fn has_whole_visits(plan: Plan, dates: [List<Span>], listed: [Visit]) -> Bo
 }
 
 // The visits so far start on time, and none that's left could have started before any of them.
-spec fn has_lost_no_time(plan: Plan, booked: Diary, listed: [Visit]) -> Bool {
+spec fn has_lost_no_time(plan: Plan, dated: Diary, listed: [Visit]) -> Bool {
   rules.is_in_date_order(listed)
-    and (every visit in listed { rules.starts_on_time(plan, booked.dates, listed, visit) })
+    and (every visit in listed { rules.starts_on_time(plan, dated.dates, listed, visit) })
     and (every visit in listed {
-      the_rest_wait_until(plan, booked.dates, listed, visit.span.first)
+      the_rest_wait_until(plan, dated.dates, listed, visit.span.first)
     })
     and (every visit in listed {
-      booked.booked_until(visit.trade) is some(last) and visit.span.last <= last
+      dated.busy_until(visit.trade) is some(last) and visit.span.last <= last
     })
     and every trade: Text {
-      if booked.booked_until(trade) is some(last) {
+      if dated.busy_until(trade) is some(last) {
         any visit in listed { visit.trade == trade and visit.span.last == last }
       }
     }
@@ -71,18 +71,18 @@ spec fn the_rest_wait_until(plan: Plan, dates: [List<Span>], listed: [Visit], da
 }
 
 // A visit that isn't held up has the next job of each of its rooms.
-proof fn has_next_job(plan: Plan, booked: Diary, places: [Place], place: Place) {
-  require booked.is_sound(plan), is_whole_visit(plan, places), places.has(place)
+proof fn has_next_job(plan: Plan, dated: Diary, places: [Place], place: Place) {
+  require dated.is_sound(plan), is_whole_visit(plan, places), places.has(place)
   require every other in places {
-    other.step == booked.dates[other.room].size
-      or (other.step > booked.dates[other.room].size and follows_on(plan, other))
+    other.step == dated.dates[other.room].size
+      or (other.step > dated.dates[other.room].size and follows_on(plan, other))
   }
 
-  claim places.has(Place { ..place, step: booked.next_step(place.room) })
+  claim places.has(Place { ..place, step: dated.next_step(place.room) })
   decreases place.step
 
-  if place.step > booked.next_step(place.room) and plan.job_above(place) is some(above) {
-    has_next_job(plan, booked, places, above)
+  if place.step > dated.next_step(place.room) and plan.job_above(place) is some(above) {
+    has_next_job(plan, dated, places, above)
   }
 }
 
@@ -91,11 +91,11 @@ proof fn visits_stay_whole(plan: Plan, before: Diary, after: Diary, listed: [Vis
   claim has_whole_visits(plan, after.dates, listed + [visit])
 }
 
-// A visit that's ready and can't be booked is waiting for the end of its trade's latest visit.
-proof fn nothing_is_passed_over(plan: Plan, booked: Diary, listed: [Visit], first_day: Day) {
-  require has_whole_visits(plan, booked.dates, listed), has_lost_no_time(plan, booked, listed)
-  require has_nothing_before(plan, booked, first_day)
-  claim the_rest_wait_until(plan, booked.dates, listed, first_day)
+// A visit that's ready and can't start is waiting for the end of its trade's latest visit.
+proof fn nothing_is_passed_over(plan: Plan, dated: Diary, listed: [Visit], first_day: Day) {
+  require has_whole_visits(plan, dated.dates, listed), has_lost_no_time(plan, dated, listed)
+  require has_nothing_before(plan, dated, first_day)
+  claim the_rest_wait_until(plan, dated.dates, listed, first_day)
 }
 
 proof fn no_time_is_lost(plan: Plan, before: Diary, after: Diary, listed: [Visit], visit: Visit) {
@@ -144,8 +144,8 @@ proof fn no_time_is_lost(plan: Plan, before: Diary, after: Diary, listed: [Visit
   }
 }
 
-spec fn undated_count(booked: Diary, jobs: [Place]) -> Int {
-  jobs.count(place => span_in(booked.dates, place) is none)
+spec fn undated_count(dated: Diary, jobs: [Place]) -> Int {
+  jobs.count(place => span_in(dated.dates, place) is none)
 }
 
 proof fn fewer_are_left(plan: Plan, before: Diary, after: Diary, visit: Visit, jobs: [Place]) {
@@ -154,11 +154,11 @@ proof fn fewer_are_left(plan: Plan, before: Diary, after: Diary, visit: Visit, j
 }
 
 // Any visit that isn't held up could start once all the work so far is over and dry.
-proof fn soonest_keeps_pace(plan: Plan, booked: Diary, place: Place, first_day: Int) {
-  require booked.is_sound(plan)
-  require can_book(plan, booked, place, first_day), has_nothing_before(plan, booked, first_day)
-  claim if diary.fits_end_to_end(plan) and booked.keeps_pace(plan) {
-    booked.can_wait_until(plan, first_day)
+proof fn soonest_keeps_pace(plan: Plan, dated: Diary, place: Place, first_day: Int) {
+  require dated.is_sound(plan)
+  require can_start(plan, dated, place, first_day), has_nothing_before(plan, dated, first_day)
+  claim if diary.fits_end_to_end(plan) and dated.keeps_pace(plan) {
+    dated.can_wait_until(plan, first_day)
   }
 }
 
