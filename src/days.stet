@@ -34,6 +34,14 @@ pub spec fn work_days_before(day: Int) -> Int {
   (day + 3).floor_div(7) * 5 + min((day + 3).floor_mod(7), 5)
 }
 
+// How many working days there are from `first` up to the day before `end`.
+pub fn work_days_between(first: Int, end: Int) -> Int {
+  claim result == work_days_before(end) - work_days_before(first)
+
+  weeks = ((end - weekday(end)) - (first - weekday(first))) / 7
+  5 * weeks + min(weekday(end), 5) - min(weekday(first), 5)
+}
+
 pub proof fn each_weekday_counts_once(day: Day) {
   claim work_days_before(day + 1) - work_days_before(day) == if is_weekend(day) { 0 } else { 1 }
 }

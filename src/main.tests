@@ -2,7 +2,8 @@
 import tasks
 import extra/tui
 import server/scenarios {
-  CommandResult, HostProcess, becomes_true, main_host, run_command, start_command, write_file,
+  CommandResult, HostProcess, becomes_true, main_host, read_file, run_command, start_command,
+  write_file,
 }
 import ./samples { job, plan_of }
 
@@ -145,5 +146,16 @@ test "the sample house combines as the README says" with scenarios {
     process = open_screen("house.json")
     press(process, "c", "Combined 21 visits into 10")
     expect screen(process).contains("There's a working sink every day.")
+  })
+}
+
+test "a file with a booking that can't be kept is refused by name, and left as it is"
+    with scenarios {
+  contents = storage.encode(samples.small_refit([(samples.tile, 15)]))
+  with_plan(() => {
+    write_file("plan.json", contents)
+    ended = run_command(each("plan.json", "plan.json --print"))
+    expect ended.exit_code == 1 and ended.stdout.is_empty() and read_file("plan.json") == contents
+    expect ended.stderr.contains("The tiler's visit (Bathroom: Tile) can't start on Fri 15 Jan")
   })
 }

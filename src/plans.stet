@@ -2,7 +2,7 @@
 import json { Json }
 import time
 import unicode
-import ./days { DryingDays, WorkDays }
+import ./days { Day, DryingDays, WorkDays }
 
 pub type Name = Text where not it.is_blank(), "can't be blank"
 
@@ -26,6 +26,8 @@ pub data Job {
   shower: Effect = :leaves,
   // Jobs that have the same number here are done in one visit.
   tie: Int? = none,
+  // The first day of the job's whole visit, if that's been agreed with the trade.
+  booked: time.Date? = none,
 }
 
 // `has_sink` and `has_shower` say what works before any job is done.
@@ -46,6 +48,8 @@ pub fn Job.effect_on(self, facility: Facility) -> Effect {
     :shower => @shower
   }
 }
+
+pub fn Job.booked_day(self) -> Day? { (try @booked).day_number() }
 
 pub fn Room.starts_with(self, facility: Facility) -> Bool {
   match facility {
@@ -243,6 +247,11 @@ pub fn Plan.replace_job(edit self, place: Place, job: Job) {
   if job.trade != @job(place).trade { @untie(place) }
   tie = @job(place).tie
   @job(place) = Job { ..job, tie }
+}
+
+// Books these jobs for that date, or releases them if it's none.
+pub fn Plan.book(edit self, places: [Place], date: time.Date?) {
+  for place in places { @job(place).booked = date }
 }
 
 pub fn Plan.remove_job(edit self, place: Place) {

@@ -1,4 +1,6 @@
 // Says why a plan can't be carried out.
+import ./booked_visits { Obstacle }
+import ./days
 import ./plans { Place, Plan }
 import ./schedules { Refusal }
 import ./visits { Circle }
@@ -24,7 +26,41 @@ pub fn explain(plan: Plan, refusal: Refusal) -> Explanation {
       title: "The work would outlast the calendar",
       lines: ["Dates end with the year 9999."],
     }
+    :unkept(unkept) => Explanation {
+      title: obstacle_title(unkept.obstacle),
+      lines: [
+        "{visit_text(plan, unkept.places)} can't start on {days.long_text(unkept.day)}.",
+        obstacle_text(plan, unkept.obstacle),
+      ],
+    }
   }
+}
+
+table obstacle_title(obstacle: Obstacle) -> Str {
+  :weekend                      => "That day is at a weekend"
+  :before_start                 => "That day is before the plan's start"
+  :booked_unalike(_)            => "Tied jobs aren't booked alike"
+  :other_visit(_)               => "Two booked visits would overlap"
+  :unfinished(_) or :drying(..) => "A room wouldn't be ready"
+}
+
+fn obstacle_text(plan: Plan, obstacle: Obstacle) -> Text {
+  match obstacle {
+    :weekend => "Nobody works on a Saturday or a Sunday."
+    :before_start => "The plan starts on {days.long_text(plan.start.day_number())}."
+    :booked_unalike(place) => "{plan.describe(place)} isn't booked for that day."
+    :other_visit(visit) =>
+      "{visit_text(plan, visit.places)} is booked for {visit.span.long_text()}."
+    :unfinished(place) => "{job_text(plan, place)} wouldn't be finished."
+    :drying(place, until) =>
+      "{job_text(plan, place)} is still drying until {days.long_text(until)}."
+  }
+}
+
+// As in "The tiler's visit (Kitchen: Tile, Hall: Tile floor)".
+pub fn visit_text(plan: Plan, places: [Place]) -> Text {
+  jobs = places.map(place => plan.describe(place))
+  "The {plan.job(places[0]).trade}'s visit ({jobs.join(", ")})"
 }
 
 fn job_text(plan: Plan, place: Place) -> Text { "{plan.describe(place)} ({plan.job(place).trade})" }

@@ -33,6 +33,47 @@ pub fn weekly_swaps(count: Size) -> Plan {
   plan
 }
 
+pub fn date(day: Int) -> time.Date { time.Date.from_day_number(day) }
+
+// A small house, with names for its jobs. Each is booked for the day of January that's given.
+pub fn small_refit(booked: [(Place, Int)] = []) -> Plan {
+  bathroom: List<Job> = [
+    Job { name: "Strip out", trade: "plumber", shower: :removes },
+    Job { name: "Skim", trade: "plasterer", work_days: 2, drying_days: 3 },
+    Job { name: "Tile", trade: "tiler", work_days: 2, drying_days: 1 },
+    Job { name: "Fit shower", trade: "plumber", shower: :fits },
+  ]
+  kitchen: List<Job> = [
+    Job { name: "Move pipes", trade: "plumber", work_days: 2 },
+    Job { name: "Skim", trade: "plasterer", drying_days: 2 },
+    Job { name: "Paint", trade: "painter" },
+  ]
+  var plan = Plan {
+    start,
+    rooms: [
+      Room { name: "Bathroom", has_shower: true, jobs: bathroom },
+      Room { name: "Kitchen", has_sink: true, jobs: kitchen },
+    ],
+  }
+
+  for (place, day) in booked { plan.job(place).booked = date(january(day)) }
+  plan
+}
+
+pub const strip_out = at(0, 0)
+pub const bathroom_skim = at(0, 1)
+pub const tile = at(0, 2)
+pub const fit_shower = at(0, 3)
+pub const move_pipes = at(1, 0)
+pub const kitchen_skim = at(1, 1)
+
+// The days of January on which each job is worked, with a list for each room.
+pub fn january_dates(schedule: Schedule) -> List<Text> {
+  schedule.dates.map(lane => {
+    lane.map(span => "{span.first - january(0)}-{span.last - january(0)}").join(" ")
+  })
+}
+
 pub fn refusal_of(plan: Plan) -> Refusal? {
   _ = Schedule.of(plan) catch refusal { return refusal }
   none
@@ -111,6 +152,31 @@ pub fn DrawnPlan.schedule(self) -> Schedule {
   }
 
   Schedule.of(plan)
+}
+
+// Each wish picks a visit, and a day that's near to the one that it has.
+pub data Wish { visit: u8, delay: u8 }
+
+pub fn Wish.day_for(self, present: Day) -> Day {
+  present + [0, 0, 0, 1, 2, 3, 4, 7, 14, -1, -3][Int(@delay) % 11]
+}
+
+pub data DrawnBookings { house: DrawnPlan, wishes: List<Wish> }
+
+// The house's first so many jobs, with those of the wishes that can be kept, taking them in order.
+pub fn DrawnBookings.schedule(self, max_jobs: Size) -> Schedule {
+  var small = @house
+  small.jobs.truncate(max_jobs)
+  var schedule = small.schedule()
+  if schedule.visits.is_empty() { return schedule }
+  for wish in @wishes {
+    visit = schedule.visits[Int(wish.visit) % schedule.visits.size]
+    var plan = copy schedule.plan
+    plan.book(visit.places, date(wish.day_for(visit.span.first)))
+    schedule = Schedule.of(plan) catch _ { continue }
+  }
+
+  schedule
 }
 
 // Random ties close a short circle long before a long one, so long ones are made on purpose.

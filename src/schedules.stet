@@ -2,6 +2,7 @@
 // holds one needn't check the plan again.
 part schedules_proof
 
+import ./booked_visits { Booking, Unkept }
 import ./days { Day, Span }
 import ./diary { Diary, PastCalendar, span_in }
 import ./plans { Place, Plan }
@@ -29,7 +30,7 @@ pub type Schedule {
   claim every visit in @visits { rules.starts_on_time(@plan, @dates, @visits, visit) }
   claim rules.is_in_date_order(@visits)
 
-pub type Refusal = circle(Circle) | mixed_trades(MixedTrades) | past_calendar
+pub type Refusal = circle(Circle) | mixed_trades(MixedTrades) | past_calendar | unkept(Unkept)
 
 // It has a circle, ties two trades together, or might outlast the calendar.
 pub spec fn has_fault(plan: Plan) -> Bool {
@@ -39,6 +40,8 @@ pub spec fn has_fault(plan: Plan) -> Bool {
 }
 
 // Dates the visit that can start soonest, again and again. The room further left wins a draw.
+// Since that goes forward in time, the first booking that's missed is the earliest that can't be
+// kept.
 pub fn Schedule.of(take plan: Plan) -> Schedule fails Refusal {
   claim if succeeds { result.plan == old plan }
 
@@ -52,6 +55,7 @@ pub fn Schedule.of(take plan: Plan) -> Schedule fails Refusal {
   claim terminates
 
   grouped = Visits.of(plan) catch mixed { fail Refusal.mixed_trades(mixed) }
+  bookings = booked_visits.bookings_in(plan, grouped)
   var dated = Diary.new(plan), visits = List<Visit>()
   spec jobs = plan.places()
   loop {
@@ -64,8 +68,16 @@ pub fn Schedule.of(take plan: Plan) -> Schedule fails Refusal {
     done: List<Size> = dated.dates.map(lane => lane.size)
     prove splits_no_visit(plan, done)
     unfinished = first_unfinished(plan, done) else break
-    (places, first_day) = soonest_visit(plan, grouped, dated, done)
-      else fail Refusal.circle(grouped.circle_from(plan, done, unfinished))
+    soonest = soonest_visit(plan, grouped, bookings, dated, done)
+    if booked_visits.next_due(bookings, done) is some(due)
+        and not (soonest is some((_, day)) and day <= due.day) {
+      late = grouped.with_job(due.place)
+      obstacle = booked_visits.obstacle_to(plan, dated.dates, visits, late, due.day)
+      fail Refusal.unkept(Unkept { places: late, day: due.day, obstacle })
+    }
+
+    (places, first_day) =
+      soonest else fail Refusal.circle(grouped.circle_from(plan, done, unfinished))
     spec before = dated
     proof soonest_keeps_pace(plan, dated, places[0], first_day)
     visit = date_visit(edit dated, plan, places, first_day) catch PastCalendar(_) {
@@ -121,7 +133,13 @@ fn first_unfinished(plan: Plan, done: [Size]) -> Size? {
 }
 
 // Returns the jobs and the first day of the soonest visit that isn't held up.
-fn soonest_visit(plan: Plan, grouped: Visits, dated: Diary, done: [Size]) -> (List<Place>, Int)? {
+fn soonest_visit(
+  plan: Plan,
+  grouped: Visits,
+  bookings: [Booking],
+  dated: Diary,
+  done: [Size],
+) -> (List<Place>, Int)? {
   proved require grouped.is_sound(plan) and dated.is_sound(plan) and splits_no_visit(plan, done)
   proved require every room, count in done { count == dated.dates[room].size }
   claim if result is some((places, day)) {
@@ -152,7 +170,9 @@ fn soonest_visit(plan: Plan, grouped: Visits, dated: Diary, done: [Size]) -> (Li
 
     if done[room] == lane.jobs.size or grouped.hold_up(plan, done, room) is not none { continue }
     next = Place { room, step: done[room] }
-    first_day = earliest_start(plan, dated, grouped.with_job(next))
+    places = grouped.with_job(next)
+    earliest = earliest_start(plan, dated, places)
+    first_day = booked_visits.first_day(plan, bookings, done, places, earliest) else continue
     prove can_start(plan, dated, next, first_day)
     if soonest is some((_, day)) and day <= first_day { continue }
     soonest = (next, first_day)

@@ -18,6 +18,13 @@ test "a file that's written by hand needs only names and trades" {
     == [plans.Job { name: "Paint", trade: "painter" }]
 }
 
+test "a booking is saved as a date, and a job that has none is saved as it always was" {
+  booked = decode(with_job(`"name":"Paint","trade":"painter","booked":"2027-01-25"`))
+  expect booked.rooms[0].jobs[0].booked_day() == samples.january(25)
+  expect decode(encode(booked)) == booked and encode(booked).contains(`"booked": "2027-01-25"`)
+  expect not encode(samples.small_refit()).contains("booked")
+}
+
 test "a blank, a number out of range or a misspelled field is refused" {
   fields = each(
     `"name":" ","trade":"a"`,
@@ -26,6 +33,7 @@ test "a blank, a number out of range or a misspelled field is refused" {
     `"name":"a","trade":"a","work_days":0`,
     `"name":"a","trade":"a","drying_days":-1`,
     `"name":"a","trade":"a","drying":3`,
+    `"name":"a","trade":"a","booked":"2027-02-30"`,
   )
   expect decode(with_job(fields)) fails json.Error { .. }
 }

@@ -27,7 +27,7 @@ pub fn with_tie(schedule: Schedule, one: Place, other: Place) -> Schedule? {
   plan.tie(one, other)
   Schedule.of(plan) catch refusal {
     match refusal {
-      :circle(_) | :past_calendar => none
+      :circle(_) | :past_calendar | :unkept(_) => none
       :mixed_trades(_) => panic("both jobs have the same trade")
     }
   }
