@@ -75,3 +75,14 @@ pub fn stretches_without(schedule: Schedule, facility: Facility) -> List<Text> {
     "{days_text(first, last)} ({counted(last - first + 1, "day")})"
   })
 }
+
+// The dates of the jobs in each visit that has a booked one.
+pub fn booked_visits(schedule: Schedule) -> List<List<(Place, Int, Int)>> {
+  schedule.visits
+    .filter(visit => visit.places.any(place => schedule.plan.job(place).booked is not none))
+    .map(visit => visit.places.map(place => {
+      span = schedule.dates[place.room][place.step]
+      (place, Int(span.first), Int(span.last))
+    }))
+    .sorted_by(jobs => (jobs[0].0.room, jobs[0].0.step))
+}

@@ -6,7 +6,7 @@
 // That's short-sighted, since a tie that saves a visit now may rule out several later. So it's run
 // again with just the ties that `rounds` has found to go well together.
 import ./outages { Hardship }
-import ./plans { Place }
+import ./plans { Place, Plan }
 import ./rounds
 import ./schedules { Schedule }
 import ./suggestions { suggest, with_tie }
@@ -95,49 +95,73 @@ fn best_found(schedule: Schedule, width: Size) -> Schedule {
 // `groups` has a number for each visit, and only those that have the same one are tied.
 //
 // A plan that's harder on the family stays in the beam if there's room, since a later tie may mend
-// it. It can't win, because the best plan so far can always be left as it is.
+// it. It can't win, because the best plan so far can always be left as it is. A plan that breaks a
+// booking is kept for the same reason, in any room that's still left.
 fn search(schedule: Schedule, groups: [Size], guide: Guide, width: Size) -> List<Candidate> {
   proved require width > 0
   claim every candidate in result { candidate.comes_from(schedule) }
   claim result.size > 0 and not result[0].rank.is_harder
 
   limit = Hardship.of(schedule)
-  var beam: List<Candidate> = [Candidate.of(schedule, limit)]
+  var beam: List<Candidate> = [Candidate.of(schedule, limit)], unkept = List<Plan>()
   for index, visit in schedule.visits {
     invariant every candidate in beam { candidate.comes_from(schedule) }
 
     // Both guides sort harder plans last, so one that's no harder always survives the cut.
     invariant beam.size > 0 and not beam[0].rank.is_harder
 
+    if schedule.is_booked(visit.places[0]) { continue }
     var earlier = List<Place>()
     for other, before in schedule.visits[..index] {
-      if before.trade == visit.trade and groups[other] == groups[index] {
+      if before.trade == visit.trade
+          and groups[other] == groups[index]
+          and not schedule.is_booked(before.places[0]) {
         earlier.push(before.places[0])
       }
     }
 
-    var tied = List<Candidate>()
+    var tied = Tied {}
     for candidate in beam {
-      invariant every added in tied { added.comes_from(schedule) }
-
-      for partner in one_per_visit(candidate.schedule, earlier) {
-        next = with_tie(candidate.schedule, partner, visit.places[0]) else continue
-        tied.push(Candidate.of(next, limit))
-      }
+      tied.add_each(candidate.schedule.plan, earlier, visit.places[0], limit)
     }
 
-    beam.append(tied)
+    for plan in unkept { tied.add_each(plan, earlier, visit.places[0], limit) }
+
+    beam.append(take tied.dated)
     beam.sort_by(candidate => guide.key(candidate.rank))
     beam.truncate(width)
+    unkept.append(take tied.unkept)
+    unkept.truncate(width - beam.size)
   }
 
   beam
 }
 
-fn one_per_visit(schedule: Schedule, places: [Place]) -> List<Place> {
+// Plans that have one more tie. Those that break a booking have no dates.
+data Tied { dated: List<Candidate> = [], unkept: List<Plan> = [] }
+
+// Tries tying the job at `place` to each of these partners' visits.
+fn Tied.add_each(edit self, from: Plan, partners: [Place], place: Place, limit: Hardship) {
+  for partner in one_per_visit(from, partners) {
+    schedule = Schedule.of(tied_copy(from, partner, place)) catch refusal {
+      if refusal is :unkept(_) { @unkept.push(tied_copy(from, partner, place)) }
+      continue
+    }
+
+    @dated.push(Candidate.of(schedule, limit))
+  }
+}
+
+fn tied_copy(plan: Plan, one: Place, other: Place) -> Plan {
+  var tied = copy plan
+  tied.tie(one, other)
+  tied
+}
+
+fn one_per_visit(plan: Plan, places: [Place]) -> List<Place> {
   var seen = Set<Int>(), chosen = List<Place>()
   for place in places {
-    if schedule.plan.job(place).tie is some(tie) {
+    if plan.job(place).tie is some(tie) {
       if seen.has(tie) { continue }
       seen.add(tie)
     }

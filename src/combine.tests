@@ -1,5 +1,8 @@
+import ./by_hand
 import ./plans { Job, Plan }
-import ./samples { DrawnPlan, Pick, job, plan_of }
+import ./samples {
+  DrawnBookings, DrawnPlan, Pick, at, date, january, job, plan_of, small_refit, tile,
+}
 
 fn trades_in_order(schedule: Schedule) -> Text {
   schedule.visits.map(visit => visit.trade).join(" ")
@@ -64,6 +67,30 @@ test "it keeps the jobs and the owner's ties, and adds no day without" (
   }
 }
 
+test "it combines the rest around a booked visit" {
+  combined = combine(Schedule.of(small_refit([(tile, 18)])))
+  expect combined.visits.size == 6 and combined.is_booked(tile)
+  expect combined.span(tile).short_text() == "Mon 18 Jan – Tue 19 Jan"
+}
+
+test "it makes a tie that would break a booking, if a second tie mends that" {
+  first: List<Job> = [Job { ..job("plumber", 1, 4), sink: :swaps }, job("plumber"), job("plumber")]
+  var plan =
+    plan_of([[job("tiler"), Job { ..job("plumber"), sink: :fits }], first, [job("plumber", 5)]])
+  plan.book([at(1, 1)], date(january(20)))
+  before = Schedule.of(plan)
+  expect with_tie(before, at(0, 1), at(1, 0)) is none
+  expect combine(before).visits.size == 4
+}
+
+test "it leaves every booked visit as it was" (drawn: DrawnBookings) {
+  var few = drawn
+  few.wishes.truncate(4)
+  before = few.schedule(12)
+  after = combine(before)
+  expect by_hand.booked_visits(after) == by_hand.booked_visits(before) and suggest(after).is_empty()
+}
+
 // How many of the two facilities are ever out, then the visits, and then the days without.
 fn score(schedule: Schedule) -> (Int, Int, Int) {
   hardship = Hardship.of(schedule)
@@ -89,6 +116,10 @@ fn best_possible(edit plan: Plan, next: Size, limit: Hardship) -> (Int, Int, Int
   for leader in 0..=next {
     if leader < next and plan.job(places[leader]).tie != leader { continue }
     if plan.job(places[leader]).trade != plan.job(places[next]).trade { continue }
+    if leader < next and [leader, next].any(i => plan.job(places[i]).booked is not none) {
+      continue
+    }
+
     plan.job(places[next]).tie = leader
     if best_possible(edit plan, next + 1, limit) is some(found) { results.push(found) }
   }
@@ -104,6 +135,15 @@ test "for a small house it does as well as trying every set of ties" (drawn: Dra
   after = combine(before)
   var plan = copy before.plan
   expect best_possible(edit plan, 0, Hardship.of(before)) == score(after)
+}
+
+test "with bookings it also does as well as trying every set of ties" (drawn: DrawnBookings) {
+  var few = drawn
+  few.wishes.truncate(2)
+  for edit drawn_job in few.house.jobs { drawn_job.tie = 0 }
+  before = few.schedule(7)
+  var plan = copy before.plan
+  expect best_possible(edit plan, 0, Hardship.of(before)) == score(combine(before))
 }
 
 // `rooms` has a bit for each of the other rooms that needs this job too.

@@ -284,6 +284,8 @@ fn date_visit(edit dated: Diary, plan: Plan, places: [Place], first_day: Int) ->
 // The days from a job's first day of work to its last.
 pub fn Schedule.span(self, place: Place) -> Span { @dates[place.room][place.step] }
 
+pub fn Schedule.is_booked(self, place: Place) -> Bool { @plan.job(place).booked is not none }
+
 // The last day of a job's work or drying.
 pub fn Schedule.finish_day(self, place: Place) -> Day {
   @span(place).last + @plan.job(place).drying_days

@@ -1,4 +1,5 @@
-// Ties that would save a call-out without costing the family a day of their sink or shower.
+// Ties that would save a call-out without costing the family a day of their sink or shower,
+// and without touching a booked visit.
 import ./days { Day }
 import ./diary
 import ./outages { Hardship }
@@ -13,7 +14,8 @@ spec fn may_be_refused(plan: Plan) -> Bool {
   not diary.fits_end_to_end(plan) or any circle: Circle { circle.is_real(plan) }
 }
 
-// Returns the schedule with these two jobs of one trade tied, or none if that can't be carried out.
+// Returns the schedule with these two jobs of one trade tied, or none if that can't be carried out
+// or would break a booking.
 pub fn with_tie(schedule: Schedule, one: Place, other: Place) -> Schedule? {
   require schedule.plan.job(one).trade == schedule.plan.job(other).trade
   claim if result is some(tied) { tied.plan.joins(schedule.plan, one, other) }
@@ -23,6 +25,7 @@ pub fn with_tie(schedule: Schedule, one: Place, other: Place) -> Schedule? {
     }
   }
 
+  if schedule.is_booked(one) or schedule.is_booked(other) { return none }
   var plan = copy schedule.plan
   plan.tie(one, other)
   Schedule.of(plan) catch refusal {

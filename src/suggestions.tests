@@ -1,6 +1,8 @@
 import ./by_hand
 import ./plans { Facility, Job, Plan }
-import ./samples { DrawnPlan, at, job, plan_of }
+import ./samples {
+  DrawnBookings, DrawnPlan, at, fit_shower, job, move_pipes, plan_of, small_refit, strip_out, tile,
+}
 
 fn suggested(plan: Plan) -> List<(Place, Place)> {
   suggest(Schedule.of(plan)).map(tie => (tie.one, tie.other))
@@ -28,12 +30,32 @@ test "a tie that would keep the only sink out for longer isn't suggested" {
   expect suggested(plan) == [(at(0, 1), at(1, 1))]
 }
 
+test "a tie that would make a booked visit slip isn't suggested" {
+  expect suggested(small_refit()).has((strip_out, move_pipes))
+  expect suggested(small_refit([(tile, 18)])) == [(move_pipes, fit_shower)]
+}
+
+test "nothing is tied to a booked visit, even where it could keep its date" {
+  expect suggested(small_refit([(tile, 18), (fit_shower, 21)])).is_empty()
+}
+
 test "the suggestions are just the ties that save a visit and add no day without" (
   drawn: DrawnPlan,
 ) {
   var small = drawn
   small.jobs.truncate(12)
-  schedule = small.schedule()
+  check_suggestions(small.schedule())
+}
+
+test "with bookings, they're just those that also leave the booked visits alone" (
+  drawn: DrawnBookings,
+) {
+  var few = drawn
+  few.wishes.truncate(3)
+  check_suggestions(few.schedule(12))
+}
+
+fn check_suggestions(schedule: Schedule) {
   (before, offered) = (Hardship.of(schedule), suggest(schedule))
   for one in schedule.plan.places() {
     for other in schedule.plan.places() {
@@ -42,6 +64,7 @@ test "the suggestions are just the ties that save a visit and add no day without
       tied: Schedule? = Schedule.of(plan) catch _ { none }
       is_good = tied is some(after)
         and after.visits.size == schedule.visits.size - 1
+        and by_hand.booked_visits(after) == by_hand.booked_visits(schedule)
         and Hardship.of(after).sink <= before.sink
         and Hardship.of(after).shower <= before.shower
       pair = [schedule.visit_index(one), schedule.visit_index(other)].sorted()
