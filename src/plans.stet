@@ -242,11 +242,12 @@ pub fn Plan.untie(edit self, place: Place) {
   @drop_lone_ties()
 }
 
-// A job stays in its visit when it's edited, unless it goes to another trade.
+// A job stays in its visit when it's edited, unless it goes to another trade. Whether its booking
+// can stay is for `changes` to say.
 pub fn Plan.replace_job(edit self, place: Place, job: Job) {
   if job.trade != @job(place).trade { @untie(place) }
-  tie = @job(place).tie
-  @job(place) = Job { ..job, tie }
+  (tie, booked) = (@job(place).tie, @job(place).booked)
+  @job(place) = Job { ..job, tie, booked }
 }
 
 // Books these jobs for that date, or releases them if it's none.

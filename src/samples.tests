@@ -67,6 +67,13 @@ pub const fit_shower = at(0, 3)
 pub const move_pipes = at(1, 0)
 pub const kitchen_skim = at(1, 1)
 
+// Every visit is booked on its present date.
+pub fn all_booked(plan: Plan) -> Plan {
+  var booked = copy plan
+  for visit in Schedule.of(plan).visits { booked.book(visit.places, date(visit.span.first)) }
+  booked
+}
+
 // The days of January on which each job is worked, with a list for each room.
 pub fn january_dates(schedule: Schedule) -> List<Text> {
   schedule.dates.map(lane => {
