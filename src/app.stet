@@ -1,4 +1,5 @@
 // The state of the interface, and what the owner can do to it. There are no ports here.
+import ./changes { Change, Outcome, Shift }
 import ./combine
 import ./consequences
 import ./days
@@ -22,6 +23,9 @@ pub type Form = new_job(JobForm) | job(JobForm) | new_room(RoomForm) | room(Room
 // A step that can be undone.
 data Version { schedule: Frozen<Schedule>, cursor: Place }
 
+// A change, with where it leaves the cursor and what's said once it's made.
+pub data Proposal { outcome: Frozen<Outcome>, cursor: Place, notice: Text }
+
 // The state is copied at every key, so whatever is large is frozen.
 pub type App {
   pub readonly schedule: Frozen<Schedule>,
@@ -40,6 +44,8 @@ pub type App {
   pub mistake: Mistake? = none,
   // Why the last change was refused, until that's dismissed.
   pub readonly refusal: Explanation? = none,
+  // A change that would break bookings, until the owner agrees to it or drops it.
+  pub readonly waiting: Proposal? = none,
   pub shows_help: Bool = false,
   // The booking lists are to be printed once the screen has closed.
   pub wants_print: Bool = false,
@@ -77,26 +83,53 @@ pub fn App.scroll_weeks(edit self, weeks: Int) {
   @first_week = (@first_week + weeks).clamp(0, last_week)
 }
 
-// Returns false if the plan is refused.
-fn App.adopt(edit self, plan: Plan, cursor: Place) -> Bool {
-  claim if result { @schedule.plan == plan } else { @schedule == old @schedule }
-  claim result or schedules.has_fault(plan)
+fn App.adopt(edit self, change: Change, cursor: Place, notice: Str = "") {
+  claim @schedule.plan == change.plan or @schedule == old @schedule
+  claim @schedule.plan == change.plan or @waiting is not none or schedules.has_fault(change.plan)
 
-  schedule = @date_or_refuse(plan) else return false
-  @advance(schedule, cursor)
-  true
+  outcome = @date_or_refuse(change) else return
+  @propose(Proposal { outcome: Frozen.of(outcome), cursor, notice })
 }
 
-fn App.date_or_refuse(edit self, plan: Plan) -> Schedule? {
-  claim @schedule == old @schedule
-  claim if result is some(schedule) { schedule.plan == plan } else { @refusal is not none }
-  claim result is not none or schedules.has_fault(plan)
+fn App.adopt_at_cost(edit self, change: Change, action: Str) {
+  outcome = @date_or_refuse(change) else return
+  notice = @cost_notice(outcome.schedule, action)
+  @propose(Proposal { outcome: Frozen.of(outcome), cursor: @cursor, notice })
+}
 
-  Schedule.of(plan) catch refusal {
-    @refusal = refusals.explain(plan, refusal)
+fn App.cost_notice(self, after: Schedule, action: Str) -> Text {
+  "{action}: {consequences.compare(@schedule, after)}."
+}
+
+fn App.date_or_refuse(edit self, change: Change) -> Outcome? {
+  claim @schedule == old @schedule
+  claim result is not none or (@refusal is not none and schedules.has_fault(change.plan))
+
+  Outcome.of(@schedule, change) catch refusal {
+    @refusal = refusals.explain(change.plan, refusal)
     none
   }
 }
+
+fn App.propose(edit self, take proposal: Proposal) {
+  if proposal.outcome.broken.is_empty() { @carry_out(proposal) } else { @waiting = proposal }
+}
+
+fn App.carry_out(edit self, proposal: Proposal) {
+  @advance(proposal.outcome.schedule, proposal.cursor)
+  @notice = proposal.notice
+  @close_form()
+}
+
+// Makes the waiting change and releases the bookings that it breaks, as one step to undo.
+pub fn App.agree(edit self) {
+  proposal = @waiting.take() else return
+  @carry_out(proposal)
+  released = proposal.outcome.broken.size.with_noun("booking", "bookings")
+  @notice = "Released {released}. {proposal.notice}"
+}
+
+pub fn App.drop_waiting(edit self) { @waiting = none }
 
 pub fn App.dismiss_refusal(edit self) { @refusal = none }
 
@@ -117,6 +150,7 @@ fn App.restore(edit self, take version: Version) {
   @selected_suggestion = 0
   @cursor = version.cursor
   @tying = none
+  @waiting = none
   @move_cursor(0, 0)
   @scroll_weeks(0)
 }
@@ -156,24 +190,25 @@ pub fn App.close_form(edit self) {
   @mistake = none
 }
 
-// The form stays open if it has a mistake or its change is refused, so that no typing is lost.
+// The form stays open until its change is made, so that no typing is lost.
 pub fn App.submit_form(edit self) {
   @mistake = none
-  (plan, cursor) = @plan_with(@form else return) catch mistake {
+  (change, cursor) = @change_from(@form else return) catch mistake {
     @mistake = mistake
     return
   }
 
-  if @adopt(plan, cursor) { @close_form() }
+  @adopt(change, cursor)
 }
 
-// Returns the changed plan, and where the cursor goes.
-fn App.plan_with(self, form: Form) -> (Plan, Place) {
-  var plan = copy @schedule.plan, cursor = @cursor
+// Returns the change, and where the cursor goes.
+fn App.change_from(self, form: Form) -> (Change, Place) {
+  var plan = copy @schedule.plan, cursor = @cursor, shift = Shift.unmoved
   match form {
     :new_job(typed) => {
       if @selected_job() is not none { cursor.step += 1 }
       plan.rooms[cursor.room].jobs.insert(cursor.step, typed.job())
+      shift = :added(cursor)
     }
     :job(typed) => plan.replace_job(cursor, typed.job())
     :new_room(typed) => {
@@ -187,7 +222,7 @@ fn App.plan_with(self, form: Form) -> (Plan, Place) {
     :start(typed) => plan.start = forms.start_date(typed)
   }
 
-  (plan, cursor)
+  (Change { plan, shift }, cursor)
 }
 
 // Swaps the selected job with the one that's this far down its lane.
@@ -197,7 +232,8 @@ pub fn App.move_job(edit self, down: Int) {
   step = place.step + down
   if not 0 <= step < plan.rooms[place.room].jobs.size { return }
   plan.rooms[place.room].jobs.swap(place.step, step)
-  _ = @adopt(plan, Place { ..place, step })
+  moved = Place { ..place, step }
+  @adopt(Change { plan, shift: :swapped(place, moved) }, moved)
 }
 
 pub fn App.remove_job(edit self) {
@@ -205,7 +241,7 @@ pub fn App.remove_job(edit self) {
   var plan = copy @schedule.plan
   removed = plan.describe(place)
   plan.remove_job(place)
-  if @adopt(plan, place) { @notice = "Removed {removed}. Press u to undo." }
+  @adopt(Change { plan, shift: :removed(place) }, place, "Removed {removed}. Press u to undo.")
 }
 
 pub fn App.remove_room(edit self) {
@@ -213,7 +249,8 @@ pub fn App.remove_room(edit self) {
   var plan = copy @schedule.plan
   removed = copy plan.rooms[room].name
   plan.remove_room(room)
-  if @adopt(plan, @cursor) { @notice = "Removed {removed} and its jobs. Press u to undo." }
+  notice = "Removed {removed} and its jobs. Press u to undo."
+  @adopt(Change { plan, shift: :removed_room(room) }, @cursor, notice)
 }
 
 pub fn App.begin_tie(edit self) { @tying = @selected_job() }
@@ -231,8 +268,17 @@ pub fn App.tie_preview(self) -> Text {
   (one, other) = @chosen_pair() else return "Move to a job in another visit."
   var plan = copy @schedule.plan
   plan.tie(one, other)
-  tied = Schedule.of(plan) catch refusal { return "{refusals.explain(plan, refusal).title}." }
-  "Saves a visit, {consequences.compare(@schedule, tied)}."
+  @preview(Change { plan }, "Saves a visit,")
+}
+
+fn App.preview(self, change: Change, opening: Str) -> Text {
+  outcome = Outcome.of(@schedule, change) catch refusal {
+    return "{refusals.explain(change.plan, refusal).title}."
+  }
+
+  cost = "{opening} {consequences.compare(@schedule, outcome.schedule)}."
+  if outcome.broken.is_empty() { return cost }
+  "{cost} Breaks {outcome.broken.size.with_noun("booking", "bookings")}."
 }
 
 pub fn App.finish_tie(edit self) {
@@ -247,7 +293,7 @@ pub fn App.finish_tie(edit self) {
   (one, other) = @chosen_pair() else return
   var plan = copy @schedule.plan
   plan.tie(one, other)
-  if @date_or_refuse(plan) is some(tied) { @adopt_ties(tied, "Tied") }
+  @adopt_at_cost(Change { plan }, "Tied")
 }
 
 pub fn App.untie(edit self) {
@@ -255,7 +301,7 @@ pub fn App.untie(edit self) {
   var plan = copy @schedule.plan
   if plan.job(place).tie is none { return @notice.add("That job isn't tied.") }
   plan.untie(place)
-  if @date_or_refuse(plan) is some(untied) { @adopt_ties(untied, "Untied") }
+  @adopt_at_cost(Change { plan }, "Untied")
 }
 
 pub fn App.accept_suggestion(edit self) {
@@ -268,7 +314,8 @@ pub fn App.accept_suggestion(edit self) {
   chosen = @suggestions.get(@selected_suggestion) else return
   tied = suggestions.with_tie(@schedule, chosen.one, chosen.other)
     else panic("a suggested tie can be made")
-  @adopt_ties(tied, "Tied")
+  @notice = @cost_notice(tied, "Tied")
+  @advance(tied, @cursor)
 }
 
 pub fn App.combine(edit self) {
@@ -285,9 +332,4 @@ pub fn App.combine(edit self) {
   }
 
   @advance(combined, @cursor)
-}
-
-fn App.adopt_ties(edit self, take schedule: Schedule, action: Str) {
-  @notice = "{action}: {consequences.compare(@schedule, schedule)}."
-  @advance(schedule, @cursor)
 }

@@ -72,7 +72,7 @@ fn Change.alters(self, before: Plan, grouped: Visits, visit: Visit) -> Bool {
 fn without_unkept(take wanted: Plan) -> Schedule fails Refusal {
   var plan = wanted
   loop {
-    return Schedule.of(plan) catch :unkept(unkept) {
+    return Schedule.of(copy plan) catch :unkept(unkept) {
       plan.book(unkept.places, none)
       continue
     }

@@ -1,10 +1,11 @@
-// Says what a change of ties does to the family and to the finish.
+// Says what a change does to the family, to the finish and to the bookings.
+import ./changes { Outcome }
 import ./days
 import ./outages { Hardship }
 import ./schedules { Schedule }
 
 // As in "2 more days without a sink, finishes 1 day later". The other arguments describe the same
-// jobs as `before`, tied differently.
+// jobs as `before`, tied or booked differently.
 pub fn describe(before: Schedule, hardship: Hardship, last_day: Int) -> Text {
   earlier = Hardship.of(before)
   var parts = List<Text>()
@@ -29,4 +30,19 @@ pub fn describe(before: Schedule, hardship: Hardship, last_day: Int) -> Text {
 
 pub fn compare(before: Schedule, after: Schedule) -> Text {
   describe(before, Hardship.of(after), after.last_day() else panic("there are jobs to tie"))
+}
+
+// A heading for each booking that would be broken, and a line for each of its jobs.
+pub fn broken_lines(before: Schedule, outcome: Outcome) -> List<Text> {
+  var lines = List<Text>()
+  for visit in outcome.broken {
+    rooms = Set.of(visit.places.map(place => place.room)).map(room => before.plan.rooms[room].name)
+    lines.push("{visit.trade} in {rooms.join(", ")}: booked for {visit.span.long_text()}")
+    for place in visit.places {
+      fate = outcome.shift.new_place(place).map(now => outcome.schedule.span(now).long_text())
+      lines.push("  {before.plan.describe(place)} would be {fate else "gone"}")
+    }
+  }
+
+  lines
 }

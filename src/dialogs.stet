@@ -1,6 +1,7 @@
 // The boxes that open over the screen, and take every key while they're open.
 import extra/term_ui as ui
 import ./app { App, Form }
+import ./consequences
 import ./forms { JobForm, RoomForm }
 import ./plans { Effect }
 import ./styles
@@ -8,6 +9,7 @@ import ./styles
 pub fn show(edit app: App) {
   form_dialog(edit app)
   refusal_dialog(edit app)
+  waiting_dialog(edit app)
   if app.shows_help { help_dialog(edit app) }
 }
 
@@ -96,6 +98,21 @@ fn refusal_dialog(edit app: App) {
     ui.label("")
     ui.label("Nothing has changed. Press Enter to go back.", style: styles.muted)
     if ui.is_pressed(:enter) or ui.is_pressed(:escape) { app.dismiss_refusal() }
+  })
+}
+
+fn waiting_dialog(edit app: App) {
+  outcome = (app.waiting else return).outcome
+  bookings = outcome.broken.size.with_noun("booking", "bookings")
+  ui.dialog("waiting", "This change would break {bookings}", width: :percent(94), () => {
+    ui.scroll("broken", height: :fit, () => {
+      for line in consequences.broken_lines(app.schedule, outcome) { ui.text(line) }
+    })
+
+    ui.label("")
+    ui.label("Enter makes it and releases {bookings}. Esc changes nothing.", style: styles.muted)
+    if ui.is_pressed(:enter) { app.agree() }
+    if ui.is_pressed(:escape) { app.drop_waiting() }
   })
 }
 

@@ -1,9 +1,7 @@
 import time
 import ./plans { Job, Plan, Room }
 import ./samples { job, plan_of }
-import ./screens { Screen, down, escape, right }
-
-const clear_field = "\x15"
+import ./screens { Screen, clear_field, down, escape, right }
 
 test "a room and a job are entered" {
   var screen = Screen.new(plan_of([]))

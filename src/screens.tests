@@ -12,6 +12,7 @@ pub const right = "\x1b[C"
 pub const left = "\x1b[D"
 pub const page_down = "\x1b[6~"
 pub const escape = "\x1b"
+pub const clear_field = "\x15"
 
 pub type Screen { pub app: App, pub session: ui.Session }
 
@@ -29,7 +30,7 @@ pub fn Screen.press(edit self, keys: Str) -> Text {
   @frame().text()
 }
 
-fn Screen.go_to(edit self, place: Place) -> Text {
+pub fn Screen.go_to(edit self, place: Place) -> Text {
   across = place.room - @app.cursor.room
   _ = @press((if across < 0 { "h" } else { "l" }).repeat(across.abs()))
   along = place.step - @app.cursor.step
@@ -46,6 +47,17 @@ pub fn Screen.choose_tie(edit self, one: Place, other: Place) -> Text {
 pub fn Screen.highlighted(edit self) -> Text { ui.highlighted_text(@frame()) }
 
 pub fn Screen.plan(self) -> Plan { @app.schedule.plan }
+
+// The rows in the box about broken bookings, without the line on how to answer. On 80 columns,
+// the lanes show in the three on either side of it.
+pub fn broken_rows(shown: Str) -> List<Text> {
+  box = shown.cut_text("This change would break").1 else return []
+  box.cut_text("Enter makes it").0
+    .cut_last('\n').0
+    .lines()[1..]
+    .map(line => flowed(line.char_list().first_items(76)[3..].map(letter => "{letter}").join("")))
+    .filter(row => not row.is_empty())
+}
 
 // The screen's words with one space between them, wherever its rows happened to break.
 pub fn flowed(shown: Str) -> Text { shown.words().list().join(" ") }

@@ -1,0 +1,102 @@
+// What the owner sees and gets when bookings are at stake.
+import ./samples {
+  all_booked, at, bathroom_skim, january_dates, job, kitchen_skim, move_pipes, plan_of, small_refit,
+  strip_out, tile,
+}
+import ./screens { Screen, broken_rows, clear_field, down, escape, flowed }
+
+fn booked_count(screen: Screen) -> Int {
+  screen.plan().places().count(place => screen.app.schedule.is_booked(place))
+}
+
+fn set_drying(count: Int) -> Text { "e\t\t\t{clear_field}{count}\r" }
+
+test "a change that breaks bookings waits for Enter, and is undone in one step" {
+  var screen = Screen.new(all_booked(small_refit()))
+  dates = january_dates(screen.app.schedule)
+  _ = screen.go_to(bathroom_skim)
+  expect broken_rows(screen.press(set_drying(4))) == [] and booked_count(screen) == 7
+  expect january_dates(screen.app.schedule) == dates
+
+  before = copy screen.plan()
+  expect before.job(bathroom_skim).drying_days == 4
+  expect broken_rows(screen.press(set_drying(5))) == [
+    "tiler in Bathroom: booked for Mon 18 Jan – Tue 19 Jan 2027",
+    "Bathroom: Tile would be Tue 19 Jan – Wed 20 Jan 2027",
+    "plumber in Bathroom: booked for Thu 21 Jan 2027",
+    "Bathroom: Fit shower would be Fri 22 Jan 2027",
+  ]
+  expect screen.plan() == before
+
+  // Escape goes back to the form, which still has what was typed.
+  expect broken_rows(screen.press(escape)) == [] and screen.plan() == before
+  expect screen.press("\r\r").contains("Released 2 bookings.") and screen.app.form is none
+  expect screen.plan().job(bathroom_skim).drying_days == 5 and booked_count(screen) == 5
+  _ = screen.press("u")
+  expect screen.plan() == before
+}
+
+test "an earlier start asks nothing, and a later one lists what it breaks by date" {
+  var screen = Screen.new(all_booked(small_refit()))
+  dates = january_dates(screen.app.schedule)
+  _ = screen.press("d{clear_field}2027-01-04\r")
+  expect screen.plan().start.day == 4 and january_dates(screen.app.schedule) == dates
+  rows = broken_rows(screen.press("d{clear_field}2027-01-12\r"))
+  expect rows.filter(row => row.contains("would be")) == [
+    "Bathroom: Strip out would be Thu 14 Jan 2027",
+    "Bathroom: Skim would be Fri 15 Jan – Mon 18 Jan 2027",
+    "Bathroom: Tile would be Fri 22 Jan – Mon 25 Jan 2027",
+    "Bathroom: Fit shower would be Wed 27 Jan 2027",
+  ]
+  _ = screen.press("\r")
+  expect screen.plan().rooms[1] == all_booked(small_refit()).rooms[1] and booked_count(screen) == 3
+}
+
+test "combining asks nothing, but a tie by hand shows the booking that it breaks" {
+  var screen = Screen.new(small_refit([(tile, 18)]))
+  expect screen.press("c").contains("Combined 7 visits into 6") and screen.app.waiting is none
+  _ = screen.press("u")
+  expect flowed(screen.choose_tie(strip_out, move_pipes)).contains("later. Breaks 1 booking.")
+  expect broken_rows(screen.press("\r")) == [
+    "tiler in Bathroom: booked for Mon 18 Jan – Tue 19 Jan 2027",
+    "Bathroom: Tile would be Tue 19 Jan – Wed 20 Jan 2027",
+  ]
+  expect screen.press("\r").contains("Released 1 booking. Tied: ")
+}
+
+test "a booked job may be renamed, but lengthening or removing it shows its own booking" {
+  var screen = Screen.new(small_refit([(kitchen_skim, 14)]))
+  _ = screen.go_to(kitchen_skim)
+  expect broken_rows(screen.press("e coat\r")) == [] and booked_count(screen) == 1
+  heading = "plasterer in Kitchen: booked for Thu 14 Jan 2027"
+  expect broken_rows(screen.press("e\t\t{clear_field}2\r"))
+    == [heading, "Kitchen: Skim coat would be Thu 14 Jan – Fri 15 Jan 2027"]
+  expect broken_rows(screen.press("{escape}{escape}x"))
+    == [heading, "Kitchen: Skim coat would be gone"]
+}
+
+test "a shared visit lists each of its rooms, and what becomes of each job" {
+  tied = job("tiler", tie: 1)
+  expect broken_rows(Screen.new(all_booked(plan_of([[tied, tied], [tied]]))).press("X")) == [
+    "tiler in Room 1, Room 2: booked for Mon 11 Jan – Wed 13 Jan 2027",
+    "Room 1: tiler's job would be gone",
+    "Room 1: tiler's job would be gone",
+    "Room 2: tiler's job would be Mon 11 Jan 2027",
+  ]
+}
+
+test "a circle is refused outright, whatever it would break" {
+  var screen = Screen.new(all_booked(small_refit()))
+  _ = screen.choose_tie(strip_out, at(0, 3))
+  expect screen.press("\r").contains("Refused: A visit would wait") and screen.app.waiting is none
+}
+
+test "a long list scrolls, with the way to answer in sight, and takes no other key" {
+  plan = all_booked(plan_of([List.filled_by(30, step => job("t{step}"))]))
+  var screen = Screen.new(plan)
+  top = screen.press("XucxB")
+  expect top.contains("t0 in Room 1") and not top.contains("t29 in Room 1")
+  bottom = screen.press(down.repeat(60))
+  expect bottom.contains("t29's job would be gone") and screen.plan() == plan
+  expect [top, bottom].all(shown => shown.contains("releases 30 bookings. Esc changes nothing."))
+}
