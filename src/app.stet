@@ -1,4 +1,5 @@
 // The state of the interface, and what the owner can do to it. There are no ports here.
+import time
 import ./changes { Change, Outcome, Shift }
 import ./combine
 import ./consequences
@@ -18,7 +19,13 @@ pub table Tab | title: Str {
 }
 
 // What's being entered in a dialog.
-pub type Form = new_job(JobForm) | job(JobForm) | new_room(RoomForm) | room(RoomForm) | start(Text)
+pub type Form =
+  | new_job(JobForm)
+  | job(JobForm)
+  | new_room(RoomForm)
+  | room(RoomForm)
+  | start(Text)
+  | booking(Text)
 
 // A step that can be undone.
 data Version { schedule: Frozen<Schedule>, cursor: Place }
@@ -198,7 +205,7 @@ pub fn App.submit_form(edit self) {
     return
   }
 
-  @adopt(change, cursor)
+  if change.rebooked is none { @adopt(change, cursor) } else { @adopt_at_cost(change, "Booked") }
 }
 
 // Returns the change, and where the cursor goes.
@@ -220,6 +227,7 @@ fn App.change_from(self, form: Form) -> (Change, Place) {
       plan.rooms[cursor.room] = Room { ..typed.room(), jobs }
     }
     :start(typed) => plan.start = forms.start_date(typed)
+    :booking(typed) => return (Change.booking(@schedule, cursor, forms.start_date(typed)), cursor)
   }
 
   (Change { plan, shift }, cursor)
@@ -302,6 +310,23 @@ pub fn App.untie(edit self) {
   if plan.job(place).tie is none { return @notice.add("That job isn't tied.") }
   plan.untie(place)
   @adopt_at_cost(Change { plan }, "Untied")
+}
+
+pub fn App.begin_booking(edit self) {
+  visit = @schedule.visits[@schedule.visit_index(@selected_job() else return)]
+  @form = :booking("{time.Date.from_day_number(visit.span.first)}")
+}
+
+// Says what would come of booking the selected job's visit for the date that's been typed so far.
+pub fn App.booking_preview(self, typed: Str) -> Text {
+  date = forms.start_date(typed) catch Mistake(_) { return "" }
+  @preview(Change.booking(@schedule, @cursor, date), "If booked:")
+}
+
+pub fn App.release(edit self) {
+  place = @selected_job() else return
+  if not @schedule.is_booked(place) { return @notice.add("That visit isn't booked.") }
+  @adopt_at_cost(Change.booking(@schedule, place, none), "Released")
 }
 
 pub fn App.accept_suggestion(edit self) {

@@ -1,7 +1,7 @@
 // What the owner sees and gets when bookings are at stake.
 import ./samples {
-  all_booked, at, bathroom_skim, january_dates, job, kitchen_skim, move_pipes, plan_of, small_refit,
-  strip_out, tile,
+  all_booked, at, bathroom_skim, fit_shower, january_dates, job, kitchen_skim, move_pipes, plan_of,
+  small_refit, strip_out, tile,
 }
 import ./screens { Screen, broken_rows, clear_field, down, escape, flowed }
 
@@ -99,4 +99,84 @@ test "a long list scrolls, with the way to answer in sight, and takes no other k
   bottom = screen.press(down.repeat(60))
   expect bottom.contains("t29's job would be gone") and screen.plan() == plan
   expect [top, bottom].all(shown => shown.contains("releases 30 bookings. Esc changes nothing."))
+}
+
+fn Screen.book(edit self, place: Place, day: Str) -> Text {
+  _ = @go_to(place)
+  flowed(@press("b{clear_field}2027-01-{day}\r"))
+}
+
+test "booking and releasing say what they cost, and can be undone" {
+  var screen = Screen.new(small_refit())
+  _ = screen.go_to(tile)
+  expect screen.press("B").contains("That visit isn't booked.")
+  expect screen.press("b").contains("2027-01-18")
+  expect screen.press("{clear_field}2027-01-25").contains("If booked: 7 more days without a shower")
+  shown = screen.press("\r")
+  expect shown.contains("Booked: 7 more days without a shower, finishes 7 days later.")
+  expect shown.contains("(18 days)") and screen.plan() == small_refit([(tile, 25)])
+  expect screen.press("B")
+    .contains("Released: 7 fewer days without a shower, finishes 7 days sooner")
+  expect screen.plan() == small_refit()
+  _ = screen.press("u")
+  expect screen.plan() == small_refit([(tile, 25)])
+}
+
+test "any job of a shared visit books or releases all of it, from the visit's first day" {
+  tied = job("tiler", 2, tie: 1)
+  plan = plan_of([[tied], [tied]])
+  var screen = Screen.new(plan)
+  expect screen.press("lb").contains("2027-01-11")
+  _ = screen.press("\r")
+  expect screen.plan() == all_booked(plan)
+  _ = screen.press("hB")
+  expect screen.plan() == plan
+}
+
+test "b and B do nothing where there's no job, and a date has to be one" {
+  var screen = Screen.new(plan_of([[], [job("tiler")]]))
+  expect not screen.press("bB").contains("Book this visit")
+  expect screen.book(at(1, 0), "32").contains("Type a date such as") and booked_count(screen) == 0
+}
+
+test "a refused booking names what's in the way, and changes nothing" {
+  plan = small_refit([(move_pipes, 12)])
+  pipes = "(Kitchen: Move pipes) is booked for"
+  (place, day, reason) = each(
+    (tile, "15", "Bathroom: Skim (plasterer) is still drying"),
+    (tile, "23", "at a weekend"),
+    (tile, "08", "before the plan's start"),
+    (strip_out, "13", pipes),
+    (strip_out, "12", pipes),
+  )
+  var screen = Screen.new(plan)
+  shown = screen.book(place, day)
+  expect shown.contains("Refused") and shown.contains(reason) and screen.plan() == plan
+}
+
+test "a booking that overlaps another is refused, though it would have broken that one anyway" {
+  var screen = Screen.new(all_booked(plan_of([[job("tiler"), job("tiler", 3)]])))
+  expect screen.book(at(0, 0), "13").contains("Refused: Two booked visits would overlap")
+}
+
+test "rebooking a visit lists the others that it breaks" {
+  var screen = Screen.new(small_refit())
+  _ = screen.book(tile, "18")
+  _ = screen.book(fit_shower, "21")
+  _ = screen.book(tile, "20")
+  expect broken_rows(screen.press("")) == [
+    "plumber in Bathroom: booked for Thu 21 Jan 2027",
+    "Bathroom: Fit shower would be Mon 25 Jan 2027",
+  ]
+  _ = screen.press("\r")
+  expect screen.plan() == small_refit([(tile, 20)])
+  expect screen.app.schedule.span(tile).short_text() == "Wed 20 Jan – Thu 21 Jan"
+}
+
+test "releasing a visit can break another, by taking the trade from a job before it" {
+  var plan = plan_of([[job("tiler")], [job("tiler"), job("painter")]])
+  plan.book([at(0, 0)], samples.date(samples.january(20)))
+  plan.book([at(1, 1)], samples.date(samples.january(12)))
+  expect broken_rows(Screen.new(plan).press("B")).last()
+    == "Room 2: painter's job would be Wed 13 Jan 2027"
 }

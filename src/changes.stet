@@ -1,4 +1,6 @@
 // Works out which bookings a change to the plan would break, and the dates without them.
+import time
+import ./booked_visits { Unkept }
 import ./plans { Place, Plan }
 import ./schedules { Refusal, Schedule, Visit }
 import ./visits { Visits }
@@ -31,15 +33,27 @@ pub fn Shift.new_place(self, place: Place) -> Place? {
   }
 }
 
-// The changed plan still has the bookings that the change would break.
-pub data Change { plan: Plan, shift: Shift = :unmoved }
+// The changed plan still has the bookings that the change would break. `rebooked` is a job in
+// the visit that the owner is booking or releasing.
+pub data Change { plan: Plan, shift: Shift = :unmoved, rebooked: Place? = none }
+
+// Books this job's whole visit for that date, or releases it if that's none.
+pub fn Change.booking(before: Schedule, place: Place, date: time.Date?) -> Change {
+  var plan = copy before.plan
+  plan.book(before.visits[before.visit_index(place)].places, date)
+  Change { plan, rebooked: place }
+}
+
+fn Change.rebooks(self, places: [Place]) -> Bool { @rebooked is some(place) and places.has(place) }
 
 // `broken` has the visits that lose their bookings, as they were before, in order of date.
 pub data Outcome { schedule: Schedule, shift: Shift, broken: List<Visit> }
 
 pub fn Outcome.of(before: Schedule, change: Change) -> Outcome fails Refusal {
   grouped = Visits.of(change.plan) catch mixed { fail Refusal.mixed_trades(mixed) }
-  booked = before.visits.filter(visit => before.is_booked(visit.places[0]))
+  booked = before.visits.filter(
+    visit => before.is_booked(visit.places[0]) and not change.rebooks(visit.places)
+  )
   var plan = copy change.plan
   for visit in booked {
     if change.alters(before.plan, grouped, visit) {
@@ -47,8 +61,12 @@ pub fn Outcome.of(before: Schedule, change: Change) -> Outcome fails Refusal {
     }
   }
 
+  schedule = change.without_unkept(plan)
+  if change.rebooked is some(place) and schedule.is_booked(place) {
+    refuse_overlap(schedule.visits[schedule.visit_index(place)], booked)
+  }
+
   // The list is read off the new dates, so nothing can be lost without being on it.
-  schedule = without_unkept(plan)
   broken = booked.filter(visit => {
     not visit.places.all(place => is_kept(before, place, schedule, change.shift.new_place(place)))
   })
@@ -68,13 +86,29 @@ fn Change.alters(self, before: Plan, grouped: Visits, visit: Visit) -> Bool {
   }
 }
 
-// Releases the earliest booking that can't be kept, again and again, until the rest can be.
-fn without_unkept(take wanted: Plan) -> Schedule fails Refusal {
+// Releases the earliest booking that can't be kept, again and again, until the rest can be. If that
+// comes to the one that's being made, it's refused.
+fn Change.without_unkept(self, take wanted: Plan) -> Schedule fails Refusal {
   var plan = wanted
   loop {
     return Schedule.of(copy plan) catch :unkept(unkept) {
+      if @rebooks(unkept.places) { fail Refusal.unkept(unkept) }
       plan.book(unkept.places, none)
       continue
+    }
+  }
+}
+
+// A new booking never takes another's days, even if that one would be broken anyway.
+fn refuse_overlap(visit: Visit, booked: [Visit]) fails Refusal {
+  (first, last) = (visit.span.first, visit.span.last)
+  for other in booked {
+    if other.trade == visit.trade and other.span.first <= last and first <= other.span.last {
+      fail Refusal.unkept(Unkept {
+        places: visit.places,
+        day: first,
+        obstacle: :other_visit(other),
+      })
     }
   }
 }

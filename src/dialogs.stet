@@ -4,6 +4,7 @@ import ./app { App, Form }
 import ./consequences
 import ./forms { JobForm, RoomForm }
 import ./plans { Effect }
+import ./refusals
 import ./styles
 
 pub fn show(edit app: App) {
@@ -19,6 +20,7 @@ table title_of(form: Form) -> Str {
   :new_room(_) => "New room"
   :room(_)     => "Edit room"
   :start(_)    => "Start of the work"
+  :booking(_)  => "Book this visit"
 }
 
 fn form_dialog(edit app: App) {
@@ -28,9 +30,10 @@ fn form_dialog(edit app: App) {
     is_entered = match edit form {
       :new_job(typed) | :job(typed) => job_fields(edit typed, app.schedule.plan.trades())
       :new_room(typed) | :room(typed) => room_fields(edit typed)
-      :start(typed) => input_row("start", "First day", edit typed, "YYYY-MM-DD")
+      :start(typed) | :booking(typed) => input_row("start", "First day", edit typed, "YYYY-MM-DD")
     }
 
+    if app.form is some(:booking(typed)) { booking_details(app, typed) }
     ui.label(app.mistake?.message else "", style: styles.bad)
     ui.label("Tab next field   Enter save   Esc cancel", style: styles.muted)
     if is_entered or ui.is_pressed(:enter) {
@@ -40,6 +43,12 @@ fn form_dialog(edit app: App) {
 
     if ui.is_pressed(:escape) { app.close_form() }
   })
+}
+
+fn booking_details(app: App, typed: Str) {
+  visit = app.schedule.visits[app.schedule.visit_index(app.cursor)]
+  ui.label(refusals.visit_text(app.schedule.plan, visit.places), style: styles.muted)
+  ui.text(app.booking_preview(typed))
 }
 
 fn field_label(name: Str, title: Str) {
@@ -129,6 +138,7 @@ const help = """
   a  e  x   add, edit, remove a job
   K  J      move the job up, down its lane
   t  T      tie the job to another, untie it
+  b  B      book the job's visit for a date, release it
 
   #4 is a job with visit 4 to itself, and =4 shares it.
   -sink removes the sink, +sink fits one, ±sink swaps it.

@@ -44,6 +44,8 @@ fn editing_keys(edit app: App) {
   if ui.is_pressed(:char('J')) or ui.is_pressed(:down, mods: :shift) { app.move_job(1) }
   if ui.is_pressed(:char('t'), help: "tie") { app.begin_tie() }
   if ui.is_pressed(:char('T')) { app.untie() }
+  if ui.is_pressed(:char('b'), help: "book") { app.begin_booking() }
+  if ui.is_pressed(:char('B')) { app.release() }
 }
 
 const welcome = """

@@ -58,13 +58,16 @@ test "a screen of any size can be drawn" (drawn: DrawnPlan, columns: u8, rows: u
 
 test "every other screen can be drawn at any size" (columns: u8, rows: u8) {
   var screen = Screen.new(plan_of([[job("a"), job("b")], [job("a")]]), (Int(columns), Int(rows)))
-  for keys in ["t", "j\r", "\r2", "3", "4", "?", "\r1a"] { _ = screen.press(keys) }
+  for keys in ["t", "j\r", "\r2", "3", "4", "?", "\r1b", "\r", "x", "\x1ba"] {
+    _ = screen.press(keys)
+  }
 }
 
 test "the booking lists and the keys can be looked at" {
   var screen = Screen.new(plan_of([[job("tiler")]]))
   expect screen.press("4").contains("TILER: 1 visit, 1 day of work")
-  expect screen.press("?").contains("untie it") and not screen.press("?").contains("untie it")
+  expect screen.press("?").contains("untie it") and screen.press("").contains("b  B      book")
+  expect not screen.press("?").contains("untie it")
 }
 
 // Whole forms are among these, since random letters would rarely fill one in.
@@ -84,6 +87,9 @@ table Gesture   | keys: Str {
   tie           | "t"
   tie_rightward | "tl\r"
   untie         | "T"
+  book          | "b\r"
+  book_later    | "b\x152027-01-20\r"
+  release       | "B"
   combine       | "c"
   undo          | "u"
   lanes         | "1"
