@@ -1,5 +1,5 @@
 import time
-import ./by_hand { counted, day_text, days_text, year_of }
+import ./by_hand { counted, dates_with_years, days_text }
 import ./plans { Job, Place }
 import ./samples { DrawnPlan, job, plan_of }
 import ./screens { Screen }
@@ -49,11 +49,6 @@ fn visits_by_hand(schedule: Schedule) -> List<List<Place>> {
   visits.sorted_by(
     visit => (schedule.span(visit[0]).first, visit.map(place => place.room).sorted()[0])
   )
-}
-
-fn dates_with_years(first: Int, last: Int) -> Text {
-  if year_of(first) == year_of(last) { return "{days_text(first, last)} {year_of(last)}" }
-  "{day_text(first)} {year_of(first)} – {day_text(last)} {year_of(last)}"
 }
 
 // The lines of the lists, with single spaces between their words.

@@ -20,6 +20,11 @@ pub fn days_text(first: Int, last: Int) -> Text {
   if first == last { day_text(first) } else { "{day_text(first)} – {day_text(last)}" }
 }
 
+pub fn dates_with_years(first: Int, last: Int) -> Text {
+  if year_of(first) == year_of(last) { return "{days_text(first, last)} {year_of(last)}" }
+  "{day_text(first)} {year_of(first)} – {day_text(last)} {year_of(last)}"
+}
+
 pub fn counted(count: Int, noun: Str) -> Text {
   "{count} {noun}{if count == 1 { "" } else { "s" }}"
 }
