@@ -12,7 +12,8 @@ pub fn for_trade(schedule: Schedule, trade: Str) -> Text {
   var text = "{heading}: {visit_count_text(visits.size)}, {days.count_text(work_days)} of work\n"
   for index, visit in schedule.visits {
     if visit.trade != trade { continue }
-    text += "  Visit {index + 1}: {visit.span.long_text()}\n"
+    mark = if schedule.is_booked(visit.places[0]) { " (booked)" } else { "" }
+    text += "  Visit {index + 1}: {visit.span.long_text()}{mark}\n"
     rows: List<List<Text>> = visit.places.map(place => [
       schedule.span(place).short_text(),
       printf.replace_control_chars(schedule.plan.describe(place)),
@@ -29,3 +30,8 @@ pub fn for_all(schedule: Schedule) -> Text {
 }
 
 pub fn visit_count_text(count: Int) -> Text { count.with_noun("visit", "visits") }
+
+// A visit's number as cards and the calendar show it, with a star if it's booked.
+pub fn number_text(schedule: Schedule, index: Size) -> Text {
+  "{index + 1}{if schedule.is_booked(schedule.visits[index].places[0]) { "*" } else { "" }}"
+}

@@ -60,8 +60,9 @@ fn lists_by_hand(schedule: Schedule) -> List<Text> {
     for index, visit in visits {
       if plan.job(visit[0]).trade != trade { continue }
       spans = visit.map(place => schedule.dates[place.room][place.step])
+      mark = if plan.job(visit[0]).booked is none { "" } else { " (booked)" }
       entries.push(
-        "Visit {index + 1}: {dates_with_years(spans[0].first, spans[spans.size - 1].last)}"
+        "Visit {index + 1}: {dates_with_years(spans[0].first, spans[spans.size - 1].last)}{mark}"
       )
       call_outs += 1
       for at, place in visit {
@@ -92,6 +93,15 @@ test "every job is listed once, under its trade and its visit, with its own date
 
   schedule = Schedule.of(plan)
   expect for_all(schedule).lines().map(line => screens.flowed(line)) == lists_by_hand(schedule)
+}
+
+test "just the booked visits say so, on the screen as in print" (drawn: samples.DrawnBookings) {
+  schedule = drawn.schedule(12)
+  if schedule.visits.is_empty() { return }
+  expected = lists_by_hand(schedule)
+  expect for_all(schedule).lines().map(line => screens.flowed(line)) == expected
+  shown = Screen.new(schedule.plan, (80, expected.size + 10)).press("4")
+  expect shown.count(" (booked)") == by_hand.booked_visits(schedule).size
 }
 
 test "the screen shows the lists as they're printed" (drawn: DrawnPlan) {

@@ -3,6 +3,7 @@ import time
 import extra/term_ui as ui
 import extra/tui { Run, Style }
 import ./app { App }
+import ./bookings
 import ./days { Day, Span }
 import ./outages
 import ./plans { Facility, Place }
@@ -14,7 +15,7 @@ const label_width = 14
 // `fill` takes up the rest of the day's column.
 data Cell { text: Text, style: Style, fill: u8 = ' ' }
 
-// There's room for a day of the month or the highest visit number, and a space.
+// There's room for a day of the month or the highest visit number, and a space or a star.
 fn cell_width(schedule: Schedule) -> Size { max(2, "{schedule.visits.size}".size) + 1 }
 
 pub fn show(edit app: App) {
@@ -50,7 +51,10 @@ fn chart(schedule: Schedule, shown: [Day]) {
   ui.scroll("rows", () => {
     work_rows(schedule, shown)
     ui.label("")
-    ui.label("A number is a visit, ~ is drying and X is a day without.", style: styles.muted)
+    ui.label(
+      "A number is a visit, * is booked, ~ is drying and X is a day without.",
+      style: styles.muted,
+    )
     gap_lines(schedule)
   })
 }
@@ -105,7 +109,7 @@ fn outage_cell(gaps: [Span], day: Day) -> Cell {
 
 fn visit_cell(schedule: Schedule, trades: [Text], index: Size) -> Cell {
   style = styles.for_trade(trades, schedule.visits[index].trade)
-  Cell { text: "{index + 1}", style: Style { ..style, reverse: true } }
+  Cell { text: bookings.number_text(schedule, index), style: Style { ..style, reverse: true } }
 }
 
 fn room_cell(schedule: Schedule, trades: [Text], room: Size, day: Day) -> Cell {

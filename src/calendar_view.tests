@@ -1,6 +1,6 @@
 import ./by_hand
 import ./plans { Job, Plan }
-import ./samples { DrawnPlan, at, job, plan_of, weekly_swaps }
+import ./samples { DrawnBookings, DrawnPlan, at, job, plan_of, weekly_swaps }
 import ./screens { Screen, down, left, right }
 
 fn bathroom() -> Plan {
@@ -27,6 +27,12 @@ test "the chart shows work, drying and the days without" {
     "plumber       1  ·  ·  ·  ·        3  3  3  3  3        3  ·  ·  ·  ·",
     "tiler         ·  2  2  2  ·        ·  ·  ·  ·  ·        ·  ·  ·  ·  ·",
   ]
+}
+
+test "a booked visit has a star on each of its days" {
+  shown = Screen.new(samples.small_refit([(samples.tile, 25)])).press("2")
+  expect shown.contains("tiler         ·  ·  ·  ·  ·        ·  ·  ·  ·  ·        6* 6* ·  ·  ·")
+  expect shown.contains("* is booked")
 }
 
 test "it scrolls by weeks, between the first and the last" {
@@ -106,7 +112,8 @@ fn mark_for(schedule: Schedule, places: [Place], day: Int, shows_drying: Bool) -
   for place in places {
     span = schedule.dates[place.room][place.step]
     if span.first <= day <= span.last and by_hand.is_weekday(day) {
-      return "{by_hand.visit_number(schedule, place)}"
+      star = if schedule.plan.job(place).booked is none { "" } else { "*" }
+      return "{by_hand.visit_number(schedule, place)}{star}"
     }
 
     if shows_drying and 0 < day - span.last <= schedule.plan.job(place).drying_days { return "~~~" }
@@ -157,17 +164,18 @@ fn expected_chart(schedule: Schedule, monday: Int) -> List<Text> {
   rows
 }
 
-test "every cell of the chart agrees with the dates, in any week" (drawn: DrawnPlan, weeks: u8) {
-  var small = drawn.with_one_bathroom()
-  small.jobs.truncate(30)
-  schedule = small.schedule()
+test "every cell of the chart agrees with the dates, in any week" (
+  drawn: DrawnBookings,
+  weeks: u8,
+) {
+  schedule = DrawnBookings { ..drawn, house: drawn.house.with_one_bathroom() }.schedule(30)
   start = schedule.plan.start
   first_monday = start.day_number() - start.weekday() + 1
   scrolled = Int(weeks) % ((by_hand.done_day(schedule) - first_monday) / 7 + 1)
 
   // Each job may add two stretches to the list below, and a shorter screen would have a scroll bar.
-  shown =
-    Screen.new(schedule.plan, (80, 40 + 2 * small.jobs.size)).press("2" + right.repeat(scrolled))
+  shown = Screen.new(schedule.plan, (80, 40 + 2 * schedule.plan.places().size))
+    .press("2" + right.repeat(scrolled))
   rows = shown.cut_text("A number is a visit").0.lines()[1..].map(line => Text(line.trim_end()))
   expect rows.filter(row => not row.is_empty() and not row.starts_with("─"))
     == expected_chart(schedule, first_monday + 7 * scrolled)

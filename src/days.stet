@@ -93,10 +93,11 @@ pub fn month_name(day: Day) -> Str {
   time.month_names[time.Date.from_day_number(day).month - 1].first_bytes(3)
 }
 
+// As in "11 Jan".
+pub fn date_text(day: Day) -> Text { "{time.Date.from_day_number(day).day} {month_name(day)}" }
+
 // As in "Mon 11 Jan".
-pub fn short_text(day: Day) -> Text {
-  "{weekday_name(day)} {time.Date.from_day_number(day).day} {month_name(day)}"
-}
+pub fn short_text(day: Day) -> Text { "{weekday_name(day)} {date_text(day)}" }
 
 // As in "Mon 11 Jan 2027".
 pub fn long_text(day: Day) -> Text { "{short_text(day)} {time.Date.from_day_number(day).year}" }

@@ -141,6 +141,7 @@ const help = """
   b  B      book the job's visit for a date, release it
 
   #4 is a job with visit 4 to itself, and =4 shares it.
+  A star, as in #4*, means that the visit is booked.
   -sink removes the sink, +sink fits one, ±sink swaps it.
   """
 

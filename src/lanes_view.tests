@@ -38,6 +38,12 @@ test "every card has its days of work and its marks, whatever its trade and the 
   expect row.count(expected) == row.count("│") / 2 and row.count(expected) > 0
 }
 
+test "on 80 columns, each card of a booked visit has a star, however long its name" {
+  tied = Job { ..job("tiler", tie: 1), name: "x".repeat(40), booked: samples.start }
+  row = Text(Screen.new(plan_of([[tied], [tied], [job("joiner")]])).press("").lines()[2])
+  expect row.count("=1*│") == 2 and row.ends_with("#2│")
+}
+
 test "the cursor stops at the edges, and at the end of a shorter lane" {
   var screen = Screen.new(plan_of([[job("a"), job("b"), job("c")], [job("d"), job("e")], []]))
   _ = screen.press(up + left + down.repeat(5))

@@ -159,3 +159,35 @@ test "a file with a booking that can't be kept is refused by name, and left as i
     expect ended.stderr.contains("The tiler's visit (Bathroom: Tile) can't start on Fri 15 Jan")
   })
 }
+
+test "a booking is saved and printed, and can be released when the plan is opened again"
+    with scenarios {
+  contents = storage.encode(samples.small_refit())
+  with_plan(() => {
+    write_file("plan.json", contents)
+    first = open_screen("plan.json")
+    press(first, "jjb\x152027-01-25\r", "Booked: 7 more days without a shower")
+    first.type_text("q")
+    expect first.wait_for_exit(5s) == 0
+    expect run_command("plan.json --trade tiler").stdout
+      .contains("  Visit 6: Mon 25 Jan – Tue 26 Jan 2027 (booked)\n")
+
+    second = open_screen("plan.json")
+    press(second, "jjB", "Released: 7 fewer days without a shower")
+    second.type_text("q")
+    expect second.wait_for_exit(5s) == 0 and read_file("plan.json") == contents
+  })
+}
+
+test "neither a refused booking nor a change that's still waiting reaches the file" with scenarios {
+  contents = storage.encode(samples.small_refit([(samples.tile, 18)]))
+  (keys, expected) = each(("jjb\x152027-01-15\r", "Refused"), ("jjx", "would break 1 booking"))
+  with_plan(() => {
+    write_file("plan.json", contents)
+    process = open_screen("plan.json")
+    press(process, keys, expected)
+    _ = tasks.sleep(save_interval * 2)
+    process.type_text("\x03")
+    expect process.wait_for_exit(5s) == 130 and read_file("plan.json") == contents
+  })
+}

@@ -62,13 +62,25 @@ fn header(edit app: App) {
       if ui.is_pressed(:char(Char(u8('1' + index)))) { app.open_tab(tab) }
     }
 
-    ui.label(summary(app.schedule), style: styles.strong, align: :right, width: :fill)
+    ui.with_size(height: :fit, (columns, _) => {
+      ui.label(summary(app.schedule, columns), style: styles.strong, align: :right)
+    })
   })
 }
 
-fn summary(schedule: Schedule) -> Text {
+fn summary(schedule: Schedule, columns: Size) -> Text {
   last = schedule.last_day() else return "Starts {days.long_text(schedule.plan.start.day_number())}"
-  "{bookings.visit_count_text(schedule.visits.size)} · done {days.short_text(last)}"
+  visits = bookings.visit_count_text(schedule.visits.size)
+  booked = schedule.visits.count(visit => schedule.is_booked(visit.places[0]))
+  if booked == 0 { return "{visits} · done {days.short_text(last)}" }
+
+  // On 80 columns there's no room for all of it.
+  for done in [days.short_text(last), days.date_text(last)] {
+    line = "{visits}, {booked} booked · done {done}"
+    if line.char_count() <= columns { return line }
+  }
+
+  "{booked}/{schedule.visits.size} booked · done {days.date_text(last)}"
 }
 
 fn outage_lines(schedule: Schedule, facility: Facility) {

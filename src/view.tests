@@ -12,6 +12,24 @@ test "the screen counts the visits, and shows the days without each facility" {
   expect shown.contains("No shower: Mon 11 Jan – Tue 12 Jan (2 days)")
 }
 
+test "the top line counts the booked visits, and has room for the finish" {
+  (visits, columns, expected) = each(
+    (2, 100, "2 visits, 2 booked · done Tue 12 Jan"),
+    (2, 80, "2 visits, 2 booked · done 12 Jan"),
+    (99, 80, "99 visits, 99 booked · done 27 May"),
+    (200, 80, "200/200 booked · done 15 Oct"),
+  )
+  plan = samples.all_booked(plan_of([List.filled(visits, job("tiler"))]))
+  expect Screen.new(plan, (columns, 24)).press("").lines()[0].ends_with(" {expected}")
+}
+
+test "it counts a shared visit once, and only if it's booked" {
+  tied = Job { ..job("tiler", tie: 1), booked: samples.start }
+  expect Screen.new(plan_of([[tied], [tied, job("joiner")]]))
+    .press("")
+    .contains("2 visits, 1 booked")
+}
+
 fn shower_rows(swaps: Size) -> List<Text> {
   Screen.new(weekly_swaps(swaps)).press("").lines()[21..23].map(line => Text(line.trim_end()))
 }
