@@ -172,6 +172,9 @@ fn soonest_visit(
     next = Place { room, step: done[room] }
     places = grouped.with_job(next)
     earliest = earliest_start(plan, dated, places)
+
+    // Most visits are ruled out here, which saves looking through the bookings.
+    if soonest is some((_, day)) and day <= earliest { continue }
     first_day = booked_visits.first_day(plan, bookings, done, places, earliest) else continue
     prove can_start(plan, dated, next, first_day)
     if soonest is some((_, day)) and day <= first_day { continue }
