@@ -64,6 +64,27 @@ pub type App {
   claim if @tab is :suggestions { suggestions.misses_no_tie(@schedule, @suggestions) }
   // Whatever is refused leaves the plan and its dates as they were.
   claim every method { @refusal == old @refusal or @schedule == old @schedule }
+  // A booked job keeps its booking and its dates. Of the exceptions, all but `undo` say what may
+  // go.
+  claim every pub method except [undo, agree, submit_form, release] {
+    changes.loses_only(old @schedule, @schedule, [], none)
+  }
+
+  claim if @waiting is some(proposal) {
+    proposal.outcome.names_every_loss(@schedule) and not proposal.outcome.broken.is_empty()
+  }
+
+// The change is made and costs no other booking, or it waits, or it's refused for a fault.
+spec fn App.has_answered(self, before: Schedule, change: Change) -> Bool {
+  changes.loses_only(before, @schedule, [], change.rebooked)
+    and (@schedule.plan.only_releases(change.plan)
+      or (@schedule == before
+        and @waiting is some(proposal)
+        and proposal.outcome.schedule.plan.only_releases(change.plan))
+      or (@schedule == before
+        and @refusal is not none
+        and (changes.has_fault(change.plan) or change.rebooked is not none)))
+}
 
 pub fn App.new(take schedule: Schedule) -> App { App { schedule: Frozen.of(schedule) } }
 
@@ -91,14 +112,16 @@ pub fn App.scroll_weeks(edit self, weeks: Int) {
 }
 
 fn App.adopt(edit self, change: Change, cursor: Place, notice: Str = "") {
-  claim @schedule.plan == change.plan or @schedule == old @schedule
-  claim @schedule.plan == change.plan or @waiting is not none or schedules.has_fault(change.plan)
+  claim @has_answered(old @schedule, change)
 
   outcome = @date_or_refuse(change) else return
   @propose(Proposal { outcome: Frozen.of(outcome), cursor, notice })
 }
 
 fn App.adopt_at_cost(edit self, change: Change, action: Str) {
+  claim @has_answered(old @schedule, change)
+  claim if change.only_edits() { changes.is_still_booked(old @schedule, @schedule) }
+
   outcome = @date_or_refuse(change) else return
   notice = @cost_notice(outcome.schedule, action)
   @propose(Proposal { outcome: Frozen.of(outcome), cursor: @cursor, notice })
@@ -110,7 +133,11 @@ fn App.cost_notice(self, after: Schedule, action: Str) -> Text {
 
 fn App.date_or_refuse(edit self, change: Change) -> Outcome? {
   claim @schedule == old @schedule
-  claim result is not none or (@refusal is not none and schedules.has_fault(change.plan))
+  claim if result is some(outcome) {
+    outcome.comes_of(@schedule, change) and @refusal == old @refusal
+  } else {
+    @refusal is not none and (changes.has_fault(change.plan) or change.rebooked is not none)
+  }
 
   Outcome.of(@schedule, change) catch refusal {
     @refusal = refusals.explain(change.plan, refusal)
@@ -119,6 +146,8 @@ fn App.date_or_refuse(edit self, change: Change) -> Outcome? {
 }
 
 fn App.propose(edit self, take proposal: Proposal) {
+  proved require proposal.outcome.names_every_loss(@schedule)
+
   if proposal.outcome.broken.is_empty() { @carry_out(proposal) } else { @waiting = proposal }
 }
 
@@ -130,6 +159,12 @@ fn App.carry_out(edit self, proposal: Proposal) {
 
 // Makes the waiting change and releases the bookings that it breaks, as one step to undo.
 pub fn App.agree(edit self) {
+  claim if old @waiting is some(listed) {
+    @schedule == listed.outcome.schedule and listed.outcome.names_every_loss(old @schedule)
+  } else {
+    @schedule == old @schedule
+  }
+
   proposal = @waiting.take() else return
   @carry_out(proposal)
   released = proposal.outcome.broken.size.with_noun("booking", "bookings")
@@ -199,6 +234,9 @@ pub fn App.close_form(edit self) {
 
 // The form stays open until its change is made, so that no typing is lost.
 pub fn App.submit_form(edit self) {
+  spec rebooked = if old @form is some(:booking(_)) { some(old @cursor) } else { none }
+  claim changes.loses_only(old @schedule, @schedule, [], rebooked)
+
   @mistake = none
   (change, cursor) = @change_from(@form else return) catch mistake {
     @mistake = mistake
@@ -290,18 +328,23 @@ fn App.preview(self, change: Change, opening: Str) -> Text {
 }
 
 pub fn App.finish_tie(edit self) {
-  // Just the chosen tie is made, unless there's a fault in it, and then the owner is told.
+  // Just the chosen tie is made, unless it would break a booking or there's a fault in it, and then
+  // the owner is told.
   claim if (old self).chosen_pair() is some((first, second)) {
     @schedule.plan.joins(old @schedule.plan, first, second)
-      or (@refusal is not none and @schedule == old @schedule and any tied: Plan {
-        tied.joins(old @schedule.plan, first, second) and schedules.has_fault(tied)
+      or (@schedule == old @schedule and any tied: Plan {
+        tied.joins(old @schedule.plan, first, second)
+          and ((@refusal is not none and changes.has_fault(tied))
+            or (@waiting is some(proposal) and proposal.outcome.schedule.plan.only_releases(tied)))
       })
   }
 
   (one, other) = @chosen_pair() else return
   var plan = copy @schedule.plan
   plan.tie(one, other)
-  @adopt_at_cost(Change { plan }, "Tied")
+  change = Change { plan }
+  @adopt_at_cost(change, "Tied")
+  proof changes.nothing_is_released(old @schedule, change.plan, @schedule)
 }
 
 pub fn App.untie(edit self) {
@@ -324,6 +367,8 @@ pub fn App.booking_preview(self, typed: Str) -> Text {
 }
 
 pub fn App.release(edit self) {
+  claim changes.loses_only(old @schedule, @schedule, [], old @cursor)
+
   place = @selected_job() else return
   if not @schedule.is_booked(place) { return @notice.add("That visit isn't booked.") }
   @adopt_at_cost(Change.booking(@schedule, place, none), "Released")
@@ -340,7 +385,7 @@ pub fn App.accept_suggestion(edit self) {
   tied = suggestions.with_tie(@schedule, chosen.one, chosen.other)
     else panic("a suggested tie can be made")
   @notice = @cost_notice(tied, "Tied")
-  @advance(tied, @cursor)
+  @adopt_harmless(tied)
 }
 
 pub fn App.combine(edit self) {
@@ -356,5 +401,13 @@ pub fn App.combine(edit self) {
     "Combined {before} visits into {after}: {consequences.compare(@schedule, combined)}."
   }
 
-  @advance(combined, @cursor)
+  @adopt_harmless(combined)
+}
+
+// Takes up ties that the program has chosen, without asking.
+fn App.adopt_harmless(edit self, take schedule: Schedule) {
+  claim @schedule == old schedule and changes.loses_only(old @schedule, @schedule, [], none)
+
+  if not changes.keeps_every_booking(@schedule, schedule) { panic("those ties break no booking") }
+  @advance(schedule, @cursor)
 }

@@ -1,8 +1,10 @@
 // What booked visits mean for dating a plan, and why one can't be kept.
 import ./days { Day, Span }
+import ./diary { span_in }
 import ./plans { Place, Plan }
 import ./schedules { Refusal, Visit }
-import ./visits { Visits }
+import ./visit_rules as rules
+import ./visits { Visits, is_whole_visit }
 
 // The visit of this job is booked to start on that day.
 pub data Booking { place: Place, day: Day }
@@ -18,11 +20,84 @@ pub type Obstacle =
   | unfinished(Place)
   | drying(Place, until: Day)
 
+// It's a whole visit that's booked for that day. Of the reasons, those that don't depend on the
+// dates of other visits are true.
+pub spec fn Unkept.is_real(self, plan: Plan) -> Bool {
+  is_whole_visit(plan, @places)
+    and (any place in @places { plan.booking_of(place) == @day })
+    and match @obstacle {
+      :weekend => days.is_weekend(@day)
+      :before_start => @day < plan.start.day_number()
+      :booked_unalike(place) => @places.has(place) and plan.booking_of(place) != @day
+      :other_visit(visit) => visit.trade == plan.job(@places[0]).trade
+      :unfinished(above) | :drying(above, _) => any place in @places {
+        plan.job_above(place) == above
+      }
+    }
+}
+
+// Every booking is for a working day of the plan, and for a whole visit.
+pub spec fn are_well_formed(plan: Plan) -> Bool {
+  every place: Place { is_well_formed(plan, place) }
+}
+
+spec fn is_well_formed(plan: Plan, place: Place) -> Bool {
+  day = plan.booking_of(place) else return true
+  day >= plan.start.day_number() and not days.is_weekend(day) and every other: Place {
+    if plan.shares_visit(place, other) { plan.booking_of(other) == day }
+  }
+}
+
+pub spec fn are_all_in(plan: Plan, bookings: [Booking]) -> Bool {
+  (every booking in bookings { plan.booking_of(booking.place) == booking.day })
+    and every place: Place {
+      if plan.booking_of(place) is some(day) { bookings.has(Booking { place, day }) }
+    }
+}
+
+// No booking that's still without dates is for an earlier day.
+pub spec fn misses_none(plan: Plan, dates: [List<Span>], day: Int) -> Bool {
+  every place: Place {
+    if span_in(dates, place) is none and plan.booking_of(place) is some(due) { day <= due }
+  }
+}
+
+// It's the day that this job's visit is booked for. If it has none, it would end before any booking
+// of its trade that's still without dates.
+pub spec fn allow(plan: Plan, dates: [List<Span>], place: Place, length: Int, day: Int) -> Bool {
+  if plan.booking_of(place) is some(due) { return day == due }
+  plan.has_job(place) and every other: Place {
+    if span_in(dates, other) is none
+        and plan.booking_of(other) is some(due)
+        and plan.job(other).trade == plan.job(place).trade {
+      days.work_days_before(day) + length <= days.work_days_before(due)
+    }
+  }
+}
+
 // Returns a booking for each booked job, room by room. It refuses those that no dates could keep.
 pub fn bookings_in(plan: Plan, grouped: Visits) -> List<Booking> fails Refusal {
+  proved require grouped.is_sound(plan)
+  claim if succeeds { are_all_in(plan, result) and are_well_formed(plan) }
+  claim if fails refusal { refusal is :unkept(unkept) and unkept.is_real(plan) }
+
   var bookings = List<Booking>()
   for room, lane in plan.rooms {
+    invariant every seen: Place {
+      if seen.room < room and plan.booking_of(seen) is some(day) {
+        is_well_formed(plan, seen) and bookings.has(Booking { place: seen, day })
+      }
+    }
+
     for step, job in lane.jobs {
+      invariant every booking in bookings { plan.booking_of(booking.place) == booking.day }
+      invariant every seen: Place {
+        if (seen.room < room or (seen.room == room and seen.step < step))
+            and plan.booking_of(seen) is some(day) {
+          is_well_formed(plan, seen) and bookings.has(Booking { place: seen, day })
+        }
+      }
+
       day = job.booked_day() else continue
       place = Place { room, step }
       places = grouped.with_job(place)
@@ -43,14 +118,19 @@ fn fault_in(plan: Plan, places: [Place], day: Day) -> Obstacle? {
   :booked_unalike(try places.first_where(place => plan.job(place).booked_day() != day))
 }
 
-// `done` says how many jobs in each lane have their dates.
-fn Booking.is_waiting(self, done: [Size]) -> Bool { @place.step >= done[@place.room] }
+fn Booking.is_waiting(self, dates: [List<Span>]) -> Bool { @place.step >= dates[@place.room].size }
 
 // The earliest booking that has no dates yet. The room further left wins a draw.
-pub fn next_due(bookings: [Booking], done: [Size]) -> Booking? {
+pub fn next_due(bookings: [Booking], dates: [List<Span>]) -> Booking? {
+  proved require every booking in bookings { booking.place.room < dates.size }
+  claim if result is some(due) { bookings.has(due) and span_in(dates, due.place) is none }
+  claim every booking in bookings {
+    if span_in(dates, booking.place) is none { result is some(due) and due.day <= booking.day }
+  }
+
   var due: Booking? = none
   for booking in bookings {
-    if not booking.is_waiting(done) or (due is some(found) and found.day <= booking.day) {
+    if not booking.is_waiting(dates) or (due is some(found) and found.day <= booking.day) {
       continue
     }
 
@@ -65,19 +145,34 @@ pub fn next_due(bookings: [Booking], done: [Size]) -> Booking? {
 pub fn first_day(
   plan: Plan,
   bookings: [Booking],
-  done: [Size],
+  dates: [List<Span>],
   places: [Place],
   earliest: Int,
 ) -> Int? {
+  proved require are_all_in(plan, bookings) and is_whole_visit(plan, places)
+  proved require dates.size == plan.rooms.size and earliest >= plan.start.day_number()
+  spec length = plan.work_days_in(places)
+  claim if result is some(day) {
+    allow(plan, dates, places[0], length, day)
+      and day >= earliest
+      and (day == earliest or plan.booking_of(places[0]) == day)
+  }
+
+  claim every day: Day {
+    if earliest <= day and allow(plan, dates, places[0], length, day) {
+      result is some(found) and found <= day
+    }
+  }
+
   job = plan.job(places[0])
   if job.booked_day() is some(day) {
     return if earliest <= day { day } else { none }
   }
 
-  length = places.sum(place => i128(plan.job(place).work_days))
+  work_days = places.sum(place => i128(plan.job(place).work_days))
   is_blocked = bookings.any(booking => {
-    booking.is_waiting(done)
-      and days.work_days_between(earliest, booking.day) < length
+    booking.is_waiting(dates)
+      and days.work_days_between(earliest, booking.day) < work_days
       and plan.job(booking.place).trade == job.trade
   })
 
@@ -92,6 +187,15 @@ pub fn obstacle_to(
   places: [Place],
   day: Day,
 ) -> Obstacle {
+  proved require is_whole_visit(plan, places) and diary.keeps_lanes(plan, dates)
+  proved require (any visit in listed {
+    visit.trade == plan.job(places[0]).trade and visit.span.last >= day
+  }) or any place in places { not rules.is_room_ready(plan, dates, place, day) }
+
+  claim if plan.booking_of(places[0]) == day {
+    Unkept { places, day, obstacle: result }.is_real(plan)
+  }
+
   trade = plan.job(places[0]).trade
   if listed.last_where(visit => visit.trade == trade and visit.span.last >= day) is some(visit) {
     return :other_visit(visit)

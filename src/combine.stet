@@ -106,6 +106,7 @@ fn search(schedule: Schedule, groups: [Size], guide: Guide, width: Size) -> List
   var beam: List<Candidate> = [Candidate.of(schedule, limit)], unkept = List<Plan>()
   for index, visit in schedule.visits {
     invariant every candidate in beam { candidate.comes_from(schedule) }
+    invariant every plan in unkept { plan.only_adds_ties_to(schedule.plan) }
 
     // Both guides sort harder plans last, so one that's no harder always survives the cut.
     invariant beam.size > 0 and not beam[0].rank.is_harder
@@ -122,10 +123,16 @@ fn search(schedule: Schedule, groups: [Size], guide: Guide, width: Size) -> List
 
     var tied = Tied {}
     for candidate in beam {
-      tied.add_each(candidate.schedule.plan, earlier, visit.places[0], limit)
+      invariant tied.comes_from(schedule)
+
+      tied.add_each(schedule, limit, candidate.schedule.plan, earlier, visit.places[0])
     }
 
-    for plan in unkept { tied.add_each(plan, earlier, visit.places[0], limit) }
+    for plan in unkept {
+      invariant tied.comes_from(schedule)
+
+      tied.add_each(schedule, limit, plan, earlier, visit.places[0])
+    }
 
     beam.append(take tied.dated)
     beam.sort_by(candidate => guide.key(candidate.rank))
@@ -140,9 +147,29 @@ fn search(schedule: Schedule, groups: [Size], guide: Guide, width: Size) -> List
 // Plans that have one more tie. Those that break a booking have no dates.
 data Tied { dated: List<Candidate> = [], unkept: List<Plan> = [] }
 
-// Tries tying the job at `place` to each of these partners' visits.
-fn Tied.add_each(edit self, from: Plan, partners: [Place], place: Place, limit: Hardship) {
+spec fn Tied.comes_from(self, original: Schedule) -> Bool {
+  (every candidate in @dated { candidate.comes_from(original) })
+    and every plan in @unkept { plan.only_adds_ties_to(original.plan) }
+}
+
+// Tries tying the job at `place` to each of these partners' visits. `from` is the original plan
+// with the ties so far, and `limit` is the original's hardship.
+fn Tied.add_each(
+  edit self,
+  original: Schedule,
+  limit: Hardship,
+  from: Plan,
+  partners: [Place],
+  place: Place,
+) {
+  proved require @comes_from(original) and from.only_adds_ties_to(original.plan)
+  proved require limit.sink == outages.days_without(original, :sink)
+  proved require limit.shower == outages.days_without(original, :shower)
+  claim @comes_from(original)
+
   for partner in one_per_visit(from, partners) {
+    invariant @comes_from(original)
+
     schedule = Schedule.of(tied_copy(from, partner, place)) catch refusal {
       if refusal is :unkept(_) { @unkept.push(tied_copy(from, partner, place)) }
       continue
@@ -153,6 +180,8 @@ fn Tied.add_each(edit self, from: Plan, partners: [Place], place: Place, limit: 
 }
 
 fn tied_copy(plan: Plan, one: Place, other: Place) -> Plan {
+  claim result.joins(plan, one, other)
+
   var tied = copy plan
   tied.tie(one, other)
   tied

@@ -20,6 +20,8 @@ pub fn Span.size(self) -> Int { @last - @first + 1 }
 // Monday is 0.
 fn weekday(day: Int) -> Int { (day.floor_mod(7) + 3) % 7 }
 
+fn week_number(day: Int) -> Int { day.floor_div(7) + (day.floor_mod(7) + 3) / 7 }
+
 pub fn is_weekend(day: Int) -> Bool { weekday(day) >= 5 }
 
 // The code and its claims both go by `is_weekend`, so it's checked against the real calendar.
@@ -35,11 +37,10 @@ pub spec fn work_days_before(day: Int) -> Int {
 }
 
 // How many working days there are from `first` up to the day before `end`.
-pub fn work_days_between(first: Int, end: Int) -> Int {
+pub fn work_days_between(first: Int, end: Day) -> Int {
   claim result == work_days_before(end) - work_days_before(first)
 
-  weeks = ((end - weekday(end)) - (first - weekday(first))) / 7
-  5 * weeks + min(weekday(end), 5) - min(weekday(first), 5)
+  5 * (week_number(end) - week_number(first)) + min(weekday(end), 5) - min(weekday(first), 5)
 }
 
 pub proof fn each_weekday_counts_once(day: Day) {

@@ -75,9 +75,48 @@ spec fn longest_time(job: Job) -> Int {
   job.work_days + 2 * job.work_days.ceil_div(5) + job.drying_days
 }
 
-// The calendar would be long enough even if no two jobs overlapped, not even while drying.
+// The plan's start, or its last booked date if that's later.
+pub spec fn last_fixed_day(plan: Plan) -> Int {
+  claim result >= plan.start.day_number()
+  claim every place: Place {
+    if plan.booking_of(place) is some(day) { day <= result }
+  }
+
+  last_booked_in(plan, plan.rooms.size, 0)
+}
+
+// The same for the rooms before this one, and its first so many jobs.
+spec fn last_booked_in(plan: Plan, room: Size, steps: Size) -> Int {
+  claim result >= plan.start.day_number()
+  claim every place: Place {
+    if (place.room < room or (place.room == room and place.step < steps))
+        and plan.booking_of(place) is some(day) {
+      day <= result
+    }
+  }
+
+  decreases (room, steps)
+
+  start: Int = plan.start.day_number()
+  if steps > 0 {
+    return max(
+      last_booked_in(plan, room, steps - 1),
+      plan.booking_of(Place { room, step: steps - 1 }) else start,
+    )
+  }
+
+  if room == 0 { return start }
+  last_booked_in(
+    plan,
+    room - 1,
+    if room <= plan.rooms.size { plan.rooms[room - 1].jobs.size } else { 0 },
+  )
+}
+
+// From then, the calendar would be long enough even if no two jobs overlapped, not even while
+// drying.
 pub spec fn fits_end_to_end(plan: Plan) -> Bool {
-  plan.start.day_number() + plan.rooms.sum(room => room.jobs.sum(job => longest_time(job)))
+  last_fixed_day(plan) + plan.rooms.sum(room => room.jobs.sum(job => longest_time(job)))
     <= days.last_day
 }
 

@@ -11,10 +11,9 @@ spec fn time_dated(plan: Plan, dates: [List<Span>], room: Int) -> Int {
 
 // The day by which the jobs that have dates would be over, if they were laid end to end.
 pub spec fn Diary.horizon(self, plan: Plan) -> Int {
-  claim result >= plan.start.day_number()
+  claim result >= last_fixed_day(plan)
 
-  plan.start.day_number()
-    + range_list(0, plan.rooms.size).sum(room => time_dated(plan, @dates, room))
+  last_fixed_day(plan) + range_list(0, plan.rooms.size).sum(room => time_dated(plan, @dates, room))
 }
 
 // The work is no slower than that.

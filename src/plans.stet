@@ -72,6 +72,15 @@ pub spec fn Plan.job_above(self, place: Place) -> Place? {
   if @has_job(place) and place.step > 0 { Place { ..place, step: place.step - 1 } } else { none }
 }
 
+// The day that the job's visit is booked for, if it is.
+pub spec fn Plan.booking_of(self, place: Place) -> Day? {
+  if @has_job(place) { @job(place).booked_day() } else { none }
+}
+
+pub spec fn Plan.work_days_in(self, places: [Place]) -> Int {
+  places.sum(place => if @has_job(place) { @job(place).work_days } else { 0 })
+}
+
 // They're the same job, or they're tied.
 pub spec fn Plan.shares_visit(self, one: Place, other: Place) -> Bool {
   @has_job(one)
@@ -134,6 +143,25 @@ pub spec fn Plan.has_same_work(self, other: Plan) -> Bool {
     room == Room { ..theirs, jobs: room.jobs }
       and room.jobs.size == theirs.jobs.size
       and every step, job in room.jobs { job == Job { ..theirs.jobs[step], tie: job.tie } }
+  }
+}
+
+// They differ in nothing but their bookings.
+pub spec fn Plan.has_same_jobs(self, other: Plan) -> Bool {
+  @start == other.start and @rooms.size == other.rooms.size and every index, room in @rooms {
+    theirs = other.rooms[index]
+    room == Room { ..theirs, jobs: room.jobs }
+      and room.jobs.size == theirs.jobs.size
+      and every step, job in room.jobs { job == Job { ..theirs.jobs[step], booked: job.booked } }
+  }
+}
+
+// It's that plan, less any number of its bookings.
+pub spec fn Plan.only_releases(self, wanted: Plan) -> Bool {
+  @has_same_jobs(wanted) and every place: Place {
+    if @has_job(place) {
+      @job(place).booked is none or @job(place).booked == wanted.job(place).booked
+    }
   }
 }
 
@@ -252,7 +280,13 @@ pub fn Plan.replace_job(edit self, place: Place, job: Job) {
 
 // Books these jobs for that date, or releases them if it's none.
 pub fn Plan.book(edit self, places: [Place], date: time.Date?) {
-  for place in places { @job(place).booked = date }
+  claim if date is none { @only_releases(old self) }
+
+  for place in places {
+    invariant if date is none { @only_releases(old self) }
+
+    @job(place).booked = date
+  }
 }
 
 pub fn Plan.remove_job(edit self, place: Place) {

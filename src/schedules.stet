@@ -28,6 +28,7 @@ pub type Schedule {
   claim every visit in @visits { rules.keeps_ties(@plan, visit) }
   claim every visit in @visits { rules.is_unbroken(@dates, visit.places, visit.span) }
   claim every visit in @visits { rules.starts_on_time(@plan, @dates, @visits, visit) }
+  claim every visit in @visits { rules.is_as_booked(@plan, visit) }
   claim rules.is_in_date_order(@visits)
 
 pub type Refusal = circle(Circle) | mixed_trades(MixedTrades) | past_calendar | unkept(Unkept)
@@ -49,6 +50,7 @@ pub fn Schedule.of(take plan: Plan) -> Schedule fails Refusal {
   claim if fails :circle(circle) { circle.is_real(old plan) }
   claim if fails :mixed_trades(mixed) { mixed.is_real(old plan) }
   claim if fails :past_calendar { not diary.fits_end_to_end(old plan) }
+  claim if fails :unkept(unkept) { unkept.is_real(old plan) }
 
   // Nor does it give up in any other way.
   claim never panics
@@ -61,7 +63,7 @@ pub fn Schedule.of(take plan: Plan) -> Schedule fails Refusal {
   loop {
     invariant dated.is_sound(plan)
     invariant has_whole_visits(plan, dated.dates, visits)
-    invariant has_lost_no_time(plan, dated, visits)
+    invariant has_lost_no_time(plan, grouped, dated, visits)
     invariant if diary.fits_end_to_end(plan) { dated.keeps_pace(plan) }
     decreases undated_count(dated, jobs)
 
@@ -69,9 +71,10 @@ pub fn Schedule.of(take plan: Plan) -> Schedule fails Refusal {
     prove splits_no_visit(plan, done)
     unfinished = first_unfinished(plan, done) else break
     soonest = soonest_visit(plan, grouped, bookings, dated, done)
-    if booked_visits.next_due(bookings, done) is some(due)
+    if booked_visits.next_due(bookings, dated.dates) is some(due)
         and not (soonest is some((_, day)) and day <= due.day) {
       late = grouped.with_job(due.place)
+      proof something_is_in_the_way(plan, grouped, dated, visits, due.place, due.day)
       obstacle = booked_visits.obstacle_to(plan, dated.dates, visits, late, due.day)
       fail Refusal.unkept(Unkept { places: late, day: due.day, obstacle })
     }
@@ -79,13 +82,13 @@ pub fn Schedule.of(take plan: Plan) -> Schedule fails Refusal {
     (places, first_day) =
       soonest else fail Refusal.circle(grouped.circle_from(plan, done, unfinished))
     spec before = dated
-    proof soonest_keeps_pace(plan, dated, places[0], first_day)
+    proof soonest_keeps_pace(plan, grouped, dated, places[0], first_day)
     visit = date_visit(edit dated, plan, places, first_day) catch PastCalendar(_) {
       fail Refusal.past_calendar
     }
 
     proof visits_stay_whole(plan, before, dated, visits, visit)
-    proof no_time_is_lost(plan, before, dated, visits, visit)
+    proof no_time_is_lost(plan, grouped, before, dated, visits, visit)
     proof fewer_are_left(plan, before, dated, visit, jobs)
     visits.push(visit)
   }
@@ -142,25 +145,29 @@ fn soonest_visit(
 ) -> (List<Place>, Int)? {
   proved require grouped.is_sound(plan) and dated.is_sound(plan) and splits_no_visit(plan, done)
   proved require every room, count in done { count == dated.dates[room].size }
+  proved require booked_visits.are_all_in(plan, bookings) and booked_visits.are_well_formed(plan)
   claim if result is some((places, day)) {
-    is_whole_visit(plan, places) and can_start(plan, dated, places[0], day)
+    is_whole_visit(plan, places)
+      and may_start(plan, grouped, dated, places[0], day)
+      and every place in places { grouped.length_of(plan, place) == plan.work_days_in(places) }
   }
 
-  claim if result is some((_, day)) { has_nothing_before(plan, dated, day) }
-  claim if result is none {
+  claim if result is some((_, day)) { has_nothing_before(plan, grouped, dated, day) }
+  claim if result is none { has_nothing_before(plan, grouped, dated, days.last_day + 1) }
+  claim if result is none and has_no_booking_left(plan, dated) {
     every room in 0..done.size { is_stuck(plan, done, room) }
   }
 
   var soonest: (Place, Int)? = none
   for room, lane in plan.rooms {
-    invariant if soonest is some((place, day)) { can_start(plan, dated, place, day) }
-    invariant if soonest is none {
+    invariant if soonest is some((place, day)) { may_start(plan, grouped, dated, place, day) }
+    invariant if soonest is none and has_no_booking_left(plan, dated) {
       every passed in 0..room { is_stuck(plan, done, passed) }
     }
 
     invariant every place: Place {
       every day: Day {
-        if can_start(plan, dated, place, day)
+        if may_start(plan, grouped, dated, place, day)
             and place.room < room
             and place.step == done[place.room] {
           soonest is some((_, found)) and found <= day
@@ -175,23 +182,23 @@ fn soonest_visit(
 
     // Most visits are ruled out here, which saves looking through the bookings.
     if soonest is some((_, day)) and day <= earliest { continue }
-    first_day = booked_visits.first_day(plan, bookings, done, places, earliest) else continue
-    prove can_start(plan, dated, next, first_day)
+    first_day = booked_visits.first_day(plan, bookings, dated.dates, places, earliest) else continue
+    prove may_start(plan, grouped, dated, next, first_day)
     if soonest is some((_, day)) and day <= first_day { continue }
     soonest = (next, first_day)
   }
 
-  (place, day) = try soonest
   prove every other: Place {
     every when: Day {
-      if can_start(plan, dated, other, when) { day <= when }
+      if may_start(plan, grouped, dated, other, when) { soonest is some((_, day)) and day <= when }
     }
   } by {
     leader = grouped.with_job(other)[0]
     prove plan.shares_visit(leader, other) and not follows_on(plan, leader)
-    prove can_start(plan, dated, leader, when) and leader.step == done[leader.room]
+    prove may_start(plan, grouped, dated, leader, when) and leader.step == done[leader.room]
   }
 
+  (place, day) = try soonest
   (copy grouped.with_job(place), day)
 }
 

@@ -11,10 +11,22 @@ spec fn can_start(plan: Plan, dated: Diary, place: Place, day: Int) -> Bool {
     and dated.is_free_from(plan.job(place).trade, day)
 }
 
-spec fn has_nothing_before(plan: Plan, dated: Diary, first_day: Int) -> Bool {
+// The bookings would let it, too.
+spec fn may_start(plan: Plan, grouped: Visits, dated: Diary, place: Place, day: Int) -> Bool {
+  can_start(plan, dated, place, day)
+    and booked_visits.allow(plan, dated.dates, place, grouped.length_of(plan, place), day)
+}
+
+spec fn has_no_booking_left(plan: Plan, dated: Diary) -> Bool {
+  every place: Place {
+    plan.booking_of(place) is none or span_in(dated.dates, place) is not none
+  }
+}
+
+spec fn has_nothing_before(plan: Plan, grouped: Visits, dated: Diary, first_day: Int) -> Bool {
   every place: Place {
     every day: Day {
-      if can_start(plan, dated, place, day) { first_day <= day }
+      if may_start(plan, grouped, dated, place, day) { first_day <= day }
     }
   }
 }
@@ -48,11 +60,12 @@ spec fn has_whole_visits(plan: Plan, dates: [List<Span>], listed: [Visit]) -> Bo
 }
 
 // The visits so far start on time, and none that's left could have started before any of them.
-spec fn has_lost_no_time(plan: Plan, dated: Diary, listed: [Visit]) -> Bool {
+spec fn has_lost_no_time(plan: Plan, grouped: Visits, dated: Diary, listed: [Visit]) -> Bool {
   rules.is_in_date_order(listed)
+    and (every visit in listed { rules.is_as_booked(plan, visit) })
     and (every visit in listed { rules.starts_on_time(plan, dated.dates, listed, visit) })
     and (every visit in listed {
-      the_rest_wait_until(plan, dated.dates, listed, visit.span.first)
+      the_rest_wait_until(plan, grouped, dated.dates, listed, visit.span.first)
     })
     and (every visit in listed {
       dated.busy_until(visit.trade) is some(last) and visit.span.last <= last
@@ -64,9 +77,17 @@ spec fn has_lost_no_time(plan: Plan, dated: Diary, listed: [Visit]) -> Bool {
     }
 }
 
-spec fn the_rest_wait_until(plan: Plan, dates: [List<Span>], listed: [Visit], day: Day) -> Bool {
+spec fn the_rest_wait_until(
+  plan: Plan,
+  grouped: Visits,
+  dates: [List<Span>],
+  listed: [Visit],
+  day: Day,
+) -> Bool {
   every place: Place {
-    if span_in(dates, place) is none { rules.has_to_wait_until(plan, dates, listed, place, day) }
+    if span_in(dates, place) is none {
+      rules.has_to_wait_until(plan, dates, listed, place, grouped.length_of(plan, place), day)
+    }
   }
 }
 
@@ -91,18 +112,61 @@ proof fn visits_stay_whole(plan: Plan, before: Diary, after: Diary, listed: [Vis
   claim has_whole_visits(plan, after.dates, listed + [visit])
 }
 
-// A visit that's ready and can't start is waiting for the end of its trade's latest visit.
-proof fn nothing_is_passed_over(plan: Plan, dated: Diary, listed: [Visit], first_day: Day) {
-  require has_whole_visits(plan, dated.dates, listed), has_lost_no_time(plan, dated, listed)
-  require has_nothing_before(plan, dated, first_day)
-  claim the_rest_wait_until(plan, dated.dates, listed, first_day)
+// A visit that's ready and can't start is waiting for the end of its trade's latest visit, or for
+// a booking.
+proof fn nothing_is_passed_over(
+  plan: Plan,
+  grouped: Visits,
+  dated: Diary,
+  listed: [Visit],
+  first_day: Day,
+) {
+  require has_whole_visits(plan, dated.dates, listed),
+    has_lost_no_time(plan, grouped, dated, listed)
+  require has_nothing_before(plan, grouped, dated, first_day)
+  require booked_visits.misses_none(plan, dated.dates, first_day)
+  claim the_rest_wait_until(plan, grouped, dated.dates, listed, first_day)
 }
 
-proof fn no_time_is_lost(plan: Plan, before: Diary, after: Diary, listed: [Visit], visit: Visit) {
-  require has_lost_no_time(plan, before, listed), adds_visit(plan, before, after, visit)
-  require has_whole_visits(plan, before.dates, listed)
-  require has_nothing_before(plan, before, visit.span.first)
-  claim has_lost_no_time(plan, after, listed + [visit])
+// A booked visit that can't start on its day lacks either its trade or a room.
+proof fn something_is_in_the_way(
+  plan: Plan,
+  grouped: Visits,
+  dated: Diary,
+  listed: [Visit],
+  place: Place,
+  day: Day,
+) {
+  require has_whole_visits(plan, dated.dates, listed),
+    has_lost_no_time(plan, grouped, dated, listed)
+  require booked_visits.are_well_formed(plan), plan.booking_of(place) == day
+  require span_in(dated.dates, place) is none, not may_start(plan, grouped, dated, place, day)
+  claim (any visit in listed {
+    visit.trade == plan.job(place).trade and visit.span.last >= day
+  })
+    or any other: Place {
+      plan.shares_visit(place, other) and not rules.is_room_ready(plan, dated.dates, other, day)
+    }
+}
+
+proof fn no_time_is_lost(
+  plan: Plan,
+  grouped: Visits,
+  before: Diary,
+  after: Diary,
+  listed: [Visit],
+  visit: Visit,
+) {
+  require has_lost_no_time(plan, grouped, before, listed), adds_visit(plan, before, after, visit)
+  require has_whole_visits(plan, before.dates, listed), booked_visits.are_well_formed(plan)
+  require has_nothing_before(plan, grouped, before, visit.span.first)
+  require may_start(plan, grouped, before, visit.places[0], visit.span.first)
+  require booked_visits.misses_none(plan, before.dates, visit.span.first)
+  require every place in visit.places {
+    grouped.length_of(plan, place) == plan.work_days_in(visit.places)
+  }
+
+  claim has_lost_no_time(plan, grouped, after, listed + [visit])
 
   first_day = visit.span.first
   prove every place in visit.places {
@@ -132,15 +196,33 @@ proof fn no_time_is_lost(plan: Plan, before: Diary, after: Diary, listed: [Visit
 
   // If it were sooner than an earlier visit, it would have been left waiting with its trade free.
   prove not rules.is_busy(listed, visit.trade, first_day)
+  spec length = plan.work_days_in(visit.places)
+  prove plan.booking_of(visit.places[0]) is not none
+    or not rules.meets_booking(plan, visit.trade, first_day, length)
+  prove every earlier in listed {
+    rules.has_to_wait_until(plan, before.dates, listed, visit.places[0], length, earlier.span.first)
+  }
+
   prove every earlier in listed { earlier.span.first <= first_day }
 
-  nothing_is_passed_over(plan, before, listed, first_day)
+  nothing_is_passed_over(plan, grouped, before, listed, first_day)
   prove every place: Place {
     every day: Day {
-      if day <= first_day and rules.has_to_wait_until(plan, before.dates, listed, place, day) {
-        rules.has_to_wait_until(plan, after.dates, listed + [visit], place, day)
+      every work_days: Int {
+        if day <= first_day
+            and rules.has_to_wait_until(plan, before.dates, listed, place, work_days, day) {
+          rules.has_to_wait_until(plan, after.dates, listed + [visit], place, work_days, day)
+        }
       }
     }
+  }
+
+  now_listed = listed + [visit]
+  prove rules.starts_on_time(plan, after.dates, now_listed, visit)
+  prove every earlier in listed { rules.starts_on_time(plan, after.dates, now_listed, earlier) }
+  prove the_rest_wait_until(plan, grouped, after.dates, now_listed, first_day)
+  prove every earlier in listed {
+    the_rest_wait_until(plan, grouped, after.dates, now_listed, earlier.span.first)
   }
 }
 
@@ -154,9 +236,17 @@ proof fn fewer_are_left(plan: Plan, before: Diary, after: Diary, visit: Visit, j
 }
 
 // Any visit that isn't held up could start once all the work so far is over and dry.
-proof fn soonest_keeps_pace(plan: Plan, dated: Diary, place: Place, first_day: Int) {
+proof fn soonest_keeps_pace(
+  plan: Plan,
+  grouped: Visits,
+  dated: Diary,
+  place: Place,
+  first_day: Int,
+) {
   require dated.is_sound(plan)
-  require can_start(plan, dated, place, first_day), has_nothing_before(plan, dated, first_day)
+  require can_start(plan, dated, place, first_day),
+    has_nothing_before(plan, grouped, dated, first_day)
+  require booked_visits.misses_none(plan, dated.dates, first_day)
   claim if diary.fits_end_to_end(plan) and dated.keeps_pace(plan) {
     dated.can_wait_until(plan, first_day)
   }
@@ -230,4 +320,28 @@ pub proof fn joining_saves_a_visit(before: Schedule, after: Schedule, first: Siz
   }
 
   pigeonhole_in_range(sources + [second], source => source, 0, before.visits.size)
+}
+
+// However else the same work is tied, nothing joins a booked visit. It would have to be booked for
+// the same trade and day already.
+pub proof fn nothing_joins_a_booking(before: Schedule, after: Schedule, one: Place, other: Place) {
+  require after.plan.has_same_work(before.plan), before.plan.booking_of(one) is not none
+  require after.plan.shares_visit(one, other)
+  claim before.plan.shares_visit(one, other)
+
+  prove after.visits.any(visit => visit.places.has(one))
+
+  joined = after.visits[visit_position(after, one)]
+  prove joined.places.has(one) and joined.places.has(other)
+  prove after.plan.booking_of(other) == after.plan.booking_of(one)
+  prove after.plan.booking_of(one) == before.plan.booking_of(one)
+  prove after.plan.booking_of(other) == before.plan.booking_of(other)
+  prove before.plan.booking_of(other) == before.plan.booking_of(one)
+  prove before.plan.job(other).trade == before.plan.job(one).trade
+  prove before.visits.any(visit => visit.places.has(one))
+  prove before.visits.any(visit => visit.places.has(other))
+  first = before.visits[visit_position(before, one)].places[0]
+  second = before.visits[visit_position(before, other)].places[0]
+  prove before.plan.shares_visit(first, one) and before.plan.shares_visit(second, other)
+  prove first == second
 }

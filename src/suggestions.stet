@@ -1,5 +1,6 @@
 // Ties that would save a call-out without costing the family a day of their sink or shower,
 // and without touching a booked visit.
+import ./booked_visits { Unkept }
 import ./days { Day }
 import ./diary
 import ./outages { Hardship }
@@ -11,7 +12,9 @@ import ./visits { Circle }
 pub data Suggestion { one: Place, other: Place, hardship: Hardship, last_day: Day }
 
 spec fn may_be_refused(plan: Plan) -> Bool {
-  not diary.fits_end_to_end(plan) or any circle: Circle { circle.is_real(plan) }
+  not diary.fits_end_to_end(plan)
+    or (any circle: Circle { circle.is_real(plan) })
+    or any unkept: Unkept { unkept.is_real(plan) }
 }
 
 // Returns the schedule with these two jobs of one trade tied, or none if that can't be carried out
@@ -19,7 +22,7 @@ spec fn may_be_refused(plan: Plan) -> Bool {
 pub fn with_tie(schedule: Schedule, one: Place, other: Place) -> Schedule? {
   require schedule.plan.job(one).trade == schedule.plan.job(other).trade
   claim if result is some(tied) { tied.plan.joins(schedule.plan, one, other) }
-  claim if result is none {
+  claim if result is none and not schedule.is_booked(one) and not schedule.is_booked(other) {
     any tied: Plan {
       tied.joins(schedule.plan, one, other) and may_be_refused(tied)
     }

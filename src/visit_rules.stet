@@ -55,27 +55,55 @@ pub spec fn is_busy(listed: [Visit], trade: Text, day: Day) -> Bool {
   }
 }
 
-// On every earlier day on which this job's visit was ready, its trade was at another one.
+// Work of that length from that day would run into a visit that the trade is booked for.
+pub spec fn meets_booking(plan: Plan, trade: Text, day: Day, length: Int) -> Bool {
+  any other: Place {
+    plan.booking_of(other) is some(due)
+      and plan.job(other).trade == trade
+      and day <= due
+      and days.work_days_before(due) < days.work_days_before(day) + length
+  }
+}
+
+// On every earlier day on which this job's visit was ready, its trade was at another one, or was
+// booked for another before this could end. A booked visit just waits for its date.
 pub spec fn has_to_wait_until(
   plan: Plan,
   dates: [List<Span>],
   listed: [Visit],
   place: Place,
+  length: Int,
   first_day: Int,
 ) -> Bool {
+  if plan.booking_of(place) is some(due) { return first_day <= due }
   every day: Day {
     if plan.has_job(place) and day < first_day and is_ready(plan, dates, place, day) {
       is_busy(listed, plan.job(place).trade, day)
+        or meets_booking(plan, plan.job(place).trade, day, length)
     }
   }
 }
 
-// It starts on the very first working day on which its rooms are ready and its trade is free.
+// Its rooms are ready when it starts. Unless it's booked, that's the very first working day on
+// which they are and its trade is free for the whole of it.
 pub spec fn starts_on_time(plan: Plan, dates: [List<Span>], listed: [Visit], visit: Visit) -> Bool {
   every place in visit.places {
     is_ready(plan, dates, place, visit.span.first)
-      and has_to_wait_until(plan, dates, listed, place, visit.span.first)
+      and has_to_wait_until(
+        plan,
+        dates,
+        listed,
+        place,
+        plan.work_days_in(visit.places),
+        visit.span.first,
+      )
   }
+}
+
+// Either none of its jobs is booked, or they're all booked for the day on which it starts.
+pub spec fn is_as_booked(plan: Plan, visit: Visit) -> Bool {
+  (every place in visit.places { plan.booking_of(place) is none })
+    or every place in visit.places { plan.booking_of(place) == visit.span.first }
 }
 
 pub spec fn is_in_date_order(listed: [Visit]) -> Bool {

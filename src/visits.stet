@@ -55,6 +55,12 @@ pub spec fn Visits.is_sound(self, plan: Plan) -> Bool {
     }
 }
 
+// The working days in this job's visit.
+pub spec fn Visits.length_of(self, plan: Plan, place: Place) -> Int {
+  index = index_in(@visit_at, place) else return 0
+  if index < @members.size { plan.work_days_in(@members[index]) } else { 0 }
+}
+
 pub spec fn MixedTrades.is_real(self, plan: Plan) -> Bool {
   plan.shares_visit(@one, @other) and plan.job(@one).trade != plan.job(@other).trade
 }
