@@ -114,8 +114,6 @@ pub fn Outcome.of(before: Schedule, change: Change) -> Outcome fails Refusal {
   )
   var plan = copy change.plan
   for visit in booked {
-    invariant plan.only_releases(change.plan)
-
     if change.alters(before.plan, grouped, visit) {
       plan.book(visit.places.filter_map(place => change.shift.new_place(place)), none)
     }

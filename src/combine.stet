@@ -123,8 +123,6 @@ fn search(schedule: Schedule, groups: [Size], guide: Guide, width: Size) -> List
 
     var tied = Tied {}
     for candidate in beam {
-      invariant tied.comes_from(schedule)
-
       tied.add_each(schedule, limit, candidate.schedule.plan, earlier, visit.places[0])
     }
 

@@ -282,11 +282,7 @@ pub fn Plan.replace_job(edit self, place: Place, job: Job) {
 pub fn Plan.book(edit self, places: [Place], date: time.Date?) {
   claim if date is none { @only_releases(old self) }
 
-  for place in places {
-    invariant if date is none { @only_releases(old self) }
-
-    @job(place).booked = date
-  }
+  for place in places { @job(place).booked = date }
 }
 
 pub fn Plan.remove_job(edit self, place: Place) {

@@ -196,34 +196,17 @@ proof fn no_time_is_lost(
 
   // If it were sooner than an earlier visit, it would have been left waiting with its trade free.
   prove not rules.is_busy(listed, visit.trade, first_day)
-  spec length = plan.work_days_in(visit.places)
+  length = plan.work_days_in(visit.places)
   prove plan.booking_of(visit.places[0]) is not none
     or not rules.meets_booking(plan, visit.trade, first_day, length)
-  prove every earlier in listed {
-    rules.has_to_wait_until(plan, before.dates, listed, visit.places[0], length, earlier.span.first)
-  }
-
   prove every earlier in listed { earlier.span.first <= first_day }
 
   nothing_is_passed_over(plan, grouped, before, listed, first_day)
-  prove every place: Place {
-    every day: Day {
-      every work_days: Int {
-        if day <= first_day
-            and rules.has_to_wait_until(plan, before.dates, listed, place, work_days, day) {
-          rules.has_to_wait_until(plan, after.dates, listed + [visit], place, work_days, day)
-        }
-      }
-    }
-  }
 
   now_listed = listed + [visit]
   prove rules.starts_on_time(plan, after.dates, now_listed, visit)
   prove every earlier in listed { rules.starts_on_time(plan, after.dates, now_listed, earlier) }
   prove the_rest_wait_until(plan, grouped, after.dates, now_listed, first_day)
-  prove every earlier in listed {
-    the_rest_wait_until(plan, grouped, after.dates, now_listed, earlier.span.first)
-  }
 }
 
 spec fn undated_count(dated: Diary, jobs: [Place]) -> Int {
