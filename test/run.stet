@@ -51,6 +51,10 @@ fn main() {
     ("c", "Combined 240 visits into"),
     ("3", "no such tie left"),
     ("1", "There's a working sink every day."),
+    ("b\r", "1 booked"),
+    ("d\x152028-01-03\r", "This change would break 1 booking"),
+    ("\r", "Released 1 booking."),
+    ("u", "Undone."),
   ] {
     terminal.add(key.bytes)
     wait_for(terminal, edit screen, expected)
@@ -62,4 +66,5 @@ fn main() {
   while tasks.limit_waits(60s, () => terminal.next()) is not none {}
   if not exec.wait_for_end(child) is :exited(0) { panic("it didn't end cleanly") }
   if not io.read_text("plan.json").contains(`"tie":`) { panic("the ties weren't saved") }
+  if not io.read_text("plan.json").contains(`"booked":`) { panic("the booking wasn't saved") }
 }
