@@ -1,6 +1,6 @@
 # Renovation Trade Visits
 
-A full-screen terminal program for planning a renovation. You order the jobs in each room's lane, with their drying times, and tie jobs into shared visits to save call-out fees. It dates the visits, suggests further ties, shows the days when the family would have no working sink or shower, and prints a booking list for each trade.
+A full-screen terminal program for planning a renovation. You order the jobs in each room's lane, with their drying times, and tie jobs into shared visits to save call-out fees. It dates the visits around those that you've booked, suggests further ties, shows the days when the family would have no working sink or shower, and prints a booking list for each trade.
 
     stet build                            # writes tmp/main
     cp examples/house.json tmp/house.json
@@ -19,48 +19,67 @@ Name a file that doesn't exist to start a new plan. Changes are saved as you mak
 | `K` `J` | Move the job up or down its lane |
 | `t`, move, Enter | Tie the job to another. A tie that would make a circle is refused, and the circle is shown. The arrows scroll a long one |
 | `T` | Untie the job |
-| `c` | Combine the plan into as few visits as it can, adding no day without a sink or a shower |
+| `b` `B` | Book the job's whole visit for the date that the trade agreed, or release it. `b` also rebooks |
+| `c` | Combine the plan into as few visits as it can, adding no day without a sink or a shower, and leaving booked visits alone |
 | `d` `u` `?` | Change the start date, undo, list the keys |
 | `p` | In the booking lists, print them and quit |
 | `q` | Quit |
 
+## Booked visits
+A booked visit stays on its date. It has a star on its cards and in the calendar, as in `#6*`, and its line in the booking lists ends in "(booked)".
+
+A change that would break bookings waits, and lists them with the dates that their jobs would get, so you know whom to ring. Enter makes the change and releases just those, and one `u` undoes both. Esc changes nothing.
+
+In the file, every job of a booked visit has `booked`, which is the first day of the whole visit:
+
+    {"name": "Tile", "trade": "tiler", "work_days": 2, "booked": "2027-01-25"}
+
+A job without it isn't booked. A file with a booking that can't be kept is refused and left as it is, so correct that date or take it out.
+
 NOTES.md has the finer rules.
 
 ## What's proved
-**Dates,** for every plan that the program accepts:
+**Dates,** for every plan that the program accepts, whatever is booked:
 - Every job has dates, from the start date on, and begins only after the job before it in its room has finished and had all of its drying days.
 - A job's work begins and ends on a weekday, and takes exactly its number of weekdays. No trade has two jobs on one day. Taking two spellings as one trade is only tested.
-- A visit starts on the very first weekday on which all its rooms are ready and its trade isn't at another visit. So drying goes on over weekends. Which of two ready visits gets the trade is only tested.
+- A booked visit starts on exactly its date, with all its rooms ready, and all its jobs are booked alike.
+- An unbooked visit starts on the very first weekday on which all its rooms are ready, its trade isn't at another visit, and it would end before the trade's next booking. So drying goes on over weekends. Which of two ready visits gets the trade is only tested.
 - The "done" date is the last day of any work or drying.
 
 **Visits:**
 - Each job is in exactly one visit, which has just the jobs that are tied to it, all of one trade. The visits are in order of date.
 - A visit is unbroken: nothing but a weekend comes between its jobs. The order of its rooms is only tested.
-- Making a tie joins those two visits, and changes no other tie and no job. Untying and the other edits are only tested.
+- Making a tie joins those two visits, and changes no other tie and no job, but for any bookings that you agree to release. Untying and the other edits are only tested.
 
 **Refusals:**
 - Dating a plan always ends, without a crash, in dates or in a refusal.
 - A plan with a circle is always refused, and a circle that's reported is real.
-- Any other plan is accepted, unless it ties two trades together, or its jobs would reach the end of 9999 if laid end to end, each with a weekend for every week of work that it begins. What happens to a plan that long is only tested.
-- A change that's refused leaves the plan and its dates as they were.
+- Any other plan is accepted, unless it ties two trades together, is refused for one of its bookings, or its jobs would reach the end of 9999 if laid end to end from its start or its last booking, each with a weekend for every week of work that it begins. What happens to a plan that long is only tested, and so is which bookings can be kept.
+- A change that's refused leaves the plan and its dates as they were. No change but booking or releasing a visit is refused for the sake of a booking.
+
+**Bookings:**
+- After anything that you do but undo, each job that was booked still has a booking with the same trade for the same days, unless its visit is the one that you booked or released, or was on the list that you agreed to. That the list has no more than it must, and that `b` and `B` do what you asked, are only tested.
+- Suggestions and combining release no booking, and tie nothing to a booked visit. That each of its jobs keeps its days is checked on every call.
 
 **The sink and the shower:**
 - The days that are worked out to have no sink, or no shower, are exactly those on which no room has a working one, and they're counted exactly. Reading which of the two a room starts with, and what a job does to each, is only tested.
-- Every suggestion saves a visit, and adds no day without a sink and none without a shower. The list of them misses no such tie that would be accepted, and none is left over from an earlier plan. Their order and their finishing dates are only tested.
+- Every suggestion saves a visit, and adds no day without a sink and none without a shower. The list of them misses no such tie of unbooked visits that would be accepted with every booking kept, and none is left over from an earlier plan. Their order, their finishing dates and which ties would break a booking are only tested.
 - Combining changes nothing but ties, keeps yours, adds no day without either, and leaves nothing to suggest. How few visits it reaches is only tested.
 
 "Adds no day" is about the number of days, which may move. Apart from dating a plan, these are about the answers that the program gives. That it doesn't crash or hang on the way is only tested. The proofs also stop short of anything that's drawn, printed or saved.
 
 ## What's only tested
 These are compared with slow, plain models, on generated plans of up to eight rooms and five trades:
+- The dates around bookings, which booking can't be kept, and the job or visit that's named as in its way. Booking a visit on its present date moves nothing.
+- Which bookings each kind of change breaks, what the list says of them, and which bookings are refused.
 - The booking lists, every cell of the calendar, and the stretches without, in the calendar and at the foot of the screen.
 - Every line of a drawn circle, including circles through all eight rooms.
 - What a tie, untying, a suggestion or combining is said to cost.
 - The three orders above: of visits that want one trade, of the rooms in a visit, and of the suggestions.
-- For up to seven jobs, combining does as well as trying every set of ties. For more, it's a search that may miss the best.
+- For up to seven jobs, combining does as well as trying every set of ties, with or without bookings. For more, it's a search that may miss the best.
 
-Where one room's lane has all the other lanes' jobs in their order, and no job touches a sink or a shower, combining needs no more visits than that room does alone. That's tested on nine rooms.
+Where one room's lane has all the other lanes' jobs in their order, nothing is booked, and no job touches a sink or a shower, combining needs no more visits than that room does alone. That's tested on nine rooms.
 
 The lanes, the forms, undo and saving are tested too, including a full disk, a power cut and two copies that edit one file.
 
-At 200 jobs, the suggestions take under half a second and combining a second and a half. At 500, each takes up to some 10 seconds, and the screen waits for them.
+At 200 jobs, the suggestions take under half a second and combining a second and a half. At 500, each takes up to some 10 seconds, and the screen waits for them. With some visits booked, combining takes up to 3 seconds at 200 jobs and 25 at 500.
