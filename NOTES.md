@@ -13,6 +13,8 @@ None.
 7. My plan is never lost or overwritten without my being told.
 8. No job in a booked visit ever changes its dates or loses its booking, unless I rebook it, release it, undo, or agree to a list that names it.
 9. Rules 1 and 3 hold whatever is booked.
+10. Moving a room loses no job, and leaves every lane's jobs in their order.
+11. The same jobs are tied together after a room is moved as before.
 
 ## Other rules
 - Work and drying are in whole days. There are no public holidays, and dates end with the year 9999.
@@ -21,6 +23,9 @@ None.
 - A booked visit starts on exactly its date, and no other visit gets its trade on its days. An unbooked one starts on the first weekday on which its rooms are ready and its trade is free for the whole of it, so it's never split around a booked one.
 - Otherwise the visit that can start soonest gets its trade first. In a draw, the one with a room further left does. That order is never changed to rescue a booking.
 - Within a visit, rooms that get a sink or a shower back come first, and rooms that lose one come last.
+- Moving a room dates the plan as if the rooms had been entered in their new order. It's made even if it adds days without, and its cost is told as a tie's is, unless the plan has no jobs.
+- A move breaks a booking as any other change does, even if all it does is reorder the rooms within a booked visit.
+- Each move of a room is one step to undo, even past a room that's just like it. `H` and `L` do nothing at the edge of the board, while a tie is being chosen, or outside the lanes.
 - Visits that aren't tied count as separate call-outs, even on consecutive days.
 - Two jobs in one room may be tied where one directly follows the other with no drying between.
 - Tying two jobs joins their whole visits. Untying takes out just the one job, and so does changing its trade.
