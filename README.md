@@ -15,6 +15,7 @@ Name a file that doesn't exist to start a new plan. Changes are saved as you mak
 | `1` `2` `3` `4` | Show the lanes, the calendar, the suggested ties or the booking lists |
 | arrows | Move about. In the lanes, `h` `j` `k` `l` do too |
 | `r` `R` `X` | Add, edit or remove a room |
+| `H` `L` | Move the room left or right, as Shift with those arrows does, and say what that costs. A room further left gets its trade first |
 | `a` `e` `x` | Add, edit or remove a job |
 | `K` `J` | Move the job up or down its lane |
 | `t`, move, Enter | Tie the job to another. A tie that would make a circle is refused, and the circle is shown. The arrows scroll a long one |

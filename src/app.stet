@@ -118,16 +118,17 @@ fn App.adopt(edit self, change: Change, cursor: Place, notice: Str = "") {
   @propose(Proposal { outcome: Frozen.of(outcome), cursor, notice })
 }
 
-fn App.adopt_at_cost(edit self, change: Change, action: Str) {
+fn App.adopt_at_cost(edit self, change: Change, cursor: Place, action: Str) {
   claim @has_answered(old @schedule, change)
   claim if change.only_edits() { changes.is_still_booked(old @schedule, @schedule) }
 
   outcome = @date_or_refuse(change) else return
   notice = @cost_notice(outcome.schedule, action)
-  @propose(Proposal { outcome: Frozen.of(outcome), cursor: @cursor, notice })
+  @propose(Proposal { outcome: Frozen.of(outcome), cursor, notice })
 }
 
 fn App.cost_notice(self, after: Schedule, action: Str) -> Text {
+  if after.visits.is_empty() { return "{action}." }
   "{action}: {consequences.compare(@schedule, after)}."
 }
 
@@ -243,7 +244,11 @@ pub fn App.submit_form(edit self) {
     return
   }
 
-  if change.rebooked is none { @adopt(change, cursor) } else { @adopt_at_cost(change, "Booked") }
+  if change.rebooked is none {
+    @adopt(change, cursor)
+  } else {
+    @adopt_at_cost(change, @cursor, "Booked")
+  }
 }
 
 // Returns the change, and where the cursor goes.
@@ -280,6 +285,18 @@ pub fn App.move_job(edit self, down: Int) {
   plan.rooms[place.room].jobs.swap(place.step, step)
   moved = Place { ..place, step }
   @adopt(Change { plan, shift: :swapped(place, moved) }, moved)
+}
+
+// Swaps the selected room with the one that's this far to its right.
+pub fn App.move_room(edit self, across: Int) {
+  from = @selected_room() else return
+  to = from + across
+  if not 0 <= to < @schedule.plan.rooms.size { return }
+  var plan = copy @schedule.plan
+  plan.rooms.swap(from, to)
+  action = "Moved {plan.rooms[to].name} {if across < 0 { "left" } else { "right" }}"
+  change = Change { plan, shift: :swapped_rooms(from, to) }
+  @adopt_at_cost(change, Place { ..@cursor, room: to }, action)
 }
 
 pub fn App.remove_job(edit self) {
@@ -343,7 +360,7 @@ pub fn App.finish_tie(edit self) {
   var plan = copy @schedule.plan
   plan.tie(one, other)
   change = Change { plan }
-  @adopt_at_cost(change, "Tied")
+  @adopt_at_cost(change, @cursor, "Tied")
   proof changes.nothing_is_released(old @schedule, change.plan, @schedule)
 }
 
@@ -352,7 +369,7 @@ pub fn App.untie(edit self) {
   var plan = copy @schedule.plan
   if plan.job(place).tie is none { return @notice.add("That job isn't tied.") }
   plan.untie(place)
-  @adopt_at_cost(Change { plan }, "Untied")
+  @adopt_at_cost(Change { plan }, @cursor, "Untied")
 }
 
 pub fn App.begin_booking(edit self) {
@@ -371,7 +388,7 @@ pub fn App.release(edit self) {
 
   place = @selected_job() else return
   if not @schedule.is_booked(place) { return @notice.add("That visit isn't booked.") }
-  @adopt_at_cost(Change.booking(@schedule, place, none), "Released")
+  @adopt_at_cost(Change.booking(@schedule, place, none), @cursor, "Released")
 }
 
 pub fn App.accept_suggestion(edit self) {

@@ -13,6 +13,7 @@ pub type Shift =
   | removed(Place)
   | swapped(Place, Place)
   | removed_room(Size)
+  | swapped_rooms(Size, Size)
 
 // That's none if the job has gone.
 pub fn Shift.new_place(self, place: Place) -> Place? {
@@ -30,6 +31,8 @@ pub fn Shift.new_place(self, place: Place) -> Place? {
     :swapped(one, other) if place == other => one
     :removed_room(room) if place.room == room => none
     :removed_room(room) if place.room > room => Place { ..place, room: place.room - 1 }
+    :swapped_rooms(one, other) if place.room == one => Place { ..place, room: other }
+    :swapped_rooms(one, other) if place.room == other => Place { ..place, room: one }
     else => place
   }
 }

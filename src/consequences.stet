@@ -5,7 +5,7 @@ import ./outages { Hardship }
 import ./schedules { Schedule }
 
 // As in "2 more days without a sink, finishes 1 day later". The other arguments describe the same
-// jobs as `before`, tied or booked differently.
+// jobs as `before`, tied, booked or ordered differently.
 pub fn describe(before: Schedule, hardship: Hardship, last_day: Int) -> Text {
   earlier = Hardship.of(before)
   var parts = List<Text>()

@@ -135,6 +135,7 @@ const help = """
 
   In the lanes, move with the arrows or h j k l.
   r  R  X   add, edit, remove a room
+  H  L      move the room left, right
   a  e  x   add, edit, remove a job
   K  J      move the job up, down its lane
   t  T      tie the job to another, untie it

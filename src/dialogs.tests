@@ -49,3 +49,9 @@ test "an edit that's refused stays in its form" {
   expect screen.app.form is some(:job(typed)) and typed.drying_days == "2"
   expect screen.plan() == plan_of([[tied, tied]])
 }
+
+test "the whole list of keys fits on 80 columns by 24 rows" {
+  shown = Screen.new(plan_of([]), (80, 24)).press("?")
+  expect shown.contains("H  L      move the room left, right")
+  expect help.lines().all(line => shown.contains(line))
+}

@@ -38,6 +38,8 @@ fn editing_keys(edit app: App) {
   if ui.is_pressed(:char('r'), help: "room") { app.form = :new_room(RoomForm {}) }
   if ui.is_pressed(:char('R')) { app.begin_editing_room() }
   if ui.is_pressed(:char('X')) { app.remove_room() }
+  if ui.is_pressed(:char('H')) or ui.is_pressed(:left, mods: :shift) { app.move_room(-1) }
+  if ui.is_pressed(:char('L')) or ui.is_pressed(:right, mods: :shift) { app.move_room(1) }
   if ui.is_pressed(:char('a'), help: "add job") { app.begin_new_job() }
   if ui.is_pressed(:char('e'), help: "edit") or ui.is_pressed(:enter) { app.begin_editing_job() }
   if ui.is_pressed(:char('x')) or ui.is_pressed(:delete) { app.remove_job() }

@@ -146,6 +146,7 @@ test "the sample house combines as the README says" with scenarios {
     process = open_screen("house.json")
     press(process, "c", "Combined 21 visits into 10")
     expect screen(process).contains("There's a working sink every day.")
+    press(process, "lH", "Moved Bathroom left: 1 fewer day without a shower")
   })
 }
 
@@ -189,5 +190,25 @@ test "neither a refused booking nor a change that's still waiting reaches the fi
     _ = tasks.sleep(save_interval * 2)
     process.type_text("\x03")
     expect process.wait_for_exit(5s) == 130 and read_file("plan.json") == contents
+  })
+}
+
+test "a moved room is still there when the plan is opened again" with scenarios {
+  with_plan(() => {
+    write_file("plan.json", storage.encode(samples.kitchen_first()))
+    first = open_screen("plan.json")
+    first.type_text("jjLq")
+    expect first.wait_for_exit(5s) == 0
+
+    shown = screen(open_screen("plan.json"))
+    expect shown.cut_text("Kitchen").0.contains("Bathroom") and shown.contains("done Thu 21 Jan")
+  })
+}
+
+test "H and L make no file for a new plan" with scenarios {
+  with_plan(() => {
+    process = open_screen("new.json")
+    process.type_text("HLq")
+    expect process.wait_for_exit(5s) == 0 and read_file("new.json") is none
   })
 }

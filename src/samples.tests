@@ -67,6 +67,29 @@ pub const fit_shower = at(0, 3)
 pub const move_pipes = at(1, 0)
 pub const kitchen_skim = at(1, 1)
 
+// The kitchen gets the plumber and the plasterer first, which keeps the shower out for longer.
+pub fn kitchen_first() -> Plan {
+  kitchen: List<Job> = [
+    Job { name: "Move pipes", trade: "plumber", work_days: 2 },
+    Job { name: "Skim", trade: "plasterer", work_days: 3, drying_days: 2 },
+    Job { name: "Paint", trade: "painter" },
+  ]
+  bathroom: List<Job> = [
+    Job { name: "Strip out", trade: "plumber", shower: :removes },
+    Job { name: "Skim", trade: "plasterer", drying_days: 3 },
+    Job { name: "Tile", trade: "tiler", work_days: 2, drying_days: 1 },
+    Job { name: "Fit shower", trade: "plumber", shower: :fits },
+  ]
+  Plan {
+    start,
+    rooms: [
+      Room { name: "Kitchen", has_sink: true, jobs: kitchen },
+      Room { name: "Bathroom", has_shower: true, jobs: bathroom },
+      Room { name: "Hall" },
+    ],
+  }
+}
+
 // Every visit is booked on its present date.
 pub fn all_booked(plan: Plan) -> Plan {
   var booked = copy plan

@@ -100,6 +100,8 @@ table Gesture   | keys: Str {
   open_room     | "R"
   remove_job    | "x"
   remove_room   | "X"
+  room_left     | "H"
+  room_right    | "L"
   raise         | "K"
   lower         | "J"
   tie           | "t"

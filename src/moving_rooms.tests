@@ -1,0 +1,115 @@
+// Moves rooms left and right at the keyboard.
+import ./plans { Place }
+import ./samples { at, date, january, january_dates, job, kitchen_first, plan_of }
+import ./screens { Screen, clear_field, shift_left, shift_right }
+
+// Where the jobs of `kitchen_first` are before any move.
+const move_pipes = at(0, 0)
+const kitchen_skim = at(0, 1)
+const paint = at(0, 2)
+const strip_out = at(1, 0)
+const bathroom_skim = at(1, 1)
+const tile = at(1, 2)
+
+const kitchen_first_dates: List<Text> = ["11-12 13-15 18-18", "13-13 18-18 22-25 27-27", ""]
+const bathroom_first_dates: List<Text> = ["11-11 12-12 18-19 21-21", "12-13 14-18 21-21", ""]
+
+fn Screen.rooms(self) -> Text { @plan().rooms.map(room => room.name).join(", ") }
+
+fn Screen.dates(self) -> List<Text> { january_dates(@app.schedule) }
+
+fn Screen.press_on(edit self, place: Place, keys: Str) -> Text {
+  _ = @go_to(place)
+  @press(keys)
+}
+
+test "a room moves left with the cursor, says what that saves, and is one step to undo" {
+  key = each("H", shift_left)
+  var screen = Screen.new(kitchen_first())
+  expect screen.press_on(tile, key)
+    .contains("Moved Bathroom left: 4 fewer days without a shower, finishes 6 days sooner.")
+  expect screen.rooms() == "Bathroom, Kitchen, Hall" and screen.dates() == bathroom_first_dates
+  expect screen.highlighted().contains("Tile")
+
+  expect not screen.press(key).contains("Moved")
+  expect screen.press("u").contains("No shower: Wed 13 Jan – Wed 27 Jan (15 days)")
+  expect screen.plan() == kitchen_first() and screen.dates() == kitchen_first_dates
+  expect screen.app.cursor == tile
+}
+
+test "a room moves right, even if that adds days without" {
+  key = each("L", shift_right)
+  var screen = Screen.new(kitchen_first())
+  expect screen.press_on(paint, key).contains("Moved Kitchen right: 4 fewer days")
+  expect screen.rooms() == "Bathroom, Kitchen, Hall" and screen.dates() == bathroom_first_dates
+  expect screen.press_on(at(0, 0), key)
+    .contains("Moved Bathroom right: 4 more days without a shower, finishes 6 days later.")
+  expect screen.dates() == kitchen_first_dates
+}
+
+test "a shared visit takes its rooms in their new order" {
+  var screen = Screen.new(kitchen_first())
+  _ = screen.choose_tie(kitchen_skim, bathroom_skim)
+  _ = screen.press("\r")
+  expect screen.dates() == ["11-12 14-18 21-21", "13-13 19-19 25-26 28-28", ""]
+  shown = screen.press_on(tile, "H")
+  expect screen.dates() == ["11-11 14-14 18-19 21-21", "12-13 15-19 22-22", ""]
+  expect shown.contains("5 fewer days without a shower") and shown.contains("(11 days)")
+  expect shown.contains("6 visits · done Fri 22 Jan")
+}
+
+test "the room that loses its shower still comes last in a shared visit" {
+  var screen = Screen.new(kitchen_first())
+  _ = screen.choose_tie(move_pipes, strip_out)
+  _ = screen.press("\r")
+  before = screen.dates()
+  expect screen.press_on(tile, "H").contains("Moved Bathroom left: finishes the same day.")
+  expect screen.rooms() == "Bathroom, Kitchen, Hall"
+  expect screen.dates() == [before[1], before[0], before[2]]
+}
+
+test "a booking goes with its room" {
+  var screen = Screen.new(kitchen_first())
+  _ = screen.press_on(paint, "b{clear_field}2027-02-01\r")
+  expect screen.press_on(tile, "H")
+    .contains("Moved Bathroom left: 4 fewer days without a shower, finishes the same day.")
+  expect screen.dates() == ["11-11 12-12 18-19 21-21", "12-13 14-18 32-32", ""]
+  expect screen.plan().job(at(1, 2)).booked == date(january(32))
+}
+
+test "a room with no jobs moves like any other" {
+  var screen = Screen.new(kitchen_first())
+  expect screen.press("llLu").contains("There's nothing to undo.")
+  expect screen.press("H").contains("Moved Hall left: finishes the same day.")
+  expect screen.rooms() == "Kitchen, Hall, Bathroom" and screen.highlighted().contains("No jobs")
+  expect screen.dates() == [kitchen_first_dates[0], "", kitchen_first_dates[1]]
+}
+
+test "no room moves while a tie is being chosen, or outside the lanes" {
+  var screen = Screen.new(kitchen_first())
+  shown = screen.press_on(each(paint, tile), each("t", "2", "3", "4", "?"))
+  expect screen.press(each("H", "L", shift_left, shift_right)) == shown
+  expect screen.plan() == kitchen_first()
+}
+
+test "with no rooms nothing moves, and with no jobs there's no cost to tell" {
+  var screen = Screen.new(plan_of([]))
+  expect screen.press("HLu").contains("There's nothing to undo.")
+  expect screen.press("rKitchen\rrBathroom\rH").contains("Moved Bathroom left.")
+  expect screen.rooms() == "Bathroom, Kitchen"
+}
+
+test "the calendar lists the rooms in their new order" {
+  rows = Screen.new(kitchen_first()).press("L2").lines()[6..9].map(row => Text(row.cut(' ').0))
+  expect rows == ["Bathroom", "Kitchen", "Hall"]
+}
+
+test "the selected job stays in view as its room crosses a wide board" {
+  long_lane = List.filled_by(9, step => job("t{step}"))
+  var screen = Screen.new(plan_of([long_lane] + List.filled(6, [job("tiler")])))
+  _ = screen.go_to(at(0, 8))
+  for key in "LLLLLLHHHHHH".chars {
+    expect screen.press("{key}").contains("Moved Room 1")
+    expect screen.highlighted().contains("t8's job")
+  }
+}
