@@ -153,7 +153,7 @@ fn App.propose(edit self, take proposal: Proposal) {
 }
 
 fn App.carry_out(edit self, proposal: Proposal) {
-  @advance(proposal.outcome.schedule, proposal.cursor)
+  @advance(proposal.outcome.schedule, proposal.cursor, proposal.outcome.shift)
   @notice = proposal.notice
   @close_form()
 }
@@ -177,10 +177,11 @@ pub fn App.drop_waiting(edit self) { @waiting = none }
 pub fn App.dismiss_refusal(edit self) { @refusal = none }
 
 // Every change to the plan comes through here, so that it can be undone.
-fn App.advance(edit self, take schedule: Schedule, cursor: Place) {
+fn App.advance(edit self, take schedule: Schedule, cursor: Place, shift: Shift = :unmoved) {
   claim @schedule == old schedule
 
-  if schedule.plan != @schedule.plan {
+  // Swapping two rooms that are just alike gives the same plan, but is a move all the same.
+  if schedule.plan != @schedule.plan or shift is :swapped_rooms(..) {
     @past.push(Version { schedule: @schedule, cursor: @cursor })
   }
 

@@ -113,3 +113,10 @@ test "the selected job stays in view as its room crosses a wide board" {
     expect screen.highlighted().contains("t8's job")
   }
 }
+
+test "moving a room past one that's just like it is a step to undo too" {
+  var screen = Screen.new(plan_of([]))
+  expect screen.press("rBedroom\rrBedroom\rH").contains("Moved Bedroom left.")
+  _ = screen.press("u")
+  expect screen.rooms() == "Bedroom, Bedroom" and screen.app.cursor == at(1, 0)
+}
