@@ -16,6 +16,8 @@ type Edit =
   | lower
   | remove
   | remove_room
+  | room_left
+  | room_right
   | tie(u8)
   | untie
   | start(Wish)
@@ -43,6 +45,8 @@ fn Screen.make(edit self, place: Place, made: Edit, day: Int, new_name: Str) -> 
     :lower => "J"
     :remove => "x"
     :remove_room => "X"
+    :room_left => "H"
+    :room_right => "L"
     :tie(_) => "\r"
     :untie => "T"
     :start(_) => "d{clear_field}{date(day)}\r"
@@ -192,6 +196,8 @@ test "so does each kind of change, to each job of a house that's tightly or loos
     :lower,
     :remove,
     :remove_room,
+    :room_left,
+    :room_right,
     :tie(0),
     :untie,
     :start(wish),

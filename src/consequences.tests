@@ -85,6 +85,16 @@ test "a tie costs what was said before and after it's made, and so does untying"
   }
 }
 
+test "moving a room costs what's said" (drawn: DrawnPlan, choice: u8) {
+  before = small_house(drawn)
+  room = Int(choice) % (before.plan.rooms.size - 1)
+  var screen = Screen.new(before.plan)
+  _ = screen.go_to(at(room, 0))
+  notice = flowed(screen.press("L"))
+  cost = if drawn.jobs.is_empty() { "" } else { ": {cost_by_hand(before, screen.app.schedule)}" }
+  expect notice.contains("Moved Room {room + 1} right{cost}.")
+}
+
 test "a suggestion ties the visits that it names, at the cost that it gives" (
   drawn: DrawnPlan,
   choice: u8,

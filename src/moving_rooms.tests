@@ -1,7 +1,10 @@
 // Moves rooms left and right at the keyboard.
+import ./day_by_day { live_through }
 import ./plans { Place }
-import ./samples { at, date, january, january_dates, job, kitchen_first, plan_of }
-import ./screens { Screen, clear_field, shift_left, shift_right }
+import ./samples {
+  DrawnBookings, all_booked, at, date, january, january_dates, job, kitchen_first, plan_of,
+}
+import ./screens { Screen, broken_rows, clear_field, escape, shift_left, shift_right }
 
 // Where the jobs of `kitchen_first` are before any move.
 const move_pipes = at(0, 0)
@@ -119,4 +122,55 @@ test "moving a room past one that's just like it is a step to undo too" {
   expect screen.press("rBedroom\rrBedroom\rH").contains("Moved Bedroom left.")
   _ = screen.press("u")
   expect screen.rooms() == "Bedroom, Bedroom" and screen.app.cursor == at(1, 0)
+}
+
+test "a move that breaks a booking waits for Enter, and is undone in one step" {
+  var plan = kitchen_first()
+  plan.book([paint], date(january(18)))
+  var screen = Screen.new(plan)
+  expect broken_rows(screen.press_on(tile, "H"))
+    == ["painter in Kitchen: booked for Mon 18 Jan 2027", "Kitchen: Paint would be Thu 21 Jan 2027"]
+  _ = screen.press("L{escape}")
+  expect screen.plan() == plan and screen.app.cursor == tile
+
+  expect screen.press("H\r").contains("Released 1 booking. Moved Bathroom left: 4 fewer days")
+  expect screen.dates() == bathroom_first_dates and screen.app.cursor == at(0, 2)
+  _ = screen.press("u")
+  expect screen.plan() == plan
+}
+
+test "a move that reorders the rooms within a booked visit breaks it" {
+  plan = all_booked(plan_of([[job("tiler", tie: 1)], [job("tiler", 2, tie: 1)]]))
+  expect broken_rows(Screen.new(plan).press("L")) == [
+    "tiler in Room 1, Room 2: booked for Mon 11 Jan – Wed 13 Jan 2027",
+    "Room 1: tiler's job would be Wed 13 Jan 2027",
+    "Room 2: tiler's job would be Mon 11 Jan – Tue 12 Jan 2027",
+  ]
+}
+
+test "after any moves, the plan is dated as if its rooms had been entered in that order" (
+  drawn: DrawnBookings,
+  choices: List<u8>,
+) {
+  var screen = Screen.new(drawn.schedule(12).plan)
+  for choice in choices.first_items(4) {
+    var entered = copy screen.plan()
+    room = 1 + Int(choice) % (entered.rooms.size - 1)
+    moved = entered.rooms.remove(room)
+    entered.rooms.insert(room - 1, moved)
+
+    _ = screen.press_on(at(room, 0), "H")
+    if screen.app.waiting is not none {
+      // Which bookings have to go is tested in any_change.tests.
+      _ = screen.press("\r")
+      entered.book(entered.places().filter(place => not screen.app.schedule.is_booked(place)), none)
+    }
+
+    expect screen.plan() == entered
+    lived = live_through(entered)
+    for place in entered.places() {
+      span = screen.app.schedule.span(place)
+      expect lived.ends(place) == (Int(span.first), Int(span.last))
+    }
+  }
 }

@@ -51,6 +51,8 @@ fn main() {
     ("c", "Combined 240 visits into"),
     ("3", "no such tie left"),
     ("1", "There's a working sink every day."),
+    ("L", "Moved Room right: "),
+    ("\x1b[1;2D", "Moved Room left: "),  // Shift and the left arrow
     ("b\r", "1 booked"),
     ("d\x152028-01-03\r", "This change would break 1 booking"),
     ("\r", "Released 1 booking."),
