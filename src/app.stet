@@ -290,11 +290,28 @@ pub fn App.move_job(edit self, down: Int) {
 
 // Swaps the selected room with the one that's this far to its right.
 pub fn App.move_room(edit self, across: Int) {
+  // Just those two rooms are swapped, unless that would break a booking or there's a fault in it,
+  // and then the owner is told. If either is missing, nothing happens.
+  spec before = old @schedule.plan
+  spec own = old @cursor.room
+  claim if own < before.rooms.size and 0 <= own + across < before.rooms.size {
+    @schedule.plan.swaps_rooms(before, own, own + across)
+      or (@schedule == old @schedule
+        and @waiting is some(proposal)
+        and proposal.outcome.schedule.plan.swaps_rooms(before, own, own + across))
+      or (@schedule == old @schedule and @refusal is not none and any swapped: Plan {
+        swapped.swaps_rooms(before, own, own + across) and changes.has_fault(swapped)
+      })
+  } else {
+    identical(self, old self)
+  }
+
   from = @selected_room() else return
   to = from + across
   if not 0 <= to < @schedule.plan.rooms.size { return }
   var plan = copy @schedule.plan
   plan.rooms.swap(from, to)
+  proof plans.releasing_keeps_swap(before, plan, from, to)
   action = "Moved {plan.rooms[to].name} {if across < 0 { "left" } else { "right" }}"
   change = Change { plan, shift: :swapped_rooms(from, to) }
   @adopt_at_cost(change, Place { ..@cursor, room: to }, action)

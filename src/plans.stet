@@ -165,6 +165,60 @@ pub spec fn Plan.only_releases(self, wanted: Plan) -> Bool {
   }
 }
 
+// These two rooms have changed places. Every lane has the same jobs in the same order, less any
+// number of their bookings, and the same jobs share visits.
+pub spec fn Plan.swaps_rooms(self, before: Plan, one: Size, other: Size) -> Bool {
+  @start == before.start
+    and max(one, other) < @rooms.size
+    and @rooms.size == before.rooms.size
+    and (every index, room in before.rooms {
+      @rooms[position_after_swap(index, one, other)].only_releases(room)
+    })
+    and every a: Place {
+      every b: Place {
+        @shares_visit(a.after_swap(one, other), b.after_swap(one, other))
+          == before.shares_visit(a, b)
+      }
+    }
+}
+
+spec fn position_after_swap(room: Size, one: Size, other: Size) -> Size {
+  if room == one { other } else if room == other { one } else { room }
+}
+
+spec fn Place.after_swap(self, one: Size, other: Size) -> Place {
+  Place { ..self, room: position_after_swap(@room, one, other) }
+}
+
+spec fn Room.only_releases(self, before: Room) -> Bool {
+  self == Room { ..before, jobs: @jobs }
+    and @jobs.size == before.jobs.size
+    and every step, job in before.jobs {
+      @jobs[step] == job or @jobs[step] == Job { ..job, booked: none }
+    }
+}
+
+// It's still that swap, whichever bookings are then released.
+pub proof fn releasing_keeps_swap(before: Plan, swapped: Plan, one: Size, other: Size) {
+  require swapped.swaps_rooms(before, one, other)
+  claim every plan: Plan {
+    if plan.only_releases(swapped) { plan.swaps_rooms(before, one, other) }
+  } by {
+    prove every room, lane in swapped.rooms {
+      every step, job in lane.jobs {
+        plan.rooms[room].jobs[step] == job
+          or plan.rooms[room].jobs[step] == Job { ..job, booked: none }
+      }
+    } by {
+      prove plan.has_job(Place { room, step })
+    }
+
+    prove every a: Place {
+      every b: Place { plan.shares_visit(a, b) == swapped.shares_visit(a, b) }
+    }
+  }
+}
+
 // The work is the same, and jobs that shared a visit still do.
 pub spec fn Plan.only_adds_ties_to(self, before: Plan) -> Bool {
   @has_same_work(before) and every a: Place {
