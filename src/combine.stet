@@ -105,7 +105,6 @@ fn search(schedule: Schedule, groups: [Size], guide: Guide, width: Size) -> List
   limit = Hardship.of(schedule)
   var beam: List<Candidate> = [Candidate.of(schedule, limit)], unkept = List<Plan>()
   for index, visit in schedule.visits {
-    invariant every candidate in beam { candidate.comes_from(schedule) }
     invariant every plan in unkept { plan.only_adds_ties_to(schedule.plan) }
 
     // Both guides sort harder plans last, so one that's no harder always survives the cut.

@@ -114,6 +114,8 @@ pub fn gaps(schedule: Schedule, facility: Facility) -> List<Span> {
     invariant found.sum(gap => gap.size()) == days_without_before(schedule, facility, from)
 
     status = house_status(schedule, facility, from)
+
+    // Up to `until`, either every day adds to the count or none does.
     prove every end in from..=status.until + 1 {
       days_without_before(schedule, facility, end)
         == days_without_before(schedule, facility, from) + if status.works { 0 } else { end - from }

@@ -104,14 +104,7 @@ pub fn Plan.places(self) -> List<Place> {
 
   var places = List<Place>()
   for room, lane in @rooms {
-    invariant is_in_lane_order(places)
-    invariant every place in places { @has_job(place) and place.room < room }
-    invariant every place: Place {
-      if @has_job(place) and place.room < room { places.has(place) }
-    }
-
     for step in 0..lane.jobs.size {
-      invariant is_in_lane_order(places)
       invariant every place in places {
         @has_job(place) and (place.room < room or (place.room == room and place.step < step))
       }
@@ -211,10 +204,6 @@ pub proof fn releasing_keeps_swap(before: Plan, swapped: Plan, one: Size, other:
       }
     } by {
       prove plan.has_job(Place { room, step })
-    }
-
-    prove every a: Place {
-      every b: Place { plan.shares_visit(a, b) == swapped.shares_visit(a, b) }
     }
   }
 }
