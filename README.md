@@ -50,7 +50,9 @@ NOTES.md has the finer rules.
 **Visits:**
 - Each job is in exactly one visit, which has just the jobs that are tied to it, all of one trade. The visits are in order of date.
 - A visit is unbroken: nothing but a weekend comes between its jobs. The order of its rooms is only tested.
-- Making a tie joins those two visits, and changes no other tie and no job, but for any bookings that you agree to release. Untying and the other edits are only tested.
+- Making a tie joins those two visits, and changes no other tie and no job, but for any bookings that you agree to release.
+- Moving a room swaps just those two lanes. It loses no job, leaves every lane's jobs in their order, keeps the same jobs tied together, and changes no job, but for any bookings that you agree to release. With no room on that side, it does nothing. Its keys, where the cursor goes and undoing it are only tested.
+- Untying and the other edits are only tested.
 
 **Refusals:**
 - Dating a plan always ends, without a crash, in dates or in a refusal.
@@ -75,7 +77,7 @@ These are compared with slow, plain models, on generated plans of up to eight ro
 - Which bookings each kind of change breaks, what the list says of them, and which bookings are refused.
 - The booking lists, every cell of the calendar, and the stretches without, in the calendar and at the foot of the screen.
 - Every line of a drawn circle, including circles through all eight rooms.
-- What a tie, untying, a suggestion or combining is said to cost.
+- What a tie, untying, moving a room, a suggestion or combining is said to cost.
 - The three orders above: of visits that want one trade, of the rooms in a visit, and of the suggestions.
 - For up to seven jobs, combining does as well as trying every set of ties, with or without bookings. For more, it's a search that may miss the best.
 
