@@ -32,7 +32,11 @@ pub fn show(edit app: App) {
     :bookings => bookings_view.show(app.schedule)
   }
 
-  for facility in Facility.all { outage_lines(app.schedule, facility) }
+  // Outside a component, these would be handed the widths of cards that have come or gone.
+  for facility in Facility.all {
+    ui.component(facility.name, () => outage_lines(app.schedule, facility))
+  }
+
   if not app.notice.is_empty() { ui.text(app.notice, style: styles.strong) }
 
   if ui.is_pressed(:char('d')) { app.form = :start("{app.schedule.plan.start}") }

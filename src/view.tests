@@ -48,6 +48,34 @@ test "stretches that don't fit in two rows are counted" {
   ]
 }
 
+test "the foot keeps its own width where its height decides how many cards fit" {
+  var plan = plan_of([
+    [
+      job("plumber"),
+      job("plumber"),
+      Job { ..job("plumber"), sink: :swaps, shower: :removes },
+      Job { ..job("plumber", 1, 1), sink: :fits },
+      Job { ..job("plumber", 1, 1), sink: :removes, shower: :swaps },
+      Job { ..job("plumber", 2, 4), sink: :fits },
+      Job { ..job("plumber"), sink: :swaps, shower: :fits },
+      Job { ..job("plumber", 5), sink: :fits },
+      Job { ..job("plumber", 1, 1), shower: :swaps },
+      Job { ..job("plumber", 2), sink: :swaps, shower: :swaps },
+      Job { ..job("plumber"), shower: :removes },
+    ],
+    [],
+    [],
+    [],
+    [],
+  ])
+  plan.start = samples.date(samples.january(13))
+  plan.rooms[0].has_sink = true
+  plan.rooms[0].has_shower = true
+  shown = Screen.new(plan, (110, 24)).press("")
+  expect shown.contains("from Mon 15 Feb, with none to come")
+  expect not shown.contains("more in the calendar")
+}
+
 // Each way to list the first few stretches without it and count the rest, less the commas.
 fn fair_notices(schedule: Schedule, facility: Facility) -> List<Text> {
   stretches = by_hand.stretches_without(schedule, facility)
