@@ -50,26 +50,33 @@ NOTES.md has the finer rules.
 **Visits:**
 - Each job is in exactly one visit, which has just the jobs that are tied to it, all of one trade. The visits are in order of date.
 - A visit is unbroken: nothing but a weekend comes between its jobs. The order of its rooms is only tested.
-- Making a tie joins those two visits, and changes no other tie and no job, but for any bookings that you agree to release.
-- Moving a room swaps just those two lanes. It loses no job, leaves every lane's jobs in their order, keeps the same jobs tied together, and changes no job, but for any bookings that you agree to release. With no room on that side, it does nothing. Its keys, where the cursor goes and undoing it are only tested.
-- Untying and the other edits are only tested.
+
+**Edits:**
+- Making a tie joins those two visits, and no others.
+- Moving a room swaps just those two lanes. It loses no job, leaves every lane's jobs in their order, and keeps the same jobs tied together. With no room on that side, it does nothing.
+- Neither changes anything else that you entered, except for bookings that you agree to release.
+- Untying, the other edits and undo are only tested.
 
 **Refusals:**
 - Dating a plan always ends, without a crash, in dates or in a refusal.
 - A plan with a circle is always refused, and a circle that's reported is real.
-- Any other plan is accepted, unless it ties two trades together, is refused for one of its bookings, or its jobs would reach the end of 9999 if laid end to end from its start or its last booking, each with a weekend for every week of work that it begins. What happens to a plan that long is only tested, and so is which bookings can be kept.
+- Any other plan with nothing booked is accepted, unless it ties two trades together, or its jobs might reach the end of 9999 if done one after another. Whether a plan with bookings is rightly refused is only tested.
 - A change that's refused leaves the plan and its dates as they were. No change but booking or releasing a visit is refused for the sake of a booking.
 
 **Bookings:**
-- After anything that you do but undo, each job that was booked still has a booking with the same trade for the same days, unless its visit is the one that you booked or released, or was on the list that you agreed to. That the list has no more than it must, and that `b` and `B` do what you asked, are only tested.
-- Suggestions and combining release no booking, and tie nothing to a booked visit. That each of its jobs keeps its days is checked on every call.
+- A trade stays booked for the same days, unless you rebook or release that visit, agree to a list that names it, or undo. That it still does the same job in the same room on each of those days is only tested.
+- That the list names only the bookings that a change breaks, and that `b` and `B` do what you asked, are only tested.
+- Suggestions and combining release no booking, and tie nothing to a booked visit. That every booked job keeps its days is checked each time you use them.
 
 **The sink and the shower:**
 - The days that are worked out to have no sink, or no shower, are exactly those on which no room has a working one, and they're counted exactly. Reading which of the two a room starts with, and what a job does to each, is only tested.
-- Every suggestion saves a visit, and adds no day without a sink and none without a shower. The list of them misses no such tie of unbooked visits that would be accepted with every booking kept, and none is left over from an earlier plan. Their order, their finishing dates and which ties would break a booking are only tested.
-- Combining changes nothing but ties, keeps yours, adds no day without either, and leaves nothing to suggest. How few visits it reaches is only tested.
+- Every suggestion saves a visit, and adds no day without a sink and none without a shower. None is left over from an earlier plan. Their order and their finishing dates are only tested.
+- Combining changes nothing but ties, keeps yours, and adds no day without either. How few visits it reaches is only tested.
+- While nothing is booked, the suggestions have every tie that could be made without adding such a day, and combining leaves none of them unmade. Once a visit is booked, that's only tested.
 
-"Adds no day" is about the number of days, which may move. Apart from dating a plan, these are about the answers that the program gives. That it doesn't crash or hang on the way is only tested. The proofs also stop short of anything that's drawn, printed or saved.
+"Adds no day" means that there are no more such days in all. They may fall on other dates.
+
+Only dating a plan is proved never to crash or hang. Reading your keys, the forms and the file is only tested, and so is everything that's drawn, printed or saved.
 
 ## What's only tested
 These are compared with slow, plain models, on generated plans of up to eight rooms and five trades:
