@@ -52,3 +52,25 @@ Each of these was seen. They may be what you want, but could hurt.
 - Files that were empty, cut short or doubled, or had a repeated or unknown field, a bad date, a byte-order mark or control characters. A link, a dangling link, a pipe, a missing folder, two copies that edit one file, and a signal or a closed terminal just after a change.
 - Every tab and dialog, a list of 21 broken bookings, pasted and wide text, terminals down to one cell, and moving a room where that should do nothing.
 - Large plans. At 200 jobs with five or eight trades, the times were as README.md gives them. With only one or two trades, the suggestions took about 1 second and combining up to 5. At 500 jobs and five trades, they took 5 and 10 seconds.
+
+## 8 January 2027, a second review, at ad1b2c7
+One more bug was found. It loses a change, but only in a very large plan, and with unlucky timing. The code hasn't changed, so the two above are still open.
+
+### Bug 3: closing the terminal while the screen is waiting can lose a change that it has confirmed
+Make a plan of 504 jobs, by repeating the four rooms of examples/house.json 24 times. Open it, and press `b`, Enter and, a tenth of a second later, `3`. The screen says "Booked: finishes the same day." and "1 booked", and then stands still for some 15 seconds while it finds the suggestions. Close the terminal half a second into that wait.
+
+**The right answer:** the file has the booking. README.md says, "Changes are saved as you make them", and rule 7 in NOTES.md that the plan is never lost without the owner's being told. NOTES.md expects some 200 jobs, but says that larger plans work.
+
+**What it did:** the program ended, and the file had no booking, in both of two tries. It was the same with `c` in place of `3` at 630 and 756 jobs, and at 756 with SIGTERM, or with `x` as the change. The booking was kept when the second key came half a second later. No confirmed change was seen to be lost at 200 jobs or fewer.
+
+### For the owner to decide
+Both of these were seen. NOTES.md allows them, but they could hurt.
+- **Should combining try harder to keep a shower working in a house with two?** To the sample house, add a copy of the Bathroom and then two copies of the Hall, which makes 36 jobs. `c` gives 12 visits and **20 days without a shower**, and a second `c` finds nothing. If you first tie the first bathroom's Fit shower to the second's Strip out, `c` gives 12 visits too, and **no day without**, though it finishes 15 days later. NOTES.md prefers that plan, but lets the search miss it. With the halls added before the bathroom, `c` does keep a shower, in 13 visits. Of 42 such houses, with 28 to 108 jobs, `c` left seven without a shower for 15 or 20 days. In the other 35 it paid for one or two more visits than it did after one such tie by hand.
+- **Should `K` and `J` step over tied jobs in one lane?** In the sample house, press `c`, and then `K` on the bathroom's Paint. It's refused as a circle, since Paint would land between Fit basin and Fit shower, which are tied. So it can't be moved above them until they're untied. If such a pair is at the top of its lane and is booked, a forgotten job can't be put before it without releasing the booking, since `a` only adds below.
+
+### What was tried, and held
+- Combining and suggesting **with bookings**, against a model written for this review, on 1,000 plans of 7 to 10 jobs. Combining always did as well as trying every set of ties. Each of the 3,574 suggestions was accepted in the built program, and none was missing, wrong or out of order. This model too orders a visit's rooms as the program does.
+- Combining 300 lifelike houses of up to 200 jobs, with up to 30 bookings. No booked job moved, and the slowest took about 4 seconds. In two of them, each near 200 jobs, a second `c` saved 4 or 7 more visits.
+- 120,000 random keys in 300 sessions, with resizing, editing keys and wide text. Nothing crashed, and every saved file could be printed.
+- Enter on a form's boxes and choices, going back to a form after a refusal or a list of bookings, the ends of the long lists, and the calendar in the years 0 and 9999.
+- Trades that are punctuation or odd spaces, a private file (which stays private), a file name of 255 bytes, and output sent to a file. A save does part a file from its hard link.
