@@ -2,8 +2,8 @@
 import tasks
 import extra/tui
 import server/scenarios {
-  CommandResult, HostProcess, becomes_true, main_host, read_file, run_command, start_command,
-  write_file,
+  CommandResult, HostProcess, becomes_true, main_host, read_file, read_file_bytes, remove_file,
+  run_command, start_command, write_file,
 }
 import ./samples { job, plan_of }
 
@@ -210,5 +210,67 @@ test "H and L make no file for a new plan" with scenarios {
     process = open_screen("new.json")
     process.type_text("HLq")
     expect process.wait_for_exit(5s) == 0 and read_file("new.json") is none
+  })
+}
+
+// Combines the sample house and books a visit. Returns the process, and the file once that's saved.
+fn combine_and_book() -> (HostProcess, Text) {
+  write_file("house.json", house)
+  process = open_screen("house.json")
+  press(process, "cb\r", "Booked")
+  expect becomes_true(5s, () => read_file("house.json") is some(text) and text.contains("booked"))
+  (process, read_file("house.json") else panic("it was just read"))
+}
+
+// What's left on the terminal once the full screen has closed.
+fn parting_words(process: HostProcess) -> Text {
+  var pane = tui.Pane.new(200, 400, 0)
+  _ = pane.push(process.terminal_output().bytes)
+  pane.frame(0).text().trim()
+}
+
+const changed_elsewhere = "something else has changed the file"
+
+test "if an editor writes its old copy over my saved plan, q prints the plan" with scenarios {
+  with_plan(() => {
+    (process, saved) = combine_and_book()
+    write_file("house.json", house)
+    process.type_text("q")
+    expect process.wait_for_exit(5s) == 1 and read_file_bytes("house.json") == house
+    expect parting_words(process).starts_with(saved)
+    expect parting_words(process).ends_with(changed_elsewhere)
+  })
+}
+
+test "q writes a deleted file again, and leaves one that's only spaced differently" with scenarios {
+  is_deleted = each(true, false)
+  with_plan(() => {
+    (process, saved) = combine_and_book()
+    respaced = saved.replace("\n", " ")
+    if is_deleted { remove_file("house.json") } else { write_file("house.json", respaced) }
+    process.type_text("q")
+    expect process.wait_for_exit(5s) == 0 and parting_words(process) == ""
+    expect read_file("house.json") == if is_deleted { saved } else { respaced }
+  })
+}
+
+fn delete(file: Str) {
+  main_host().edit_disk(disk => _ = disk.files.swap_remove(file))
+}
+
+test "after a second copy has changed the plan, p prints no old dates, and q is quiet"
+    with scenarios {
+  (keys, code, words) = each(
+    ("4p", 1, "visits: the booking lists aren't printed: {changed_elsewhere}"),
+    ("q", 0, Text()),
+  )
+  with_plan(() => {
+    write_file("house.json", house)
+    (first, second) = (open_screen("house.json"), open_screen("house.json"))
+    second.type_text("cq")
+    expect second.wait_for_exit(5s) == 0
+    first.type_text(keys)
+    expect first.wait_for_exit(5s) == code and parting_words(first) == words
+    expect screen(open_screen("house.json")).contains("10 visits")
   })
 }
