@@ -1,4 +1,5 @@
 // These tests run the real main on a simulated machine.
+import json
 import tasks
 import extra/tui
 import server/scenarios {
@@ -6,9 +7,12 @@ import server/scenarios {
   run_command, start_command, write_file,
 }
 import ./samples { job, plan_of }
+import ./screens { Screen }
+
+fn small_plan() -> Plan { plan_of([[job("plumber"), job("tiler")], [job("tiler")]]) }
 
 fn with_plan(scene: fn()) {
-  contents = storage.encode(plan_of([[job("plumber"), job("tiler")], [job("tiler")]]))
+  contents = storage.encode(small_plan())
   scenarios.run(main, autostart: false, files: [("plan.json", contents.bytes)], scene)
 }
 
@@ -224,7 +228,7 @@ fn combine_and_book() -> (HostProcess, Text) {
 
 // What's left on the terminal once the full screen has closed.
 fn parting_words(process: HostProcess) -> Text {
-  var pane = tui.Pane.new(200, 400, 0)
+  var pane = tui.Pane.new(100, 300, 0)
   _ = pane.push(process.terminal_output().bytes)
   pane.frame(0).text().trim()
 }
@@ -272,5 +276,81 @@ test "after a second copy has changed the plan, p prints no old dates, and q is 
     first.type_text(keys)
     expect first.wait_for_exit(5s) == code and parting_words(first) == words
     expect screen(open_screen("house.json")).contains("10 visits")
+  })
+}
+
+type OutsideChange = old_copy | other_plan | own_plan_respaced | not_a_plan | deleted
+type Exit = quit | print | ctrl_c | hangup | term
+
+fn plan_in(file: Str) -> Plan? { json.try_decode<Plan>(try read_file(file)) }
+
+// A running program, and a twin with no file that's given the same keys.
+data Sitting { process: HostProcess, twin: Screen, has_changed: Bool = false }
+
+fn Sitting.open() -> Sitting {
+  Sitting { process: open_screen("plan.json"), twin: Screen.new(small_plan()) }
+}
+
+fn Sitting.type_keys(edit self, keys: Str) {
+  before = copy @twin.plan()
+  @process.type_text(keys)
+  _ = @twin.press(keys)
+  if @twin.plan() != before { @has_changed = true }
+}
+
+// Returns the exit code that's usual for it.
+fn Sitting.leave(self, way: Exit) -> Int {
+  match way {
+    :quit => @process.type_text("q")
+    :print => @process.type_text("4p")
+    :ctrl_c => @process.type_text("\x03")
+    :hangup => @process.signal(:hup)
+    :term => @process.signal(:term)
+  }
+
+  match way {
+    :quit | :print => 0
+    :ctrl_c => 130
+    :hangup => 129
+    :term => 143
+  }
+}
+
+fn Sitting.suffer(self, outside: OutsideChange) {
+  match outside {
+    :old_copy => write_file("plan.json", storage.encode(small_plan()))
+    :other_plan => write_file("plan.json", storage.encode(plan_of([])))
+    :own_plan_respaced => write_file("plan.json", json.encode(@twin.plan()))
+    :not_a_plan => write_file("plan.json", "")
+    :deleted => remove_file("plan.json")
+  }
+}
+
+test "whatever happens to the file, it ends with my changes in it, or I'm told" with scenarios {
+  (keys, outside, way) = (each("", "x", "xu"), each(OutsideChange.all), each(Exit.all))
+  with_plan(() => {
+    var sitting = Sitting.open()
+    for key in keys.chars {
+      sitting.type_keys("{key}")
+      _ = tasks.sleep(300ms)
+    }
+
+    sitting.suffer(outside)
+    (mine, held) = (sitting.twin.plan(), read_file("plan.json"))
+    is_replaced = held is not none and plan_in("plan.json") != mine
+    usual_code = sitting.leave(way)
+    (code, words) = (sitting.process.wait_for_exit(5s), parting_words(sitting.process))
+    if held is none and sitting.has_changed {
+      expect plan_in("plan.json") == mine
+    } else {
+      expect read_file("plan.json") == held
+    }
+
+    is_warned = is_replaced and (sitting.has_changed or way is :print)
+    expect code == if is_warned { 1 } else { usual_code }
+    expect words.ends_with(changed_elsewhere) == is_warned
+    expect words.starts_with(storage.encode(mine)) == (is_replaced and sitting.has_changed)
+    expect words.contains("PLUMBER") == (way is :print and not is_warned)
+    expect words.is_empty() == (way is not :print and not is_warned)
   })
 }
