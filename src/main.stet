@@ -4,6 +4,7 @@ import io
 import screen_io { ScreenIo }
 import terminal
 import time
+import unix
 import extra/term_ui as ui
 import ./app { App }
 import ./bookings
@@ -33,20 +34,34 @@ data Failure { message: Text }
 
 // `saved` is the schedule of the plan that's in the file, or none if a save has failed since, which
 // may have left either plan there.
-type State { app: App, file: PlanFile, saved: Frozen<Schedule>?, save_problem: Text? = none }
+type State {
+  app: App,
+  file: PlanFile,
+  saved: Frozen<Schedule>?,
+  // The owner has made a change since opening the file, even if it's been undone.
+  has_changed: Bool = false,
+  save_problem: Text? = none,
+}
 
 fn State.is_saved(self) -> Bool { @saved is some(saved) and saved.plan == @app.schedule.plan }
 
 fn State.save(edit self, path: Path) {
-  if @is_saved() { return }
   @saved = none
   @file.save(path, @app.schedule.plan)
   @saved = @app.schedule
   @save_problem = none
 }
 
+// Something else may have changed or removed the file since the last save.
+fn State.save_at_end(edit self, path: Path) {
+  if not @has_changed { return }
+  if @is_saved() and storage.compare(path, @app.schedule.plan) is :same_plan { return }
+  @save(path)
+}
+
 // After a failure the owner can go on working, and the save is tried again.
 fn autosave(edit state: State, path: Path) {
+  if not state.is_saved() { state.has_changed = true }
   if not state.is_saved() and ui.every("save", save_interval) {
     state.save(path) catch e { state.save_problem = "{e}" }
   }
@@ -74,6 +89,12 @@ fn booking_list(schedule: Schedule, only_trade: Text?) -> Text {
 
 fn print(text: Str) { Console.print(text.trim_suffix("\n")) }
 
+// The owner would ring the trades with these dates, so they mustn't be out of date.
+fn print_current_lists(path: Path, schedule: Schedule) {
+  if storage.compare(path, schedule.plan) is :something_else { fail storage.ChangedElsewhere {} }
+  print(bookings.for_all(schedule))
+}
+
 // A new plan starts next Monday.
 fn new_plan() -> Plan {
   today = time.date(Clock.now()).day_number()
@@ -81,9 +102,9 @@ fn new_plan() -> Plan {
 }
 
 // Takes over the terminal, runs the view until it ends, and then puts the terminal back.
-fn run_on_screen(edit state: State, path: Path) -> ui.Ending {
+fn run_on_screen(edit state: State, path: Path) -> (ui.Ending, unix.SignalKind?) {
   options = ui.Options { uses_mouse: false, uses_alt: false }
-  (ending, received) = terminal.full_screen(time_to_stop, screen => with ScreenIo = screen.io() {
+  terminal.full_screen(time_to_stop, screen => with ScreenIo = screen.io() {
     ui.run(edit state, options, (edit draft, edit provider) => with ui.View = edit provider {
       view.show(edit draft.app)
       autosave(edit draft, path)
@@ -91,10 +112,6 @@ fn run_on_screen(edit state: State, path: Path) -> ui.Ending {
   }) catch e {
     fail Failure { message: "can't use the terminal: {e}" }
   }
-
-  // If a signal stopped the program, it exits by that signal once main has returned.
-  if received is some(signal) { Signals.exit_with_signal(signal) }
-  ending
 }
 
 fn run(options: Options) -> u8 {
@@ -111,13 +128,20 @@ fn run(options: Options) -> u8 {
 
   app = App.new(dated(found else new_plan()))
   var state = State { app, file, saved: app.schedule }
-  ending = run_on_screen(edit state, path)
-  state.save(path) catch e {
+  (ending, received) = run_on_screen(edit state, path)
+  state.save_at_end(path) catch e {
     print(storage.encode(state.app.schedule.plan))
     fail Failure { message: "can't save the plan, so it's printed above: {e}" }
   }
 
-  if state.app.wants_print { print(bookings.for_all(state.app.schedule)) }
+  if state.app.wants_print {
+    print_current_lists(path, state.app.schedule) catch e {
+      fail Failure { message: "the booking lists aren't printed: {e}" }
+    }
+  }
+
+  // If a signal stopped the program, it exits by that signal once main has returned.
+  if received is some(signal) { Signals.exit_with_signal(signal) }
   match ending {
     :quit => 0
     :interrupted => 130  // as a shell reports Ctrl-C

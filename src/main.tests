@@ -350,7 +350,7 @@ test "whatever happens to the file, it ends with my changes in it, or I'm told" 
     expect code == if is_warned { 1 } else { usual_code }
     expect words.ends_with(changed_elsewhere) == is_warned
     expect words.starts_with(storage.encode(mine)) == (is_replaced and sitting.has_changed)
-    expect words.contains("PLUMBER") == (way is :print and not is_warned)
+    expect words.contains("TILER") == (way is :print and not is_warned)
     expect words.is_empty() == (way is not :print and not is_warned)
   })
 }

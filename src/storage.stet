@@ -27,7 +27,7 @@ pub fn PlanFile.save(edit self, path: Path, plan: Plan) {
   contents = encode(plan).into_bytes()
   @own_contents.push_unique(contents)
   io.update(path, wait: 2s, found => {
-    if found is some(held) and not @own_contents.any(own => own == held) {
+    if found is some(held) and not @own_contents.any(own => is_same_plan(own, held)) {
       fail ChangedElsewhere {}
     }
 
@@ -35,6 +35,20 @@ pub fn PlanFile.save(edit self, path: Path, plan: Plan) {
   })
 
   @own_contents = [contents]
+}
+
+pub type Contents = same_plan | something_else | missing
+
+// What the file holds now. A pipe can't be read twice, so it counts as missing.
+pub fn compare(path: Path, plan: Plan) -> Contents {
+  if io.stat(path)?.kind == :pipe { return :missing }
+  held = io.read(path) catch io.Error { reason: :missing, .. } { return :missing }
+  if is_same_plan(encode(plan), held) { :same_plan } else { :something_else }
+}
+
+fn is_same_plan(own: [u8], held: [u8]) -> Bool {
+  if own == held { return true }
+  (decode(own) == decode(held)) catch json.Error(_) { false }
 }
 
 pub fn encode(plan: Plan) -> Text { json.pretty(json.encode(plan)) + "\n" }

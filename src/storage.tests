@@ -45,6 +45,15 @@ test "a save doesn't overwrite someone else's" {
   expect saved() == plan_of([[job("tiler")]])
 }
 
+test "a save goes ahead if the file has the old plan or the new one, however it's spaced" {
+  (before, after) = (plan_of([]), plan_of([[]]))
+  var file = open("plan.json").0
+  file.save("plan.json", before)
+  io.save("plan.json", json.encode(each(before, after)))
+  file.save("plan.json", after)
+  expect saved() == after
+}
+
 test "a save that fails at any point doesn't stop the next one" {
   var file = open("plan.json").0
   file.save("plan.json", plan_of([]))
