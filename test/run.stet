@@ -2,18 +2,9 @@
 // The plan has 240 jobs in 40 rooms, which is far more than a house has.
 import exec
 import io
-import net
-import settings
 import tasks
 import extra/tui
-
-// Plays the program's output on `screen`, which is a terminal emulator, until that shows `text`.
-fn wait_for(terminal: net.Conn, edit screen: tui.Pane, text: Str) {
-  while not screen.frame(0).text().contains(text) {
-    output = tasks.limit_waits(60s, () => terminal.next()) catch _ { none }
-    _ = screen.push(output else panic("it didn't show {text}, but {screen.frame(0).text()}"))
-  }
-}
+import ./typing { wait_for }
 
 const lane = """
   \{"name": "Strip out", "trade": "plumber", "sink": "removes"},
@@ -31,17 +22,7 @@ fn large_plan() -> Text {
 
 fn main() {
   io.save("plan.json", large_plan())
-  program = settings.program("PROGRAM") else panic("PROGRAM isn't set")
-  options = exec.Start {
-    input: :terminal,
-    output: :terminal,
-    rows: 24,
-    columns: 80,
-    input_permit: exec.any_input(),
-  }
-
-  :started(child) = exec.start("{program} plan.json", options) else panic("it didn't start")
-  terminal = Exec.stream(child, :input) else panic("it has no terminal")
+  (child, terminal) = typing.start()
   var screen = tui.Pane.new(80, 24, 0)
   wait_for(terminal, edit screen, "240 visits")
   for (key, expected) in [
