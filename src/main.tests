@@ -4,7 +4,7 @@ import tasks
 import extra/tui
 import server/scenarios {
   CommandResult, HostProcess, becomes_true, main_host, read_file, read_file_bytes, remove_file,
-  run_command, start_command, write_file,
+  run_command, set_disk_fault, start_command, write_file,
 }
 import ./samples { job, plan_of }
 import ./screens { Screen }
@@ -352,5 +352,52 @@ test "whatever happens to the file, it ends with my changes in it, or I'm told" 
     expect words.starts_with(storage.encode(mine)) == (is_replaced and sitting.has_changed)
     expect words.contains("TILER") == (way is :print and not is_warned)
     expect words.is_empty() == (way is not :print and not is_warned)
+  })
+}
+
+// Returns the moment that the screen is like the twin's. `becomes_true` looks too seldom for that.
+fn Sitting.catch_up(edit self) {
+  shown = @twin.press("")
+  for _ in 0..100 {
+    if screen(@process) == shown { return }
+    _ = tasks.sleep(20ms)
+  }
+
+  expect screen(@process) == shown
+}
+
+// The slow disk leaves time to be killed in, if the screen were to get ahead of the file.
+test "every kind of change is in the file by the time that the screen shows it" with scenarios {
+  (earlier_keys, keys) = each(
+    ("", "aSlates\troofer\r"),
+    ("", "e again\r"),
+    ("", "x"),
+    ("", "J"),
+    ("", "rLoft\r"),
+    ("", "R upstairs\r"),
+    ("", "X"),
+    ("", "L"),
+    ("", "d\x152027-02-01\r"),
+    ("", "jtl\r"),
+    ("", "3\r"),
+    ("", "c"),
+    ("", "b\r"),
+    ("cj", "T"),
+    ("b\r", "B"),
+    ("b\rx", "\r"),
+    ("x", "u"),
+  )
+  with_plan(() => {
+    var sitting = Sitting.open()
+    sitting.type_keys(earlier_keys)
+    _ = tasks.sleep(1s)
+    set_disk_fault(:slow(100ms), optional: true, checks_next_run: false)
+
+    before = plan_in("plan.json")
+    sitting.type_keys(keys)
+    sitting.catch_up()
+    sitting.process.signal(:kill)
+    expect sitting.process.wait_for_exit(5s) is not none
+    expect plan_in("plan.json") == sitting.twin.plan() and before != sitting.twin.plan()
   })
 }
