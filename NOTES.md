@@ -15,6 +15,7 @@ None.
 9. Rules 1 and 3 hold whatever is booked.
 10. Moving a room loses no job, and leaves every lane's jobs in their order.
 11. The same jobs are tied together after a room is moved as before.
+12. A change that the screen has confirmed is in the file when I quit or close the terminal, or I'm told that it isn't.
 
 ## Other rules
 - Work and drying are in whole days. There are no public holidays, and dates end with the year 9999.
@@ -46,6 +47,6 @@ None.
 - The "done" date includes the last drying time, so it may be at a weekend.
 - A new plan starts next Monday, going by UTC, and its file isn't made until the first change. Dates never depend on today's.
 - Undo goes back as far as the opening of the file.
-- A save that fails is shown and tried again. A file that something else has changed isn't overwritten, but the same plan spaced differently isn't a change.
+- A change is saved before the screen shows it. A save that fails is shown and tried again. A file that something else has changed isn't overwritten, but the same plan spaced differently isn't a change.
 - After any change since opening, even one that was undone, the file has to hold the plan at the end. A missing file is written again. Otherwise the plan is printed as JSON with the reason, no booking lists are, and the exit code is 1, even after a signal.
 - With no change since opening, nothing is written and `q` is quiet. If the file then holds something else or can't be read, `p` says so, prints no lists and exits with 1. If it's missing, `p` prints them. A key that leaves the plan just as it was isn't a change.

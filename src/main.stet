@@ -28,42 +28,41 @@ Options is cli.Cli { file as "FILE", trade as "--trade NAME" }
 // How long the program has to finish after a signal such as SIGTERM.
 const time_to_stop = 5s
 
-const save_interval = 200ms
+const retry_interval = 200ms
 
 data Failure { message: Text }
 
-// `saved` is the schedule of the plan that's in the file, or none if a save has failed since, which
-// may have left either plan there.
 type State {
   app: App,
   file: PlanFile,
-  saved: Frozen<Schedule>?,
+  // The schedule as it was at the last try to save it, or at the opening of the file.
+  last_tried: Frozen<Schedule>,
   // The owner has made a change since opening the file, even if it's been undone.
   has_changed: Bool = false,
   save_problem: Text? = none,
 }
 
-fn State.is_saved(self) -> Bool { @saved is some(saved) and saved.plan == @app.schedule.plan }
-
-fn State.save(edit self, path: Path) {
-  @saved = none
-  @file.save(path, @app.schedule.plan)
-  @saved = @app.schedule
+fn State.try_to_save(edit self, path: Path) {
+  @last_tried = @app.schedule
   @save_problem = none
+  @file.save(path, @app.schedule.plan) catch e { @save_problem = "{e}" }
 }
 
 // Something else may have changed or removed the file since the last save.
 fn State.save_at_end(edit self, path: Path) {
   if not @has_changed { return }
-  if @is_saved() and storage.compare(path, @app.schedule.plan) is :same_plan { return }
-  @save(path)
+  if @save_problem is none and storage.compare(path, @app.schedule.plan) is :same_plan { return }
+  @file.save(path, @app.schedule.plan)
 }
 
-// After a failure the owner can go on working, and the save is tried again.
+// A change is saved before the screen shows it. A timer wouldn't do, since the next key may keep
+// the program busy until a signal has ended it. After a failure the owner can go on working.
 fn autosave(edit state: State, path: Path) {
-  if not state.is_saved() { state.has_changed = true }
-  if not state.is_saved() and ui.every("save", save_interval) {
-    state.save(path) catch e { state.save_problem = "{e}" }
+  if state.app.schedule.plan != state.last_tried.plan {
+    state.has_changed = true
+    state.try_to_save(path)
+  } else if state.save_problem is not none and ui.every("retry", retry_interval) {
+    state.try_to_save(path)
   }
 
   if state.save_problem is some(problem) { ui.text("Not saved: {problem}", style: styles.bad) }
@@ -127,7 +126,7 @@ fn run(options: Options) -> u8 {
   }
 
   app = App.new(dated(found else new_plan()))
-  var state = State { app, file, saved: app.schedule }
+  var state = State { app, file, last_tried: app.schedule }
   (ending, received) = run_on_screen(edit state, path)
   state.save_at_end(path) catch e {
     print(storage.encode(state.app.schedule.plan))

@@ -91,10 +91,7 @@ test "a new plan is kept, however the program is stopped" with scenarios {
       "q" => process.type_text("q")
       "Ctrl-C" => process.type_text("\x03")
       "SIGTERM" => process.signal(:term)
-      else => {
-        _ = tasks.sleep(save_interval * 2)
-        process.signal(:kill)
-      }
+      else => process.signal(:kill)
     }
 
     expect process.wait_for_exit(10s) is not none and is_booked("new.json", "roofer")
@@ -191,7 +188,7 @@ test "neither a refused booking nor a change that's still waiting reaches the fi
     write_file("plan.json", contents)
     process = open_screen("plan.json")
     press(process, keys, expected)
-    _ = tasks.sleep(save_interval * 2)
+    _ = tasks.sleep(retry_interval * 2)
     process.type_text("\x03")
     expect process.wait_for_exit(5s) == 130 and read_file("plan.json") == contents
   })
