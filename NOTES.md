@@ -49,4 +49,5 @@ None.
 - Undo goes back as far as the opening of the file.
 - A change is saved before the screen shows it. A save that fails is shown and tried again. A file that something else has changed isn't overwritten, but the same plan spaced differently isn't a change.
 - After any change since opening, even one that was undone, the file has to hold the plan at the end. A missing file is written again. Otherwise the plan is printed as JSON with the reason, no booking lists are, and the exit code is 1, even after a signal.
+- The file is also checked each second after the first change, since a closed terminal can't be told anything. A missing one is written again, and for a replaced one the screen says "Not saved".
 - With no change since opening, nothing is written and `q` is quiet. If the file then holds something else or can't be read, `p` says so, prints no lists and exits with 1. If it's missing, `p` prints them. A key that leaves the plan just as it was isn't a change.

@@ -28,6 +28,7 @@ Options is cli.Cli { file as "FILE", trade as "--trade NAME" }
 // How long the program has to finish after a signal such as SIGTERM.
 const time_to_stop = 5s
 
+const check_interval = 1s
 const retry_interval = 200ms
 
 data Failure { message: Text }
@@ -42,27 +43,28 @@ type State {
   save_problem: Text? = none,
 }
 
-fn State.try_to_save(edit self, path: Path) {
-  @last_tried = @app.schedule
-  @save_problem = none
-  @file.save(path, @app.schedule.plan) catch e { @save_problem = "{e}" }
-}
+fn State.has_new_change(self) -> Bool { @app.schedule.plan != @last_tried.plan }
 
-// Something else may have changed or removed the file since the last save.
-fn State.save_at_end(edit self, path: Path) {
+// Makes sure that the file holds the plan, once that's been changed. Even after a good save,
+// something else may have replaced or removed it.
+fn State.save(edit self, path: Path) {
+  seems_saved = @save_problem is none and not @has_new_change()
+  if @has_new_change() { @has_changed = true }
   if not @has_changed { return }
-  if @save_problem is none and storage.compare(path, @app.schedule.plan) is :same_plan { return }
+
+  @last_tried = @app.schedule
+  if seems_saved and storage.compare(path, @app.schedule.plan) is :same_plan { return }
   @file.save(path, @app.schedule.plan)
+  @save_problem = none
 }
 
-// A change is saved before the screen shows it. A timer wouldn't do, since the next key may keep
-// the program busy until a signal has ended it. After a failure the owner can go on working.
+// A change is saved before the screen shows it, since the next key may keep the program busy until
+// a signal has ended it. The file is then checked every so often, since nobody can be told of its
+// loss once the terminal has been closed. After a failure the owner can go on working.
 fn autosave(edit state: State, path: Path) {
-  if state.app.schedule.plan != state.last_tried.plan {
-    state.has_changed = true
-    state.try_to_save(path)
-  } else if state.save_problem is not none and ui.every("retry", retry_interval) {
-    state.try_to_save(path)
+  interval = if state.save_problem is none { check_interval } else { retry_interval }
+  if state.has_new_change() or (state.has_changed and ui.every("save", interval)) {
+    state.save(path) catch e { state.save_problem = "{e}" }
   }
 
   if state.save_problem is some(problem) { ui.text("Not saved: {problem}", style: styles.bad) }
@@ -128,7 +130,7 @@ fn run(options: Options) -> u8 {
   app = App.new(dated(found else new_plan()))
   var state = State { app, file, last_tried: app.schedule }
   (ending, received) = run_on_screen(edit state, path)
-  state.save_at_end(path) catch e {
+  state.save(path) catch e {
     print(storage.encode(state.app.schedule.plan))
     fail Failure { message: "can't save the plan, so it's printed above: {e}" }
   }

@@ -243,6 +243,21 @@ test "if an editor writes its old copy over my saved plan, q prints the plan" wi
   })
 }
 
+test "the screen says so too, in time for me to read it before I close the terminal"
+    with scenarios {
+  with_plan(() => {
+    process = open_screen("plan.json")
+    press(process, "b\r", "Booked")
+    write_file("plan.json", house)
+    press(process, "", "Not saved: {changed_elsewhere}")
+    expect read_file_bytes("plan.json") == house
+
+    remove_file("plan.json")
+    expect becomes_true(5s, () => not screen(process).contains("Not saved"))
+    expect read_file("plan.json") is some(text) and text.contains("booked")
+  })
+}
+
 test "q writes a deleted file again, and leaves one that's only spaced differently" with scenarios {
   is_deleted = each(true, false)
   with_plan(() => {
