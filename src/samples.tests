@@ -90,6 +90,22 @@ pub fn kitchen_first() -> Plan {
   }
 }
 
+// The only shower is disconnected, and then replaced in a visit that also has three days in the hall.
+pub fn radiators_and_shower() -> Plan {
+  hall: List<Job> = [Job { name: "Radiators", trade: "plumber", work_days: 3, tie: 1 }]
+  bathroom: List<Job> = [
+    Job { name: "Disconnect shower", trade: "electrician", shower: :removes },
+    Job { name: "Replace shower", trade: "plumber", shower: :swaps, tie: 1 },
+  ]
+  Plan {
+    start,
+    rooms: [
+      Room { name: "Hall", jobs: hall },
+      Room { name: "Bathroom", has_sink: true, has_shower: true, jobs: bathroom },
+    ],
+  }
+}
+
 // Every visit is booked on its present date.
 pub fn all_booked(plan: Plan) -> Plan {
   var booked = copy plan
