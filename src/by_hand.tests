@@ -69,6 +69,21 @@ pub fn days_without(schedule: Schedule, facility: Facility, until: Int) -> List<
   found
 }
 
+// How many of its sink and shower a room has working before anyone starts work on that day.
+pub fn working_at_dawn(schedule: Schedule, room: Size, day: Int) -> Int {
+  lane = schedule.plan.rooms[room]
+  var working = [lane.has_sink, lane.has_shower]
+  for step, job in lane.jobs {
+    span = schedule.dates[room][step]
+    for index, effect in [job.sink, job.shower] {
+      if effect is :removes | :swaps and span.first < day { working[index] = false }
+      if effect is :fits | :swaps and span.last + job.drying_days < day { working[index] = true }
+    }
+  }
+
+  working.count(works => works)
+}
+
 // Whatever is still out on the day after the work is done is out for good.
 pub fn stretches_without(schedule: Schedule, facility: Facility) -> List<Text> {
   afterward = done_day(schedule) + 1

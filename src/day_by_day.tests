@@ -1,7 +1,7 @@
 // A slow model of dating a plan with bookings, which lives through it a day at a time. It's written
 // from the rules alone, and calls none of the code that dates a plan.
 import ./by_hand { is_weekday }
-import ./plans { Place, Plan }
+import ./plans { Place, Plan, Room }
 import ./samples { at }
 
 // `worked` has each job's working days. If a booking is missed, it stops there.
@@ -20,11 +20,21 @@ pub fn visits_of(plan: Plan) -> List<List<Place>> {
   }
 
   visits.map(visit => visit.sorted_by(place => {
-    effects = visit
-      .filter(other => other.room == place.room)
-      .flat_map(other => [plan.job(other).sink, plan.job(other).shower])
-    effects.count(effect => effect is :removes) - effects.count(effect => effect is :fits)
+    steps = visit.filter(other => other.room == place.room).map(other => other.step)
+    room = plan.rooms[place.room]
+    working_after(room, steps[0]) - working_after(room, steps[steps.size - 1] + 1)
   }))
+}
+
+// How many of its sink and shower a room has working after its first so many jobs.
+fn working_after(room: Room, jobs: Size) -> Int {
+  var has_sink = room.has_sink, has_shower = room.has_shower
+  for job in room.jobs[..jobs] {
+    if job.sink is not :leaves { has_sink = job.sink is not :removes }
+    if job.shower is not :leaves { has_shower = job.shower is not :removes }
+  }
+
+  Int(has_sink) + Int(has_shower)
 }
 
 // The working days that each of a visit's jobs gets, if it starts on that day.

@@ -90,7 +90,8 @@ pub fn kitchen_first() -> Plan {
   }
 }
 
-// The only shower is disconnected, and then replaced in a visit that also has three days in the hall.
+// The only shower is disconnected, and then replaced in a visit that also has three days in the
+// hall.
 pub fn radiators_and_shower() -> Plan {
   hall: List<Job> = [Job { name: "Radiators", trade: "plumber", work_days: 3, tie: 1 }]
   bathroom: List<Job> = [

@@ -1,6 +1,7 @@
 import time
-import ./samples { DrawnPlan, DrawnRing, at, january, job, plan_of, refusal_of }
+import ./samples { DrawnBookings, DrawnPlan, DrawnRing, at, january, job, plan_of, refusal_of }
 import ./visits { Wait }
+import ./by_hand
 
 // Each visit's trade, with its first and last days of January.
 fn dated(plan: Plan) -> List<Text> {
@@ -166,21 +167,17 @@ test "of the visits that are ready for a trade, the one furthest left gets it" (
   }
 }
 
-test "within a visit, rooms that gain a facility come first and those that lose one last" (
-  drawn: DrawnPlan,
+test "within a visit, the room that gains most comes first, and in a draw the one further left" (
+  drawn: DrawnBookings,
 ) {
-  schedule = drawn.schedule()
+  schedule = drawn.schedule(drawn.house.jobs.size)
   for visit in schedule.visits {
     order = visit.places.map(place => {
-      jobs = visit.places
-        .filter(other => other.room == place.room)
-        .map(other => copy schedule.plan.job(other))
-      effects = jobs.map(work => work.sink) + jobs.map(work => work.shower)
-      (
-        effects.count(effect => effect is :removes) - effects.count(effect => effect is :fits),
-        place.room,
-        place.step,
-      )
+      own = visit.places.filter(other => other.room == place.room)
+      (first, last) = (schedule.span(own[0]).first, schedule.finish_day(own[own.size - 1]))
+      before = by_hand.working_at_dawn(schedule, place.room, first)
+      after = by_hand.working_at_dawn(schedule, place.room, last + 1)
+      (before - after, place.room, place.step)
     })
 
     expect order.is_sorted()

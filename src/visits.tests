@@ -6,8 +6,9 @@ import ./screens { Screen, broken_rows, left }
 
 test "a visit fits a sink before it takes one out, and keeps each lane's order" {
   plain = job("plumber", tie: 1)
-  plan =
+  var plan =
     plan_of([[plain, Job { ..plain, sink: :removes }], [plain], [Job { ..plain, sink: :fits }]])
+  plan.rooms[0].has_sink = true
   expect Visits.of(plan).members == [[at(2, 0), at(1, 0), at(0, 0), at(0, 1)]]
 }
 
