@@ -1,7 +1,8 @@
 # Notes
 
 ## Open questions about the spec
-None.
+- **Does a room that gains a shower and loses its sink in one visit "gain"?** Its count is the same, so it's taken to draw with a room that's as it was, and the one further left comes first. Rule 13 could also be read as putting it first.
+- **Should an older plan open if the order of a visit's rooms now breaks one of its bookings?** Say that the hall's painter is booked for the day after the radiators, which now follow the shower. It's refused like any file with a booking that can't be kept, naming that visit, and its date has to be corrected or taken out by hand.
 
 ## Rules that must always hold
 1. No job starts until the one before it in its room is finished and dry.
@@ -16,6 +17,7 @@ None.
 10. Moving a room loses no job, and leaves every lane's jobs in their order.
 11. The same jobs are tied together after a room is moved as before.
 12. A change that the screen has confirmed is in the file when I quit or close the terminal, or I'm told that it isn't.
+13. Within a visit, a room that gains a working sink or shower comes before one whose sink and shower are as they were.
 
 ## Other rules
 - Work and drying are in whole days. There are no public holidays, and dates end with the year 9999.
@@ -23,7 +25,7 @@ None.
 - A visit starts only when every room in it is ready. Each job's drying starts the day after that job ends, even if the visit goes on.
 - A booked visit starts on exactly its date, and no other visit gets its trade on its days. An unbooked one starts on the first weekday on which its rooms are ready and its trade is free for the whole of it, so it's never split around a booked one.
 - Otherwise the visit that can start soonest gets its trade first. In a draw, the one with a room further left does. That order is never changed to rescue a booking.
-- Within a visit, rooms that get a sink or a shower back come first, and rooms that lose one come last.
+- A room's gain from a visit is how many of its sink and shower work once its jobs there are finished and dry, less how many worked before them. The room that gains most comes first, and the one that loses most last. In a draw, the one further left comes first. That goes for every saved plan, booked or not.
 - Moving a room dates the plan as if the rooms had been entered in their new order. It's made even if it adds days without, and its cost is told as a tie's is, unless the plan has no jobs.
 - A move breaks a booking as any other change does, even if all it does is reorder the rooms within a booked visit.
 - Each move of a room is one step to undo, even past a room that's just like it. `H` and `L` do nothing at the edge of the board, while a tie is being chosen, or outside the lanes.

@@ -58,6 +58,12 @@ pub fn Room.starts_with(self, facility: Facility) -> Bool {
   }
 }
 
+// Whether it works once every job above this step is finished and dry.
+pub fn Room.works_before(self, step: Size, facility: Facility) -> Bool {
+  latest = @jobs[..step].last_where(job => job.effect_on(facility) is not :leaves)
+  if latest is some(job) { job.effect_on(facility).puts_in } else { @starts_with(facility) }
+}
+
 pub fn Plan.job(self, place: Place) -> edit Job { @rooms[place.room].jobs[place.step] }
 
 // As in "Kitchen: Fit sink".

@@ -160,11 +160,15 @@ fn in_working_order(plan: Plan, places: [Place]) -> List<Place> {
   })
 }
 
-// The number of facilities that a job takes out, less the number that it puts in.
+// How many fewer facilities work in the room once this job is finished and dry. Added up over a
+// room's jobs in a visit, that's what the room loses by the visit.
 fn disruption(plan: Plan, place: Place) -> Int {
-  job = plan.job(place)
-  Facility.all.count(facility => job.effect_on(facility).takes_out)
-    - Facility.all.count(facility => job.effect_on(facility).puts_in)
+  room = plan.rooms[place.room]
+  Facility.all.sum(facility => {
+    effect = plan.job(place).effect_on(facility)
+    if effect is :leaves { return 0 }
+    Int(room.works_before(place.step, facility)) - Int(effect.puts_in)
+  })
 }
 
 // The jobs that share a visit with this one, including itself.

@@ -48,6 +48,12 @@ test "editing an earlier job breaks a booking if that reorders the booked visit'
   expect without_shower(screen.app.schedule) == ["Fri 15 Jan (1 day)"]
 }
 
+test "a booking that counted on the hall's coming first is named, and not moved or dropped" {
+  var plan = with_plumber_booked()
+  plan.rooms[0].jobs.push(Job { ..job("painter"), booked: date(january(15)) })
+  expect samples.refusal_of(plan) is some(:unkept(unkept)) and unkept.places == [at(0, 1)]
+}
+
 test "a visit has one trade" {
   expect Visits.of(plan_of([[job("plumber", tie: 1)], [job("tiler", tie: 1)]])) fails MixedTrades {
     one: at(0, 0),
