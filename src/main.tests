@@ -6,6 +6,7 @@ import server/scenarios {
   CommandResult, HostProcess, becomes_true, main_host, read_file, read_file_bytes, remove_file,
   run_command, set_disk_fault, start_command, write_file,
 }
+import ./plans { Job, Room }
 import ./samples { job, plan_of }
 import ./screens { Screen }
 
@@ -70,6 +71,38 @@ test "a file that isn't a plan, or has a circle, is refused" with scenarios {
     write_file("plan.json", contents)
     ended = run_command("plan.json")
     expect ended.exit_code == 1 and ended.stderr.contains(reason)
+  })
+}
+
+test "a file's circle is shown, whatever is booked" with scenarios {
+  pipes = Job { name: "Pipes", trade: "plumber", tie: 1 }
+  skim = Job { name: "Skim", trade: "plasterer", tie: 2 }
+  booked: time.Date? = each(none, time.Date { year: 2027, month: 6, day: 1 }, samples.start)
+  contents = storage.encode(Plan {
+    start: samples.start,
+    rooms: [
+      Room {
+        name: "Kitchen",
+        jobs: [pipes, skim, Job { name: "Paint", trade: "painter", booked }],
+      },
+      Room { name: "Bathroom", jobs: [skim, pipes] },
+    ],
+  })
+
+  stderr = """
+    visits: the plan in that file can't be carried out
+    These visits would wait for each other
+    ┌▶ Bathroom: Skim (plasterer) comes before
+    │  Bathroom: Pipes (plumber) shares a visit with
+    │  Kitchen: Pipes (plumber) comes before
+    │  Kitchen: Skim (plasterer) shares a visit with
+    └─ the first job again
+
+    """
+  with_plan(() => {
+    write_file("plan.json", contents)
+    ended = run_command(each("plan.json", "plan.json --print"))
+    expect ended == CommandResult { exit_code: 1, stderr } and read_file("plan.json") == contents
   })
 }
 
