@@ -8,7 +8,8 @@ import ./diary { Diary, PastCalendar, span_in }
 import ./plans { Place, Plan }
 import ./visit_rules as rules
 import ./visits {
-  Circle, MixedTrades, Visits, Wait, follows_on, is_stuck, is_whole_visit, splits_no_visit,
+  Circle, MixedTrades, Visits, Wait, follows_on, has_circle, is_stuck, is_whole_visit,
+  splits_no_visit,
 }
 
 // One call-out. Its jobs are done one after another, in this order.
@@ -52,7 +53,10 @@ pub fn Schedule.of(take plan: Plan) -> Schedule fails Refusal {
   claim if fails :past_calendar { not diary.fits_end_to_end(old plan) }
   claim if fails :unkept(unkept) { unkept.is_real(old plan) }
 
-  // Nor does it give up in any other way.
+  // If it has a circle, that's the reason, whatever else is wrong with it.
+  claim if has_circle(old plan) { fails :circle(_) }
+
+  // It doesn't give up in any other way.
   claim never panics
   claim terminates
 

@@ -108,6 +108,31 @@ test "a circle through every room is found, and is gone once any of its ties is"
   }
 }
 
+type OtherFault = booked_visit(u8) | booked_job(u8) | other_trade | late_start
+
+test "a circle is the reason that's given, whatever else is wrong with the plan" (
+  ring: DrawnRing,
+  is_closed: Bool,
+  faults: List<(u8, OtherFault)>,
+) {
+  var plan = if is_closed { ring.plan() } else { ring.house.plan() }
+  places = plan.places()
+  if places.is_empty() { return }
+  for (pick, fault) in faults.first_items(3) {
+    place = places[Int(pick) % places.size]
+    visit = places.filter(other => share_a_visit(plan, place, other))
+    match fault {
+      :booked_visit(day) => plan.book(visit, samples.date(january(day)))
+      :booked_job(day) => plan.book([place], samples.date(january(day)))
+      :other_trade => plan.job(place).trade = "roofer"
+      :late_start => plan.start = samples.date(days.last_day)
+    }
+  }
+
+  shows_circle = refusal_of(plan) is some(:circle(circle)) and is_real(plan, circle)
+  expect shows_circle == not can_be_carried_out(plan)
+}
+
 fn weekday_from(earliest: Int) -> Int {
   var day = earliest
   while time.Date.from_day_number(day).weekday() > 5 { day += 1 }

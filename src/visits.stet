@@ -81,6 +81,8 @@ pub spec fn Circle.is_real(self, plan: Plan) -> Bool {
   }
 }
 
+pub spec fn has_circle(plan: Plan) -> Bool { any circle: Circle { circle.is_real(plan) } }
+
 pub fn Visits.of(plan: Plan) -> Visits {
   claim if succeeds { result.is_sound(plan) }
   claim if fails mixed { mixed.is_real(plan) }
