@@ -18,6 +18,7 @@
 11. The same jobs are tied together after a room is moved as before.
 12. A change that the screen has confirmed is in the file when I quit or close the terminal, or I'm told that it isn't.
 13. Within a visit, a room that gains a working sink or shower comes before one whose sink and shower are as they were.
+14. A file with a circle is always refused with a real circle shown.
 
 ## Other rules
 - Work and drying are in whole days. There are no public holidays, and dates end with the year 9999.
@@ -32,7 +33,7 @@
 - Visits that aren't tied count as separate call-outs, even on consecutive days.
 - Two jobs in one room may be tied where one directly follows the other with no drying between.
 - Tying two jobs joins their whole visits. Untying takes out just the one job, and so does changing its trade.
-- Any change that would make a circle is refused as a tie is, such as moving a job. So is a file that has one.
+- Any change that would make a circle is refused as a tie is, such as moving a job. So is a file that has one, even if it also has a booking that can't be kept, ties two trades together or outlasts the calendar.
 - A booking is refused if its date is at a weekend or before the start, if it overlaps another booked visit of its trade, or if its own rooms wouldn't be ready. The visit or job in the way is named. Booking a visit on its present date is always accepted, and moves nothing.
 - A change breaks a booking if it alters which jobs are in that visit, their trade or any of their working dates, or if the visit could no longer start on its date. Such a change waits, and every booking that it would break is listed by booked date. Enter makes it and releases just those, as one step to undo. Esc goes back to the form or the half-chosen tie, as after a refusal.
 - The visits that a change itself alters are released first. Then the earliest booking that can't be kept is (in a draw, the one with a room further left), and the plan is dated again, until the rest can be kept. If that comes to the visit that's being booked, the booking is refused.

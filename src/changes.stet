@@ -111,7 +111,10 @@ pub fn Outcome.of(before: Schedule, change: Change) -> Outcome fails Refusal {
   claim if fails { has_fault(change.plan) or change.rebooked is not none }
 
   prove change.plan.only_releases(change.plan)
-  grouped = Visits.of(change.plan) catch mixed { fail Refusal.mixed_trades(mixed) }
+  grouped = Visits.of(change.plan)
+
+  // To an owner who ties two trades together, that's more use than any circle that it would make.
+  if grouped.find_mixed_trades(change.plan) is some(mixed) { fail Refusal.mixed_trades(mixed) }
   booked = before.visits.filter(
     visit => before.is_booked(visit.places[0]) and not change.rebooks(visit.places)
   )

@@ -8,8 +8,8 @@ import ./diary { Diary, PastCalendar, span_in }
 import ./plans { Place, Plan }
 import ./visit_rules as rules
 import ./visits {
-  Circle, MixedTrades, Visits, Wait, follows_on, has_circle, is_stuck, is_whole_visit,
-  splits_no_visit,
+  Circle, MixedTrades, Visits, Wait, first_unfinished, follows_on, has_circle, is_stuck,
+  is_whole_visit, only_a_circle_stops_every_room, splits_no_visit,
 }
 
 // One call-out. Its jobs are done one after another, in this order.
@@ -36,14 +36,11 @@ pub type Refusal = circle(Circle) | mixed_trades(MixedTrades) | past_calendar | 
 
 // It has a circle, ties two trades together, or might outlast the calendar.
 pub spec fn has_fault(plan: Plan) -> Bool {
-  (any circle: Circle { circle.is_real(plan) })
+  has_circle(plan)
     or (any mixed: MixedTrades { mixed.is_real(plan) })
     or not diary.fits_end_to_end(plan)
 }
 
-// Dates the visit that can start soonest, again and again. The room further left wins a draw.
-// Since that goes forward in time, the first booking that's missed is the earliest that can't be
-// kept.
 pub fn Schedule.of(take plan: Plan) -> Schedule fails Refusal {
   claim if succeeds { result.plan == old plan }
 
@@ -60,7 +57,29 @@ pub fn Schedule.of(take plan: Plan) -> Schedule fails Refusal {
   claim never panics
   claim terminates
 
-  grouped = Visits.of(plan) catch mixed { fail Refusal.mixed_trades(mixed) }
+  grouped = Visits.of(plan)
+  if grouped.find_circle(plan) is some(circle) { fail Refusal.circle(circle) }
+  if grouped.find_mixed_trades(plan) is some(mixed) { fail Refusal.mixed_trades(mixed) }
+  date_visits(plan, grouped)
+}
+
+// Dates the visit that can start soonest, again and again. The room further left wins a draw.
+// Since that goes forward in time, the first booking that's missed is the earliest that can't be
+// kept.
+fn date_visits(take plan: Plan, grouped: Visits) -> Schedule fails Refusal {
+  proved require grouped.is_sound(plan) and not has_circle(plan) and plan.places() returns _
+  claim if succeeds { result.plan == old plan }
+  claim if fails refusal {
+    match refusal {
+      :past_calendar => not diary.fits_end_to_end(old plan)
+      :unkept(unkept) => unkept.is_real(old plan)
+      :circle(_) | :mixed_trades(_) => false
+    }
+  }
+
+  claim never panics
+  claim terminates
+
   bookings = booked_visits.bookings_in(plan, grouped)
   var dated = Diary.new(plan), visits = List<Visit>()
   spec jobs = plan.places()
@@ -83,8 +102,8 @@ pub fn Schedule.of(take plan: Plan) -> Schedule fails Refusal {
       fail Refusal.unkept(Unkept { places: late, day: due.day, obstacle })
     }
 
-    (places, first_day) =
-      soonest else fail Refusal.circle(grouped.circle_from(plan, done, unfinished))
+    proof only_a_circle_stops_every_room(plan, grouped, done, unfinished)
+    (places, first_day) = soonest else panic("only a circle holds up every visit")
     spec before = dated
     proof soonest_keeps_pace(plan, grouped, dated, places[0], first_day)
     visit = date_visit(edit dated, plan, places, first_day) catch PastCalendar(_) {
@@ -127,16 +146,6 @@ pub proof fn has_no_circle(schedule: Schedule, circle: Circle) {
         < visit_start(schedule, circle.waits[i].later_job())
     }
   }
-}
-
-fn first_unfinished(plan: Plan, done: [Size]) -> Size? {
-  proved require done.size == plan.rooms.size
-
-  for room, lane in plan.rooms {
-    if done[room] < lane.jobs.size { return room }
-  }
-
-  none
 }
 
 // Returns the jobs and the first day of the soonest visit that isn't held up.

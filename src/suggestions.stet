@@ -6,14 +6,14 @@ import ./diary
 import ./outages { Hardship }
 import ./plans { Place, Plan }
 import ./schedules { Schedule }
-import ./visits { Circle }
+import ./visits
 
 // A tie between the visits of these two jobs, and how the plan would stand after it.
 pub data Suggestion { one: Place, other: Place, hardship: Hardship, last_day: Day }
 
 spec fn may_be_refused(plan: Plan) -> Bool {
   not diary.fits_end_to_end(plan)
-    or (any circle: Circle { circle.is_real(plan) })
+    or visits.has_circle(plan)
     or any unkept: Unkept { unkept.is_real(plan) }
 }
 

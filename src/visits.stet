@@ -1,4 +1,6 @@
 // Gathers jobs into visits, and works out which visits wait for which.
+part visits_proof
+
 import ./plans { Facility, Place, Plan }
 
 // The jobs of each visit are in the order in which they're done. `visit_at` has the shape of the
@@ -15,16 +17,20 @@ pub data Wait { room: Size, earlier: Size, later: Size }
 // back to the first.
 pub data Circle { waits: List<Wait> }
 
-// These are a job and all that are tied to it, each once, and they're for one trade.
-pub spec fn is_whole_visit(plan: Plan, places: [Place]) -> Bool {
+// These are a job and all that are tied to it, each once.
+spec fn is_whole_group(plan: Plan, places: [Place]) -> Bool {
   places.size > 0
     and plans.is_in_lane_order(places)
-    and (every place in places {
-      plan.shares_visit(places[0], place) and plan.job(place).trade == plan.job(places[0]).trade
-    })
+    and (every place in places { plan.shares_visit(places[0], place) })
     and every place: Place {
       if plan.shares_visit(places[0], place) { places.has(place) }
     }
+}
+
+// They're for one trade, too.
+pub spec fn is_whole_visit(plan: Plan, places: [Place]) -> Bool {
+  is_whole_group(plan, places)
+    and every place in places { plan.job(place).trade == plan.job(places[0]).trade }
 }
 
 // The job above this one is in the same visit, and needs no time to dry.
@@ -42,7 +48,7 @@ spec fn index_in(visit_at: [List<Size>], place: Place) -> Size? {
   }
 }
 
-pub spec fn Visits.is_sound(self, plan: Plan) -> Bool {
+pub spec fn Visits.follows_ties(self, plan: Plan) -> Bool {
   (every place: Place {
     if plan.has_job(place) {
       index_in(@visit_at, place) is some(index)
@@ -51,8 +57,12 @@ pub spec fn Visits.is_sound(self, plan: Plan) -> Bool {
     }
   })
     and every index, places in @members {
-      is_whole_visit(plan, places) and every place in places { index_in(@visit_at, place) == index }
+      is_whole_group(plan, places) and every place in places { index_in(@visit_at, place) == index }
     }
+}
+
+pub spec fn Visits.is_sound(self, plan: Plan) -> Bool {
+  @follows_ties(plan) and every places in @members { is_whole_visit(plan, places) }
 }
 
 // The working days in this job's visit.
@@ -81,11 +91,13 @@ pub spec fn Circle.is_real(self, plan: Plan) -> Bool {
   }
 }
 
-pub spec fn has_circle(plan: Plan) -> Bool { any circle: Circle { circle.is_real(plan) } }
+pub spec fn has_circle(plan: Plan) -> Bool {
+  any circle: Circle { circle.is_real(plan) }
+}
 
 pub fn Visits.of(plan: Plan) -> Visits {
-  claim if succeeds { result.is_sound(plan) }
-  claim if fails mixed { mixed.is_real(plan) }
+  claim result.follows_ties(plan)
+  claim plan.places() returns _
 
   var members = List<List<Place>>(), visit_of_tie = Map<Int, Size>()
   var visit_at = List.filled(plan.rooms.size, List<Size>())
@@ -105,9 +117,7 @@ pub fn Visits.of(plan: Plan) -> Visits {
     invariant every places in members { places.size > 0 and plans.is_in_lane_order(places) }
     invariant every index, places in members {
       every seen in places {
-        index_in(visit_at, seen) == index
-          and plan.shares_visit(places[0], seen)
-          and plan.job(seen).trade == plan.job(places[0]).trade
+        index_in(visit_at, seen) == index and plan.shares_visit(places[0], seen)
       }
     }
 
@@ -126,20 +136,16 @@ pub fn Visits.of(plan: Plan) -> Visits {
     }
 
     if visit == members.size { members.push([]) }
-    if members[visit].first() is some(first) and plan.job(first).trade != job.trade {
-      fail MixedTrades { one: first, other: place }
-    }
-
     members[visit].push(place)
     visit_at[place.room].push(visit)
   }
 
   spec gathered = members
-  prove every places in gathered { is_whole_visit(plan, places) }
+  prove every places in gathered { is_whole_group(plan, places) }
   for edit places in members {
     invariant members.size == gathered.size
     invariant every index, listed in members {
-      is_whole_visit(plan, listed)
+      is_whole_group(plan, listed)
         and every place: Place { listed.has(place) == gathered[index].has(place) }
     }
 
@@ -152,10 +158,10 @@ pub fn Visits.of(plan: Plan) -> Visits {
 // A plumber who has one sink to fit and another to take out should fit first. The sort is stable,
 // so each room's jobs stay together and in the order of their lane.
 fn in_working_order(plan: Plan, places: [Place]) -> List<Place> {
-  proved require is_whole_visit(plan, places)
+  proved require is_whole_group(plan, places)
   claim every place: Place { result.has(place) == places.has(place) }
   claim plans.is_in_lane_order(result)
-  claim is_whole_visit(plan, result)
+  claim is_whole_group(plan, result)
 
   places.sorted_by(place => {
     places.sum(other => if other.room == place.room { disruption(plan, other) } else { 0 })
@@ -171,6 +177,33 @@ fn disruption(plan: Plan, place: Place) -> Int {
     if effect is :leaves { return 0 }
     Int(room.works_before(place.step, facility)) - Int(effect.puts_in)
   })
+}
+
+pub fn Visits.find_mixed_trades(self, plan: Plan) -> MixedTrades? {
+  proved require @follows_ties(plan)
+  claim if result is some(mixed) { mixed.is_real(plan) } else { @is_sound(plan) }
+
+  var found = List<MixedTrades>()
+  for index, places in @members {
+    invariant every mixed in found { mixed.is_real(plan) }
+    invariant if found.is_empty() {
+      every passed in 0..index { is_whole_visit(plan, @members[passed]) }
+    }
+
+    if mixed_trades_in(plan, places) is some(mixed) { found.push(mixed) }
+  }
+
+  found.min_by(mixed => (mixed.other.room, mixed.other.step))
+}
+
+// The job that's furthest left, and the next that has another trade.
+fn mixed_trades_in(plan: Plan, places: [Place]) -> MixedTrades? {
+  proved require is_whole_group(plan, places)
+  claim if result is some(mixed) { mixed.is_real(plan) } else { is_whole_visit(plan, places) }
+
+  one = try places.min_by(place => place.room)
+  others = places.filter(place => plan.job(place).trade != plan.job(one).trade)
+  MixedTrades { one, other: try others.min_by(place => place.room) }
 }
 
 // The jobs that share a visit with this one, including itself.
@@ -203,7 +236,7 @@ pub spec fn is_stuck(plan: Plan, done: [Size], room: Size) -> Bool {
 // Returns what holds up the visit of a room's next job, given how many jobs each lane has had. A
 // job needn't wait for one in its own visit, unless that has to dry.
 pub fn Visits.hold_up(self, plan: Plan, done: [Size], room: Size) -> Wait? {
-  proved require @is_sound(plan) and splits_no_visit(plan, done)
+  proved require @follows_ties(plan) and splits_no_visit(plan, done)
   proved require room < done.size and done[room] < plan.rooms[room].jobs.size
   spec next = Place { room, step: done[room] }
   claim (result is not none) == is_stuck(plan, done, room)
@@ -230,12 +263,106 @@ pub fn Visits.hold_up(self, plan: Plan, done: [Size], room: Size) -> Wait? {
   none
 }
 
+// Crosses off visits that aren't held up, until none is left or none can go.
+pub fn Visits.find_circle(self, plan: Plan) -> Circle? {
+  proved require @follows_ties(plan) and plan.places() returns _
+  claim if result is some(circle) { circle.is_real(plan) } else { not has_circle(plan) }
+
+  var done = List.filled(plan.rooms.size, Size(0))
+  spec jobs = plan.places()
+  while first_unfinished(plan, done) is some(unfinished) {
+    invariant splits_no_visit(plan, done) and enters_no_circle(plan, done)
+    decreases jobs.count(place => not is_done(done, place))
+
+    spec before = done
+    if not @sweep(plan, edit done) { return @circle_from(plan, done, unfinished) }
+    proof fewer_are_left(plan, before, done, jobs)
+  }
+
+  proof finishing_rules_out_circles(plan, done)
+  none
+}
+
+pub fn first_unfinished(plan: Plan, done: [Size]) -> Size? {
+  proved require done.size == plan.rooms.size
+  claim if result is some(room) {
+    room < done.size and done[room] < plan.rooms[room].jobs.size
+  } else {
+    every room, lane in plan.rooms { done[room] >= lane.jobs.size }
+  }
+
+  for room, lane in plan.rooms {
+    if done[room] < lane.jobs.size { return room }
+  }
+
+  none
+}
+
+// Crosses off the next visit of each room that isn't held up. Returns whether there was any.
+fn Visits.sweep(self, plan: Plan, edit done: List<Size>) -> Bool {
+  proved require @follows_ties(plan)
+  proved require splits_no_visit(plan, done) and enters_no_circle(plan, done)
+  claim splits_no_visit(plan, done) and enters_no_circle(plan, done)
+  claim if result {
+    has_advanced(plan, old done, done)
+  } else {
+    done == old done and every room in 0..done.size { is_stuck(plan, done, room) }
+  }
+
+  var has_moved = false
+  for room, lane in plan.rooms {
+    invariant splits_no_visit(plan, done) and enters_no_circle(plan, done)
+    invariant if has_moved {
+      has_advanced(plan, old done, done)
+    } else {
+      done == old done and every passed in 0..room { is_stuck(plan, done, passed) }
+    }
+
+    if done[room] >= lane.jobs.size or @hold_up(plan, done, room) is not none { continue }
+    next = Place { room, step: done[room] }
+    spec before = done
+    @cross_off(plan, edit done, next)
+    proof crossing_off_enters_no_circle(plan, before, done, next)
+    has_moved = true
+  }
+
+  has_moved
+}
+
+fn Visits.cross_off(self, plan: Plan, edit done: List<Size>, next: Place) {
+  proved require @follows_ties(plan) and splits_no_visit(plan, done) and is_free(plan, done, next)
+  claim crosses_off(plan, old done, done, next)
+
+  places = @with_job(next)
+  prove every place: Place { places.has(place) == plan.shares_visit(next, place) }
+  for index, place in places {
+    invariant done.size == plan.rooms.size
+    invariant every other: Place {
+      is_done(done, other) == (is_done(old done, other) or places[..index].has(other))
+    }
+
+    prove not places[..index].has(place) and not is_done(old done, place)
+    prove if follows_on(plan, place) and plan.job_above(place) is some(above) {
+      places[..index].has(above) and is_done(done, above)
+    }
+
+    prove if not follows_on(plan, place) and plan.job_above(place) is some(above) {
+      is_done(old done, above) and is_done(done, above)
+    }
+
+    prove place.step == done[place.room]
+    done[place.room] += 1
+  }
+}
+
 // When every unfinished room is held up, following the waits from any of them comes round again.
 pub fn Visits.circle_from(self, plan: Plan, done: [Size], stuck_room: Size) -> Circle {
-  proved require @is_sound(plan) and splits_no_visit(plan, done)
+  proved require @follows_ties(plan) and splits_no_visit(plan, done)
   proved require stuck_room < done.size and done[stuck_room] < plan.rooms[stuck_room].jobs.size
   proved require every room in 0..done.size { is_stuck(plan, done, room) }
   claim result.is_real(plan)
+  claim never panics
+  claim terminates
 
   var waits = List<Wait>(), room = stuck_room
   loop {
@@ -245,6 +372,7 @@ pub fn Visits.circle_from(self, plan: Plan, done: [Size], stuck_room: Size) -> C
     }
 
     invariant waits.is_empty() or waits[waits.size - 1].room == room
+    invariant waits.size <= done.size
     decreases done.size - waits.size
 
     wait = @hold_up(plan, done, room) else panic("every unfinished room is held up")
@@ -252,8 +380,9 @@ pub fn Visits.circle_from(self, plan: Plan, done: [Size], stuck_room: Size) -> C
       return Circle { waits: [wait] + waits[first + 1..].reversed() }
     }
 
+    proof pigeonhole_in_range(waits + [wait], seen => Int(seen.room), 0, done.size)
+    prove waits.size < done.size
     waits.push(wait)
-    proof pigeonhole_in_range(waits, seen => Int(seen.room), 0, done.size)
     room = wait.room
   }
 }

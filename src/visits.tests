@@ -55,10 +55,8 @@ test "a booking that counted on the hall's coming first is named, and not moved 
 }
 
 test "a visit has one trade" {
-  expect Visits.of(plan_of([[job("plumber", tie: 1)], [job("tiler", tie: 1)]])) fails MixedTrades {
-    one: at(0, 0),
-    other: at(1, 0),
-  }
+  plan = plan_of([[job("plumber", tie: 1)], [job("tiler", tie: 1)]])
+  expect Visits.of(plan).find_mixed_trades(plan) == MixedTrades { one: at(0, 0), other: at(1, 0) }
 }
 
 test "a visit is held up until all of its rooms have reached it" {

@@ -1,0 +1,108 @@
+// Why a plan has no circle exactly when all of its visits can be crossed off.
+part of visits
+
+spec fn is_done(done: [Size], place: Place) -> Bool {
+  place.room < done.size and place.step < done[place.room]
+}
+
+// It's the next job of its room, and nothing holds up its visit.
+spec fn is_free(plan: Plan, done: [Size], next: Place) -> Bool {
+  done.get(next.room) == next.step and not is_stuck(plan, done, next.room)
+}
+
+// That job's visit has been done, and nothing else has.
+spec fn crosses_off(plan: Plan, before: [Size], after: [Size], next: Place) -> Bool {
+  after.size == before.size and every place: Place {
+    is_done(after, place) == (is_done(before, place) or plan.shares_visit(next, place))
+  }
+}
+
+spec fn has_advanced(plan: Plan, before: [Size], after: [Size]) -> Bool {
+  (every place: Place { is_done(after, place) or not is_done(before, place) })
+    and any place: Place {
+      plan.has_job(place) and is_done(after, place) and not is_done(before, place)
+    }
+}
+
+spec fn Circle.is_untouched(self, done: [Size]) -> Bool {
+  every wait in @waits { not is_done(done, wait.later_job()) }
+}
+
+spec fn enters_no_circle(plan: Plan, done: [Size]) -> Bool {
+  every circle: Circle {
+    if circle.is_real(plan) { circle.is_untouched(done) }
+  }
+}
+
+proof fn crossing_off_enters_no_circle(plan: Plan, before: [Size], after: [Size], next: Place) {
+  require splits_no_visit(plan, before), enters_no_circle(plan, before)
+  require is_free(plan, before, next), crosses_off(plan, before, after, next)
+  claim splits_no_visit(plan, after) and enters_no_circle(plan, after)
+  claim has_advanced(plan, before, after)
+
+  prove plan.has_job(next) and is_done(after, next) and not is_done(before, next)
+  prove every one: Place {
+    every other: Place {
+      if plan.shares_visit(one, other) { is_done(after, one) == is_done(after, other) }
+    }
+  }
+
+  prove every circle: Circle {
+    if circle.is_real(plan) { circle.is_untouched(after) }
+  } by {
+    prove every index in 0..circle.waits.size {
+      not plan.shares_visit(next, circle.waits[index].later_job())
+    } by {
+      a_circle_holds_up_its_visits(plan, before, next, circle, index)
+    }
+  }
+}
+
+// Each waits for a job of the one before it, which isn't done either.
+proof fn a_circle_holds_up_its_visits(
+  plan: Plan,
+  done: [Size],
+  next: Place,
+  circle: Circle,
+  index: Int,
+) {
+  require splits_no_visit(plan, done), is_free(plan, done, next)
+  require circle.is_real(plan), circle.is_untouched(done), 0 <= index < circle.waits.size
+  claim not plan.shares_visit(next, circle.waits[index].later_job())
+
+  previous = circle.waits[if index > 0 { index - 1 } else { circle.waits.size - 1 }]
+  prove plan.shares_visit(previous.later_job(), circle.waits[index].earlier_job())
+  prove not is_done(done, circle.waits[index].earlier_job())
+}
+
+proof fn fewer_are_left(plan: Plan, before: [Size], after: [Size], jobs: [Place]) {
+  require has_advanced(plan, before, after)
+  require every place: Place { jobs.has(place) == plan.has_job(place) }
+  claim jobs.count(place => not is_done(after, place))
+    < jobs.count(place => not is_done(before, place))
+}
+
+proof fn finishing_rules_out_circles(plan: Plan, done: [Size]) {
+  require done.size == plan.rooms.size, enters_no_circle(plan, done)
+  require every room, lane in plan.rooms { done[room] >= lane.jobs.size }
+  claim every circle: Circle { not circle.is_real(plan) } by {
+    prove if circle.is_real(plan) { is_done(done, circle.waits[0].later_job()) }
+  }
+}
+
+pub proof fn only_a_circle_stops_every_room(
+  plan: Plan,
+  grouped: Visits,
+  done: [Size],
+  unfinished: Size,
+) {
+  require grouped.follows_ties(plan), splits_no_visit(plan, done)
+  require unfinished < done.size, done[unfinished] < plan.rooms[unfinished].jobs.size
+  claim has_circle(plan) or any room in 0..done.size { not is_stuck(plan, done, room) }
+
+  if every room in 0..done.size { is_stuck(plan, done, room) } {
+    prove grouped.circle_from(plan, done, unfinished) returns _
+    circle = grouped.circle_from(plan, done, unfinished)
+    prove circle.is_real(plan)
+  }
+}
