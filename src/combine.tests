@@ -1,5 +1,6 @@
+import json
 import ./by_hand
-import ./plans { Job, Plan }
+import ./plans { Job, Plan, Room }
 import ./samples {
   DrawnBookings, DrawnPlan, Pick, at, date, january, job, plan_of, small_refit, tile,
 }
@@ -25,6 +26,17 @@ test "it staggers two bathrooms, though doing both at once would take fewer visi
   combined = combine(Schedule.of(plan))
   expect trades_in_order(combined) == "plumber tiler plumber tiler plumber"
   expect Hardship.of(combined).shower == 0
+}
+
+const house: [u8] = embed "../examples/house.json"
+
+// slow/two_bathrooms.stet tries every number of halls up to 20.
+test "the sample house with an en suite and two more halls keeps a shower, in 12 visits" {
+  var plan = json.decode<Plan>(house)
+  (en_suite, hall) = (Room { ..plan.rooms[1], name: "En suite" }, plan.rooms[2])
+  plan.rooms += each([en_suite, hall, hall], [hall, hall, en_suite])
+  combined = combine(Schedule.of(plan))
+  expect combined.visits.size <= 12 and Hardship.of(combined) == Hardship { sink: 0, shower: 0 }
 }
 
 test "seven rooms that each take six steps of one ten-step routine need just ten visits" {
