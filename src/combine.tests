@@ -1,6 +1,6 @@
 import json
 import ./by_hand
-import ./plans { Job, Plan, Room }
+import ./plans { Effect, Facility, Job, Plan, Room }
 import ./samples {
   DrawnBookings, DrawnPlan, Pick, at, date, january, job, plan_of, small_refit, tile,
 }
@@ -179,4 +179,40 @@ test "rooms that need only some of another room's jobs cost no further call-out"
   lanes.insert(position % 9, routine)
   alone = combine(Schedule.of(plan_of([routine])))
   expect best_found(Schedule.of(plan_of(lanes)), 1).visits.size == alone.visits.size
+}
+
+// One refit can follow the other, with the plumber ending the first and beginning the second.
+test "two rooms with the same refit are staggered at the least cost, among any other rooms" (
+  drawn: List<RoutineJob>,
+  positions: [u8; 2],
+  facility: Facility,
+  is_removed_by_plumber: Bool,
+) {
+  steps = [RoutineJob { trade: 0, work: 0, drying: 0, rooms: 255 }] + drawn.first_items(4)
+  var refit: List<Job> = [job("plumber")], plan = plan_of(List.filled(4, List<Job>()))
+  if not is_removed_by_plumber { refit.push(job("laborer")) }
+  refit[refit.size - 1].set_effect(facility, :removes)
+  for step in steps {
+    work = job("trade {step.trade % 5}", 1 + step.work, step.drying)
+    refit.push(work)
+    for index, edit room in plan.rooms {
+      if (Int(step.rooms) >> index) % 2 == 1 { room.jobs.push(work) }
+    }
+  }
+
+  refit.push(job("plumber"))
+  refit[refit.size - 1].set_effect(facility, :fits)
+  bathroom = Room { name: "Bathroom", has_sink: true, has_shower: true, jobs: refit }
+  for position in positions { plan.rooms.insert(position % 5, copy bathroom) }
+
+  alone = combine(Schedule.of(plan_of([refit])))
+  combined = best_found(Schedule.of(plan), 1)
+  expect Hardship.of(combined).total() == 0 and combined.visits.size == 2 * alone.visits.size - 1
+}
+
+fn Job.set_effect(edit self, facility: Facility, effect: Effect) {
+  match facility {
+    :sink => @sink = effect
+    :shower => @shower = effect
+  }
 }
