@@ -15,6 +15,7 @@ pub fn find(schedule: Schedule, width: Size) -> List<Size> {
   require width > 0
   claim result.size == schedule.visits.size
 
+  needed = calls_from_each_job(schedule)
   unstarted = Progress { rounds: List.filled(schedule.plan.rooms.size, List<Size>()) }
   var beam: List<Progress> = [unstarted], round = 0
   while not beam[0].next_trades(schedule).is_empty() {
@@ -25,7 +26,7 @@ pub fn find(schedule: Schedule, width: Size) -> List<Size> {
         done: List<Size> = next.rounds.map(lane => lane.size)
         if seen.has(done) { continue }
         seen.add(done)
-        reached.push((next.work_left(schedule), next))
+        reached.push((next.work_left(needed), next))
       }
     }
 
@@ -75,22 +76,44 @@ fn can_follow_on(jobs: [Job], step: Size) -> Bool {
   step > 0 and jobs[step - 1].trade == jobs[step].trade and jobs[step - 1].drying_days == 0
 }
 
-// The fewest rounds that could still do, and then the number of jobs left. Each trade has to come
-// at least as often as the room that needs it most often does.
-fn Progress.work_left(self, schedule: Schedule) -> (Int, Int) {
-  var calls = Map<Text, Int>(), jobs_left = 0
-  for room, lane in schedule.plan.rooms {
-    first = @rounds[room].size
-    var calls_here = Map<Text, Int>()
-    for step in first..lane.jobs.size {
-      if step == first or not can_follow_on(lane.jobs, step) {
-        calls_here.increment(lane.jobs[step].trade)
+// How often each trade has to come, at the least.
+type Calls { by_trade: Map<Text, Int> = Map() }
+
+fn Calls.raise(edit self, trade: Str, count: Int) {
+  if count > (@by_trade.get(trade) else 0) { @by_trade[trade] = count }
+}
+
+// For each job, the calls that its visit and all that wait for it need. That follows ties from room
+// to room, so two refits that are tied end to end need about twice as many as one.
+fn calls_from_each_job(schedule: Schedule) -> List<List<Calls>> {
+  var needed = schedule.plan.rooms.map(room => List.filled(room.jobs.size, Calls {}))
+  for visit in reverse schedule.visits {
+    var calls = Calls {}
+    calls.raise(visit.trade, 1)
+    for place in visit.places {
+      below = needed[place.room].get(place.step + 1) else continue
+      has_to_return = not can_follow_on(schedule.plan.rooms[place.room].jobs, place.step + 1)
+      for trade, count in below.by_trade {
+        calls.raise(trade, count + Int(has_to_return and trade == visit.trade))
       }
     }
 
-    for trade, count in calls_here { calls[trade] = max(count, calls.get(trade) else 0) }
-    jobs_left += lane.jobs.size - first
+    for place in visit.places { needed[place.room][place.step] = copy calls }
   }
 
-  (calls.values().sum(), jobs_left)
+  needed
+}
+
+// The fewest rounds that could still do, and then the number of jobs left. Each trade has to come
+// at least as often as the room that needs it most often does.
+fn Progress.work_left(self, needed: [List<Calls>]) -> (Int, Int) {
+  var calls = Calls {}, jobs_left = 0
+  for room, lane in needed {
+    first = @rounds[room].size
+    next = lane.get(first) else continue
+    for trade, count in next.by_trade { calls.raise(trade, count) }
+    jobs_left += lane.size - first
+  }
+
+  (calls.by_trade.values().sum(), jobs_left)
 }
