@@ -45,6 +45,7 @@
 - The foot of the screen gives each facility up to two rows. Stretches without that don't fit there are counted, and the calendar lists them all below its chart.
 - "Adds no day without" compares the number of days, for the sink and the shower separately. The days themselves may move.
 - Combining pays for extra visits if that keeps a sink or a shower working throughout. Where it finds no such way, it goes for the fewest visits that add no day without. The owner may still make a tie that adds some by hand, and is told what it costs.
+- Where two rooms have a shower, combining tries getting one back before the other is taken out, and likewise for sinks. It may still miss the best plan.
 - A plan is one house, of up to some 200 jobs. Larger ones work, but the screen waits for the suggestions and for combining.
 - Suggestions that leave the fewest days without come first, and then those that finish soonest.
 - The "done" date includes the last drying time, so it may be at a weekend.

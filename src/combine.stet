@@ -5,8 +5,12 @@
 //
 // That's short-sighted, since a tie that saves a visit now may rule out several later. So it's run
 // again with just the ties that `rounds` has found to go well together.
+//
+// Both would tie two bathrooms' first jobs together long before they came to the tie that staggers
+// them. So it's also run from a few plans that begin with such a tie, which `handovers` finds.
+import ./handovers
 import ./outages { Hardship }
-import ./plans { Place, Plan }
+import ./plans { Facility, Place, Plan }
 import ./rounds
 import ./schedules { Schedule }
 import ./suggestions { suggest, with_tie }
@@ -14,6 +18,11 @@ import ./suggestions { suggest, with_tie }
 // Divided by the square of the number of jobs, this is how many plans the search keeps, so that it
 // takes about as long for a large house as for a small one.
 const effort = 500_000
+
+// For each facility, this many handovers are dated, and the best few of those share one search's
+// width between them. So together they take less time than the other searches do.
+const handovers_dated = 100
+const handovers_searched = 4
 
 data Candidate { schedule: Schedule, rank: Rank }
 
@@ -62,53 +71,134 @@ pub fn combine(schedule: Schedule) -> Schedule {
   jobs = schedule.plan.places().size
   if jobs == 0 { return schedule }
 
-  var best = best_found(schedule, max(1, effort / jobs / jobs))
+  best_found(schedule, max(1, effort / jobs / jobs))
+}
+
+fn best_found(original: Schedule, width: Size) -> Schedule {
+  proved require width > 0
+  claim result.plan.only_adds_ties_to(original.plan)
+  claim outages.adds_no_day_without(original, result)
+  claim suggestions.has_no_harmless_tie(result)
+
+  plain = search_from_scratch(original, width)
+  best = with_missed_ties(original, plain)
+  staggered = search_from_handovers(original, width) else return best.schedule
+  if plain.rank <= staggered.rank { return best.schedule }
+
+  // The missed ties may put the plain one ahead after all.
+  rival = with_missed_ties(original, staggered)
+  if rival.rank < best.rank { rival.schedule } else { best.schedule }
+}
+
+fn with_missed_ties(original: Schedule, found: Candidate) -> Candidate {
+  proved require found.comes_from(original) and not found.rank.is_harder
+  claim result.comes_from(original) and not result.rank.is_harder
+  claim suggestions.has_no_harmless_tie(result.schedule)
+
+  var best = copy found.schedule
   while suggest(best).first() is some(missed) {
-    invariant best.plan.only_adds_ties_to(schedule.plan)
-    invariant outages.adds_no_day_without(schedule, best)
+    invariant best.plan.only_adds_ties_to(original.plan)
+    invariant outages.adds_no_day_without(original, best)
 
     best = with_tie(best, missed.one, missed.other) else panic("a suggested tie can be made")
   }
 
-  best
+  Candidate.of(best, Hardship.of(original))
 }
 
-fn best_found(schedule: Schedule, width: Size) -> Schedule {
+fn search_from_scratch(schedule: Schedule, width: Size) -> Candidate {
   proved require width > 0
-  claim result.plan.only_adds_ties_to(schedule.plan)
-  claim outages.adds_no_day_without(schedule, result)
+  claim result.comes_from(schedule) and not result.rank.is_harder
 
+  start = Candidate.of(schedule, Hardship.of(schedule))
   one_group = List.filled(schedule.visits.size, Size(0))
   by_round = rounds.find(schedule, width)
   var found = List<Candidate>()
   for guide in Guide.all {
     invariant every candidate in found { candidate.comes_from(schedule) }
 
-    found += search(schedule, one_group, guide, width)
-    found += search(schedule, by_round, guide, width)
+    found += search(schedule, start, one_group, guide, width)
+    found += search(schedule, start, by_round, guide, width)
   }
 
   prove any candidate in found { not candidate.rank.is_harder }
-  (found.min_by(candidate => candidate.rank) else panic("a search keeps a plan")).schedule
+  found.min_by(candidate => candidate.rank) else panic("a search keeps a plan")
 }
 
-// `groups` has a number for each visit, and only those that have the same one are tied.
+// A house may need one handover for its sinks and another for its showers, so the showers' are also
+// tried on top of the best for the sinks.
+fn search_from_handovers(original: Schedule, width: Size) -> Candidate? {
+  proved require width > 0
+  claim if result is some(candidate) { candidate.comes_from(original) }
+
+  count = min(width, handovers_searched)
+  share = max(1, width / handovers_searched)
+  var found = List<Lead>()
+  for facility in Facility.all {
+    invariant every lead in found {
+      lead.start.comes_from(original) and lead.end.comes_from(original)
+    }
+
+    var bases: List<Plan> = [original.plan]
+    if found.min_by(lead => lead.end.rank) is some(best) { bases.push(best.start.schedule.plan) }
+    starts = with_handovers(original, bases, facility)
+    for start in starts.first_items(count) {
+      invariant every lead in found {
+        lead.start.comes_from(original) and lead.end.comes_from(original)
+      }
+
+      by_round = rounds.find(start.schedule, share)
+      found.push(Lead { start, end: search(original, start, by_round, :by_days_without, share)[0] })
+    }
+  }
+
+  (try found.min_by(lead => lead.end.rank)).end
+}
+
+// A plan with a handover, and the best that a search from it found.
+data Lead { start: Candidate, end: Candidate }
+
+// Each of these plans with each handover made, beginning with the most livable.
+fn with_handovers(original: Schedule, bases: [Plan], facility: Facility) -> List<Candidate> {
+  proved require every base in bases { base.only_adds_ties_to(original.plan) }
+  claim every candidate in result { candidate.comes_from(original) }
+
+  limit = Hardship.of(original)
+  var tied = Tied {}
+  for handover in handovers.find(original.plan, facility).first_items(handovers_dated) {
+    for base in bases {
+      tied.add_each(original, limit, base, [handover.one], handover.other)
+    }
+  }
+
+  tied.dated.sorted_by(candidate => Guide.by_days_without.key(candidate.rank))
+}
+
+// Adds ties to `start`. `groups` has a number for each of its visits, and only those that have the
+// same one are tied.
 //
 // A plan that's harder on the family stays in the beam if there's room, since a later tie may mend
-// it. It can't win, because the best plan so far can always be left as it is. A plan that breaks a
-// booking is kept for the same reason, in any room that's still left.
-fn search(schedule: Schedule, groups: [Size], guide: Guide, width: Size) -> List<Candidate> {
-  proved require width > 0
-  claim every candidate in result { candidate.comes_from(schedule) }
-  claim result.size > 0 and not result[0].rank.is_harder
+// it. It can't beat a start that's no harder, because that can always be left as it is. A plan that
+// breaks a booking is kept for the same reason, in any room that's still left.
+fn search(
+  original: Schedule,
+  start: Candidate,
+  groups: [Size],
+  guide: Guide,
+  width: Size,
+) -> List<Candidate> {
+  proved require width > 0 and start.comes_from(original)
+  claim every candidate in result { candidate.comes_from(original) }
+  claim result.size > 0 and (start.rank.is_harder or not result[0].rank.is_harder)
 
-  limit = Hardship.of(schedule)
-  var beam: List<Candidate> = [Candidate.of(schedule, limit)], unkept = List<Plan>()
+  limit = Hardship.of(original)
+  schedule = start.schedule
+  var beam: List<Candidate> = [start], unkept = List<Plan>()
   for index, visit in schedule.visits {
-    invariant every plan in unkept { plan.only_adds_ties_to(schedule.plan) }
+    invariant every plan in unkept { plan.only_adds_ties_to(original.plan) }
 
     // Both guides sort harder plans last, so one that's no harder always survives the cut.
-    invariant beam.size > 0 and not beam[0].rank.is_harder
+    invariant beam.size > 0 and (start.rank.is_harder or not beam[0].rank.is_harder)
 
     if schedule.is_booked(visit.places[0]) { continue }
     var earlier = List<Place>()
@@ -122,13 +212,13 @@ fn search(schedule: Schedule, groups: [Size], guide: Guide, width: Size) -> List
 
     var tied = Tied {}
     for candidate in beam {
-      tied.add_each(schedule, limit, candidate.schedule.plan, earlier, visit.places[0])
+      tied.add_each(original, limit, candidate.schedule.plan, earlier, visit.places[0])
     }
 
     for plan in unkept {
-      invariant tied.comes_from(schedule)
+      invariant tied.comes_from(original)
 
-      tied.add_each(schedule, limit, plan, earlier, visit.places[0])
+      tied.add_each(original, limit, plan, earlier, visit.places[0])
     }
 
     beam.append(take tied.dated)

@@ -30,6 +30,12 @@ test "it staggers two bathrooms, though doing both at once would take fewer visi
 
 const house: [u8] = embed "../examples/house.json"
 
+test "the sample house needs 10 visits, and at most 22 days without its one shower" {
+  combined = combine(Schedule.of(json.decode<Plan>(house)))
+  expect combined.visits.size <= 10
+  expect Hardship.of(combined).is_within(Hardship { sink: 0, shower: 22 })
+}
+
 // slow/two_bathrooms.stet tries every number of halls up to 20.
 test "the sample house with an en suite and two more halls keeps a shower, in 12 visits" {
   var plan = json.decode<Plan>(house)
@@ -69,7 +75,7 @@ test "it keeps the jobs and the owner's ties, and adds no day without" (
 
   expect Hardship.of(after).sink <= Hardship.of(before).sink
   expect Hardship.of(after).shower <= Hardship.of(before).shower
-  expect after.plan.places() == before.plan.places() and (is_narrow or suggest(after).is_empty())
+  expect after.plan.places() == before.plan.places() and suggest(after).is_empty()
   for visit in before.visits {
     for place in visit.places {
       expect after.visit_index(place) == after.visit_index(visit.places[0])
@@ -178,7 +184,8 @@ test "rooms that need only some of another room's jobs cost no further call-out"
   if routine.is_empty() { return }
   lanes.insert(position % 9, routine)
   alone = combine(Schedule.of(plan_of([routine])))
-  expect best_found(Schedule.of(plan_of(lanes)), 1).visits.size == alone.visits.size
+  expect search_from_scratch(Schedule.of(plan_of(lanes)), 1).schedule.visits.size
+    == alone.visits.size
 }
 
 // One refit can follow the other, with the plumber ending the first and beginning the second.
@@ -215,4 +222,18 @@ fn Job.set_effect(edit self, facility: Facility, effect: Effect) {
     :sink => @sink = effect
     :shower => @shower = effect
   }
+}
+
+test "two kitchens and two bathrooms are both staggered, even by the narrowest search" {
+  var plan = plan_of([])
+  for (facility, fitter) in [(Facility.sink, "joiner"), (Facility.shower, "plumber")] {
+    var jobs: List<Job> = [job(fitter), job("plasterer"), job("tiler"), job(fitter)]
+    jobs[0].set_effect(facility, :removes)
+    jobs[3].set_effect(facility, :fits)
+    room = Room { name: "Room", has_sink: facility is :sink, has_shower: facility is :shower, jobs }
+    plan.rooms.grow_by(2, room)
+  }
+
+  combined = best_found(Schedule.of(plan), 1)
+  expect Hardship.of(combined).total() == 0 and combined.visits.size == 10
 }
