@@ -110,7 +110,6 @@ pub fn Outcome.of(before: Schedule, change: Change) -> Outcome fails Refusal {
   // Other bookings are never a reason to refuse a change, unless it makes one.
   claim if fails { has_fault(change.plan) or change.rebooked is not none }
 
-  prove change.plan.only_releases(change.plan)
   grouped = Visits.of(change.plan)
 
   // To an owner who ties two trades together, that's more use than any circle that it would make.

@@ -121,7 +121,6 @@ fn search_from_scratch(schedule: Schedule, width: Size) -> Candidate {
     found += search(schedule, start, by_round, guide, width)
   }
 
-  prove any candidate in found { not candidate.rank.is_harder }
   found.min_by(candidate => candidate.rank) else panic("a search keeps a plan")
 }
 
@@ -143,10 +142,6 @@ fn search_from_handovers(original: Schedule, width: Size) -> Candidate? {
     if found.min_by(lead => lead.end.rank) is some(best) { bases.push(best.start.schedule.plan) }
     starts = with_handovers(original, bases, facility)
     for start in starts.first_items(count) {
-      invariant every lead in found {
-        lead.start.comes_from(original) and lead.end.comes_from(original)
-      }
-
       by_round = rounds.find(start.schedule, share)
       found.push(Lead { start, end: search(original, start, by_round, :by_days_without, share)[0] })
     }

@@ -111,6 +111,8 @@ pub fn gaps(schedule: Schedule, facility: Facility) -> List<Span> {
     }
 
     invariant are_apart(found)
+
+    // The gaps so far account for every day without before `from`.
     invariant found.sum(gap => gap.size()) == days_without_before(schedule, facility, from)
 
     status = house_status(schedule, facility, from)

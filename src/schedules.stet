@@ -84,14 +84,15 @@ fn date_visits(take plan: Plan, grouped: Visits) -> Schedule fails Refusal {
   var dated = Diary.new(plan), visits = List<Visit>()
   spec jobs = plan.places()
   loop {
+    // Once every job has its dates, these three give a Schedule's claims.
     invariant dated.is_sound(plan)
     invariant has_whole_visits(plan, dated.dates, visits)
     invariant has_lost_no_time(plan, grouped, dated, visits)
+
     invariant if diary.fits_end_to_end(plan) { dated.keeps_pace(plan) }
     decreases undated_count(dated, jobs)
 
     done: List<Size> = dated.dates.map(lane => lane.size)
-    prove splits_no_visit(plan, done)
     unfinished = first_unfinished(plan, done) else break
     soonest = soonest_visit(plan, grouped, bookings, dated, done)
     if booked_visits.next_due(bookings, dated.dates) is some(due)

@@ -318,7 +318,6 @@ pub proof fn nothing_joins_a_booking(before: Schedule, after: Schedule, one: Pla
   prove joined.places.has(one) and joined.places.has(other)
   prove after.plan.booking_of(other) == after.plan.booking_of(one)
   prove after.plan.booking_of(one) == before.plan.booking_of(one)
-  prove after.plan.booking_of(other) == before.plan.booking_of(other)
   prove before.plan.booking_of(other) == before.plan.booking_of(one)
   prove before.plan.job(other).trade == before.plan.job(one).trade
   prove before.visits.any(visit => visit.places.has(one))

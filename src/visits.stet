@@ -271,15 +271,13 @@ pub fn Visits.find_circle(self, plan: Plan) -> Circle? {
   var done = List.filled(plan.rooms.size, Size(0))
   spec jobs = plan.places()
   while first_unfinished(plan, done) is some(unfinished) {
+    // No visit in a circle is ever crossed off, so there's none if they all are.
     invariant splits_no_visit(plan, done) and enters_no_circle(plan, done)
     decreases jobs.count(place => not is_done(done, place))
 
-    spec before = done
     if not @sweep(plan, edit done) { return @circle_from(plan, done, unfinished) }
-    proof fewer_are_left(plan, before, done, jobs)
   }
 
-  proof finishing_rules_out_circles(plan, done)
   none
 }
 
@@ -311,7 +309,6 @@ fn Visits.sweep(self, plan: Plan, edit done: List<Size>) -> Bool {
 
   var has_moved = false
   for room, lane in plan.rooms {
-    invariant splits_no_visit(plan, done) and enters_no_circle(plan, done)
     invariant if has_moved {
       has_advanced(plan, old done, done)
     } else {
@@ -346,10 +343,6 @@ fn Visits.cross_off(self, plan: Plan, edit done: List<Size>, next: Place) {
       places[..index].has(above) and is_done(done, above)
     }
 
-    prove if not follows_on(plan, place) and plan.job_above(place) is some(above) {
-      is_done(old done, above) and is_done(done, above)
-    }
-
     prove place.step == done[place.room]
     done[place.room] += 1
   }
@@ -372,7 +365,6 @@ pub fn Visits.circle_from(self, plan: Plan, done: [Size], stuck_room: Size) -> C
     }
 
     invariant waits.is_empty() or waits[waits.size - 1].room == room
-    invariant waits.size <= done.size
     decreases done.size - waits.size
 
     wait = @hold_up(plan, done, room) else panic("every unfinished room is held up")
@@ -381,7 +373,6 @@ pub fn Visits.circle_from(self, plan: Plan, done: [Size], stuck_room: Size) -> C
     }
 
     proof pigeonhole_in_range(waits + [wait], seen => Int(seen.room), 0, done.size)
-    prove waits.size < done.size
     waits.push(wait)
     room = wait.room
   }

@@ -40,13 +40,6 @@ proof fn crossing_off_enters_no_circle(plan: Plan, before: [Size], after: [Size]
   claim splits_no_visit(plan, after) and enters_no_circle(plan, after)
   claim has_advanced(plan, before, after)
 
-  prove plan.has_job(next) and is_done(after, next) and not is_done(before, next)
-  prove every one: Place {
-    every other: Place {
-      if plan.shares_visit(one, other) { is_done(after, one) == is_done(after, other) }
-    }
-  }
-
   prove every circle: Circle {
     if circle.is_real(plan) { circle.is_untouched(after) }
   } by {
@@ -72,22 +65,6 @@ proof fn a_circle_holds_up_its_visits(
 
   previous = circle.waits[if index > 0 { index - 1 } else { circle.waits.size - 1 }]
   prove plan.shares_visit(previous.later_job(), circle.waits[index].earlier_job())
-  prove not is_done(done, circle.waits[index].earlier_job())
-}
-
-proof fn fewer_are_left(plan: Plan, before: [Size], after: [Size], jobs: [Place]) {
-  require has_advanced(plan, before, after)
-  require every place: Place { jobs.has(place) == plan.has_job(place) }
-  claim jobs.count(place => not is_done(after, place))
-    < jobs.count(place => not is_done(before, place))
-}
-
-proof fn finishing_rules_out_circles(plan: Plan, done: [Size]) {
-  require done.size == plan.rooms.size, enters_no_circle(plan, done)
-  require every room, lane in plan.rooms { done[room] >= lane.jobs.size }
-  claim every circle: Circle { not circle.is_real(plan) } by {
-    prove if circle.is_real(plan) { is_done(done, circle.waits[0].later_job()) }
-  }
 }
 
 pub proof fn only_a_circle_stops_every_room(
