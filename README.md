@@ -37,6 +37,17 @@ In the file, every job of a booked visit has `booked`, which is the first day of
 
 A job without it isn't booked. A file with a booking that can't be kept is refused and left as it is, so correct that date or take it out.
 
+## If something else changes the file
+An editor, or a second copy of the program, may write to the file while you have it open. What it wrote is left alone. The same plan, spaced differently, doesn't count as a change.
+
+- **If you've made any change,** the screen says "Not saved" within a second or so. When you quit, your plan is printed as JSON with the reason, no booking lists are printed, and the exit code is 1. So quit with `q` then, since closing the terminal loses what's printed. A file that was deleted is just written again.
+- **If you've changed nothing,** `q` is quiet and writes nothing. `p` says that the file has changed, prints no lists, and exits with 1.
+
+## Limits
+- A room has one sink and one shower at most.
+- There are no public holidays.
+- `K` and `J` can't move a job past two jobs in its lane that are tied to each other. Untie them first, which releases any booking that they have.
+
 NOTES.md has the finer rules.
 
 ## What's proved
@@ -59,7 +70,7 @@ NOTES.md has the finer rules.
 
 **Refusals:**
 - Dating a plan always ends, without a crash, in dates or in a refusal.
-- A plan with a circle is always refused, and a circle that's reported is real.
+- Dating a plan that has a circle always ends in a refusal that gives a real circle, whatever is booked and whatever else is wrong with it. No other plan is refused for a circle. Showing the circle is only tested.
 - Any other plan with nothing booked is accepted, unless it ties two trades together, or its jobs might reach the end of 9999 if done one after another. Whether a plan with bookings is rightly refused is only tested.
 - A change that's refused leaves the plan and its dates as they were. No change but booking or releasing a visit is refused for the sake of a booking.
 
@@ -90,6 +101,8 @@ These are compared with slow, plain models, on generated plans of up to eight ro
 
 Where one room's lane has all the other lanes' jobs in their order, nothing is booked, and no job touches a sink or a shower, combining needs no more visits than that room does alone. That's tested on nine rooms.
 
-The lanes, the forms, undo and saving are tested too, including a full disk, a power cut and two copies that edit one file.
+Where two rooms have a sink, or a shower, combining tries getting one back before the other is taken out. That's tested on generated pairs of like refits, and by slow/two_bathrooms.stet on the sample house with an en suite and up to 20 more halls.
 
-At 200 jobs, the suggestions take under half a second and combining a second and a half. At 500, each takes up to some 10 seconds, and the screen waits for them. With some visits booked, combining takes up to 3 seconds at 200 jobs and 25 at 500.
+The lanes, the forms, undo and saving are tested too, including a full disk, a power cut, two copies that edit one file, and a file that's replaced or deleted. So is that every kind of change is in the file by the time that the screen shows it, and stays there if the terminal is closed while the screen is waiting.
+
+At 200 jobs, the suggestions take up to a second and combining some 5 seconds. At 500, they take some 20 and 10 seconds, and the screen waits for them. With some visits booked, combining takes up to 7 seconds at 200 jobs, and can take half a minute at 500.
