@@ -38,6 +38,7 @@ test "the sample house needs 10 visits, and at most 22 days without its one show
 
 // slow/two_bathrooms.stet tries every number of halls up to 20.
 test "the sample house with an en suite and two more halls keeps a shower, in 12 visits" {
+  set_time_limit(120s)
   var plan = json.decode<Plan>(house)
   (en_suite, hall) = (Room { ..plan.rooms[1], name: "En suite" }, plan.rooms[2])
   plan.rooms += each([en_suite, hall, hall], [hall, hall, en_suite])

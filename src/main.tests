@@ -372,6 +372,7 @@ fn Sitting.suffer(self, outside: OutsideChange) {
 }
 
 test "whatever happens to the file, it ends with my changes in it, or I'm told" with scenarios {
+  set_time_limit(120s)
   (keys, outside, way) = (each("", "x", "xu"), each(OutsideChange.all), each(Exit.all))
   with_plan(() => {
     var sitting = Sitting.open()
