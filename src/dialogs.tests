@@ -41,6 +41,14 @@ test "a job, a room and the start can be edited" {
   }
 }
 
+test "the start has to be a real date, and may be at a weekend" {
+  var screen = Screen.new(samples.hall_with([("Paint", "painter")]))
+  expect screen.press("d{clear_field}2027-02-30\r").contains("Type a date such as 2027-03-01.")
+  expect screen.app.form is some(:start(_))
+  expect screen.press("{clear_field}2027-01-16\r").lines()[0].ends_with("1 visit · done Mon 18 Jan")
+  expect screen.app.form is none
+}
+
 test "an edit that's refused stays in its form" {
   tied = job("tiler", tie: 1)
   var screen = Screen.new(plan_of([[tied, tied]]))

@@ -1,6 +1,6 @@
 import ./plans { Effect }
-import ./samples { at, job, plan_of }
-import ./screens { Screen, down, left, right, up }
+import ./samples { at, hall_with, job, plan_of, skim_doors_and_paint }
+import ./screens { Screen, delete, down, escape, left, right, shift_down, shift_up, up }
 
 test "a card has its visit, trade, length, effects, date and drying time" {
   var plan =
@@ -79,6 +79,27 @@ test "a new job goes below the selected one, and can be moved along its lane" {
   expect trades_in(screen) == ["abc"] and screen.app.selected_job() == at(0, 2)
 }
 
+fn names_in(screen: Screen) -> Text {
+  screen.plan().rooms[0].jobs.map(listed => listed.name).join(", ")
+}
+
+test "Shift with an arrow moves a job, Enter edits it, and Delete removes it" {
+  var screen = Screen.new(skim_doors_and_paint())
+  _ = screen.press(shift_down)
+  expect names_in(screen) == "Doors, Skim, Paint"
+  _ = screen.press(shift_up)
+  expect screen.plan() == skim_doors_and_paint()
+  expect screen.press("\r").contains("Edit job")
+  _ = screen.press(escape)
+  expect screen.press(delete).contains("Removed Hall: Skim. Press u to undo.")
+  expect names_in(screen) == "Doors, Paint"
+}
+
+test "moving a job past one that's just like it isn't a step to undo" {
+  plan = hall_with([("Paint", "painter"), ("Paint", "painter")])
+  expect Screen.new(plan).press("Ju").contains("There's nothing to undo.")
+}
+
 test "a move that would make a circle is refused" {
   lane: List<Job> = [job("a", tie: 1), job("b", tie: 2)]
   var screen = Screen.new(plan_of([lane, lane]))
@@ -121,8 +142,13 @@ test "a job can't be tied to itself or to another trade's" {
   var screen = Screen.new(plan)
   expect screen.press("t\r").contains("Move to a job in another visit.")
   expect screen.press("l\r").contains("Refused: Different trades can't share a visit")
-  expect not screen.press(screens.escape.repeat(2)).contains("to which job?")
-    and screen.plan() == plan
+  expect not screen.press(escape.repeat(2)).contains("to which job?") and screen.plan() == plan
+}
+
+test "a tie between two trades is refused for that, though it would make a circle too" {
+  var screen = Screen.new(skim_doors_and_paint())
+  _ = screen.choose_tie(at(0, 0), at(0, 2))
+  expect screen.press("\r").contains("Refused: Different trades can't share a visit")
 }
 
 test "a tie that costs the family days can be made by hand, and says so" {

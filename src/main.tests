@@ -106,6 +106,43 @@ test "a file's circle is shown, whatever is booked" with scenarios {
   })
 }
 
+test "a file that ties two trades into a circle is refused for the circle" with scenarios {
+  var plan = samples.skim_doors_and_paint()
+  plan.tie(samples.at(0, 0), samples.at(0, 2))
+  with_plan(() => {
+    write_file("plan.json", storage.encode(plan))
+    ended = run_command(each("plan.json", "plan.json --print"))
+    expect ended.exit_code == 1 and ended.stderr.contains("A visit would wait for itself")
+  })
+}
+
+test "a file that ties several trades names the leftmost job, and the first that differs"
+    with scenarios {
+  tile = Job { name: "Tile", trade: "tiler", tie: 1 }
+  fit_shower = Job { name: "Fit shower", trade: "plumber", shower: :fits, tie: 1 }
+  contents = storage.encode(Plan {
+    start: samples.start,
+    rooms: [
+      Room { name: "Kitchen", jobs: [tile] },
+      Room { name: "Hall", jobs: [tile] },
+      Room { name: "Bathroom", jobs: [fit_shower] },
+      Room { name: "Loft", jobs: [Job { name: "Paint", trade: "painter", tie: 1 }] },
+    ],
+  })
+
+  stderr = """
+    visits: the plan in that file can't be carried out
+    Different trades can't share a visit
+    Kitchen: Tile (tiler)
+    Bathroom: Fit shower (plumber)
+
+    """
+  with_plan(() => {
+    write_file("plan.json", contents)
+    expect run_command("plan.json --print") == CommandResult { exit_code: 1, stderr }
+  })
+}
+
 test "it says so if there's no terminal" with scenarios {
   with_plan(() => {
     ended = run_command("plan.json")

@@ -24,6 +24,16 @@ pub fn plan_of(lanes: [List<Job>]) -> Plan {
   plan
 }
 
+// A house that has just a hall, with these jobs by name and trade.
+pub fn hall_with(jobs: [(Str, Str)]) -> Plan {
+  lane = jobs.map(((name, trade)) => Job { name, trade })
+  Plan { start, rooms: [Room { name: "Hall", jobs: lane }] }
+}
+
+pub fn skim_doors_and_paint() -> Plan {
+  hall_with([("Skim", "plasterer"), ("Doors", "joiner"), ("Paint", "painter")])
+}
+
 // The only shower is swapped this many times, for the first two days of each week.
 pub fn weekly_swaps(count: Size) -> Plan {
   week: List<Job> = [Job { ..job("plumber", 2), shower: :swaps }, job("tiler", 3)]

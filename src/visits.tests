@@ -1,5 +1,5 @@
 import ./outages
-import ./plans { Job }
+import ./plans { Job, Room }
 import ./samples { at, date, january, january_dates, job, plan_of, radiators_and_shower }
 import ./schedules { Schedule }
 import ./screens { Screen, broken_rows, left }
@@ -10,6 +10,17 @@ test "a visit fits a sink before it takes one out, and keeps each lane's order" 
     plan_of([[plain, Job { ..plain, sink: :removes }], [plain], [Job { ..plain, sink: :fits }]])
   plan.rooms[0].has_sink = true
   expect Visits.of(plan).members == [[at(2, 0), at(1, 0), at(0, 0), at(0, 1)]]
+}
+
+test "a room that gains a shower and loses its sink draws with one that's unchanged" {
+  plumbing = job("plumber", tie: 1)
+  hall = Room { name: "Hall", jobs: [Job { ..plumbing, name: "Radiators", work_days: 3 }] }
+  convert = Job { ..plumbing, name: "Convert", sink: :removes, shower: :fits }
+  utility = Room { name: "Utility", has_sink: true, jobs: [convert] }
+  expect january_dates(Schedule.of(Plan { start: samples.start, rooms: [hall, utility] }))
+    == ["11-13", "14-14"]
+  expect january_dates(Schedule.of(Plan { start: samples.start, rooms: [utility, hall] }))
+    == ["11-11", "12-14"]
 }
 
 fn without_shower(schedule: Schedule) -> List<Text> {
