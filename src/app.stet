@@ -347,9 +347,7 @@ fn App.chosen_pair(self) -> (Place, Place)? {
 // Says what would come of tying to the selected job.
 pub fn App.tie_preview(self) -> Text {
   (one, other) = @chosen_pair() else return "Move to a job in another visit."
-  var plan = copy @schedule.plan
-  plan.tie(one, other)
-  @preview(Change { plan }, "Saves a visit,")
+  @preview(Change { plan: @schedule.plan.with_tie(one, other) }, "Saves a visit,")
 }
 
 fn App.preview(self, change: Change, opening: Str) -> Text {
@@ -375,9 +373,7 @@ pub fn App.finish_tie(edit self) {
   }
 
   (one, other) = @chosen_pair() else return
-  var plan = copy @schedule.plan
-  plan.tie(one, other)
-  change = Change { plan }
+  change = Change { plan: @schedule.plan.with_tie(one, other) }
   @adopt_at_cost(change, @cursor, "Tied")
   proof changes.nothing_is_released(old @schedule, change.plan, @schedule)
 }

@@ -252,21 +252,15 @@ fn Tied.add_each(
   for partner in one_per_visit(from, partners) {
     invariant @comes_from(original)
 
-    schedule = Schedule.of(tied_copy(from, partner, place)) catch refusal {
-      if refusal is :unkept(_) { @unkept.push(tied_copy(from, partner, place)) }
+    // Dating uses up the tied plan. Few ties break a booking, so it's quicker to tie those again
+    // than to keep a spare copy of every one.
+    schedule = Schedule.of(from.with_tie(partner, place)) catch refusal {
+      if refusal is :unkept(_) { @unkept.push(from.with_tie(partner, place)) }
       continue
     }
 
     @dated.push(Candidate.of(schedule, limit))
   }
-}
-
-fn tied_copy(plan: Plan, one: Place, other: Place) -> Plan {
-  claim result.joins(plan, one, other)
-
-  var tied = copy plan
-  tied.tie(one, other)
-  tied
 }
 
 fn one_per_visit(plan: Plan, places: [Place]) -> List<Place> {

@@ -276,6 +276,15 @@ pub fn Plan.tie(edit self, one: Place, other: Place) {
   }
 }
 
+// A copy of the plan, with those two jobs tied.
+pub fn Plan.with_tie(self, one: Place, other: Place) -> Plan {
+  claim result.joins(self, one, other)
+
+  var tied = copy self
+  tied.tie(one, other)
+  tied
+}
+
 spec fn Room.is_renumbered(self, before: Room, from: Int, to: Int) -> Bool {
   self == Room { ..before, jobs: @jobs }
     and @jobs.size == before.jobs.size

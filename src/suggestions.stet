@@ -29,9 +29,7 @@ pub fn with_tie(schedule: Schedule, one: Place, other: Place) -> Schedule? {
   }
 
   if schedule.is_booked(one) or schedule.is_booked(other) { return none }
-  var plan = copy schedule.plan
-  plan.tie(one, other)
-  Schedule.of(plan) catch refusal {
+  Schedule.of(schedule.plan.with_tie(one, other)) catch refusal {
     match refusal {
       :circle(_) | :past_calendar | :unkept(_) => none
       :mixed_trades(_) => panic("both jobs have the same trade")
