@@ -4,9 +4,10 @@ import ./changes { Change, Outcome, Shift }
 import ./combine
 import ./consequences
 import ./days
+import ./edits
 import ./forms { JobForm, Mistake, RoomForm }
 import ./outages
-import ./plans { Place, Plan, Room }
+import ./plans { Place, Plan }
 import ./refusals { Explanation }
 import ./schedules { Schedule }
 import ./suggestions { Suggestion }
@@ -254,38 +255,27 @@ pub fn App.submit_form(edit self) {
 
 // Returns the change, and where the cursor goes.
 fn App.change_from(self, form: Form) -> (Change, Place) {
-  var plan = copy @schedule.plan, cursor = @cursor, shift = Shift.unmoved
+  plan = @schedule.plan
   match form {
     :new_job(typed) => {
-      if @selected_job() is not none { cursor.step += 1 }
-      plan.rooms[cursor.room].jobs.insert(cursor.step, typed.job())
-      shift = :added(cursor)
+      place = Place { ..@cursor, step: @cursor.step + Int(@selected_job() is not none) }
+      (edits.add_job(plan, place, typed.job()), place)
     }
-    :job(typed) => plan.replace_job(cursor, typed.job())
-    :new_room(typed) => {
-      cursor = Place { room: plan.rooms.size, step: 0 }
-      plan.rooms.push(typed.room())
-    }
-    :room(typed) => {
-      jobs = @schedule.plan.rooms[cursor.room].jobs
-      plan.rooms[cursor.room] = Room { ..typed.room(), jobs }
-    }
-    :start(typed) => plan.start = forms.start_date(typed)
-    :booking(typed) => return (Change.booking(@schedule, cursor, forms.start_date(typed)), cursor)
+    :job(typed) => (edits.replace_job(plan, @cursor, typed.job()), @cursor)
+    :new_room(typed) =>
+      (edits.add_room(plan, typed.room()), Place { room: plan.rooms.size, step: 0 })
+    :room(typed) => (edits.replace_room(plan, @cursor.room, typed.room()), @cursor)
+    :start(typed) => (edits.set_start(plan, forms.start_date(typed)), @cursor)
+    :booking(typed) => (edits.book(@schedule, @cursor, forms.start_date(typed)), @cursor)
   }
-
-  (Change { plan, shift }, cursor)
 }
 
 // Swaps the selected job with the one that's this far down its lane.
 pub fn App.move_job(edit self, down: Int) {
   place = @selected_job() else return
-  var plan = copy @schedule.plan
   step = place.step + down
-  if not 0 <= step < plan.rooms[place.room].jobs.size { return }
-  plan.rooms[place.room].jobs.swap(place.step, step)
-  moved = Place { ..place, step }
-  @adopt(Change { plan, shift: :swapped(place, moved) }, moved)
+  if not 0 <= step < @schedule.plan.rooms[place.room].jobs.size { return }
+  @adopt(edits.move_job(@schedule.plan, place, step), Place { ..place, step })
 }
 
 // Swaps the selected room with the one that's this far to its right.
@@ -309,29 +299,22 @@ pub fn App.move_room(edit self, across: Int) {
   from = @selected_room() else return
   to = from + across
   if not 0 <= to < @schedule.plan.rooms.size { return }
-  var plan = copy @schedule.plan
-  plan.rooms.swap(from, to)
-  proof plans.releasing_keeps_swap(before, plan, from, to)
-  action = "Moved {plan.rooms[to].name} {if across < 0 { "left" } else { "right" }}"
-  change = Change { plan, shift: :swapped_rooms(from, to) }
+  change = edits.swap_rooms(@schedule.plan, from, to)
+  proof plans.releasing_keeps_swap(before, change.plan, from, to)
+  action = "Moved {change.plan.rooms[to].name} {if across < 0 { "left" } else { "right" }}"
   @adopt_at_cost(change, Place { ..@cursor, room: to }, action)
 }
 
 pub fn App.remove_job(edit self) {
   place = @selected_job() else return
-  var plan = copy @schedule.plan
-  removed = plan.describe(place)
-  plan.remove_job(place)
-  @adopt(Change { plan, shift: :removed(place) }, place, "Removed {removed}. Press u to undo.")
+  notice = "Removed {@schedule.plan.describe(place)}. Press u to undo."
+  @adopt(edits.remove_job(@schedule.plan, place), @cursor, notice)
 }
 
 pub fn App.remove_room(edit self) {
   room = @selected_room() else return
-  var plan = copy @schedule.plan
-  removed = copy plan.rooms[room].name
-  plan.remove_room(room)
-  notice = "Removed {removed} and its jobs. Press u to undo."
-  @adopt(Change { plan, shift: :removed_room(room) }, @cursor, notice)
+  notice = "Removed {@schedule.plan.rooms[room].name} and its jobs. Press u to undo."
+  @adopt(edits.remove_room(@schedule.plan, room), @cursor, notice)
 }
 
 pub fn App.begin_tie(edit self) { @tying = @selected_job() }
@@ -339,25 +322,9 @@ pub fn App.begin_tie(edit self) { @tying = @selected_job() }
 pub fn App.cancel_tie(edit self) { @tying = none }
 
 // The two jobs that would be tied now, if the cursor is on a job in another visit.
-fn App.chosen_pair(self) -> (Place, Place)? {
+pub fn App.chosen_pair(self) -> (Place, Place)? {
   (one, other) = (try @tying, try @selected_job())
   if @schedule.visit_index(one) == @schedule.visit_index(other) { none } else { (one, other) }
-}
-
-// Says what would come of tying to the selected job.
-pub fn App.tie_preview(self) -> Text {
-  (one, other) = @chosen_pair() else return "Move to a job in another visit."
-  @preview(Change { plan: @schedule.plan.with_tie(one, other) }, "Saves a visit,")
-}
-
-fn App.preview(self, change: Change, opening: Str) -> Text {
-  outcome = Outcome.of(@schedule, change) catch refusal {
-    return "{refusals.explain(change.plan, refusal).title}."
-  }
-
-  cost = "{opening} {consequences.compare(@schedule, outcome.schedule)}."
-  if outcome.broken.is_empty() { return cost }
-  "{cost} Breaks {outcome.broken.size.with_noun("booking", "bookings")}."
 }
 
 pub fn App.finish_tie(edit self) {
@@ -373,17 +340,15 @@ pub fn App.finish_tie(edit self) {
   }
 
   (one, other) = @chosen_pair() else return
-  change = Change { plan: @schedule.plan.with_tie(one, other) }
+  change = edits.tie(@schedule.plan, one, other)
   @adopt_at_cost(change, @cursor, "Tied")
   proof changes.nothing_is_released(old @schedule, change.plan, @schedule)
 }
 
 pub fn App.untie(edit self) {
   place = @selected_job() else return
-  var plan = copy @schedule.plan
-  if plan.job(place).tie is none { return @notice.add("That job isn't tied.") }
-  plan.untie(place)
-  @adopt_at_cost(Change { plan }, @cursor, "Untied")
+  if @schedule.plan.job(place).tie is none { return @notice.add("That job isn't tied.") }
+  @adopt_at_cost(edits.untie(@schedule.plan, place), @cursor, "Untied")
 }
 
 pub fn App.begin_booking(edit self) {
@@ -391,18 +356,12 @@ pub fn App.begin_booking(edit self) {
   @form = :booking("{time.Date.from_day_number(visit.span.first)}")
 }
 
-// Says what would come of booking the selected job's visit for the date that's been typed so far.
-pub fn App.booking_preview(self, typed: Str) -> Text {
-  date = forms.start_date(typed) catch Mistake(_) { return "" }
-  @preview(Change.booking(@schedule, @cursor, date), "If booked:")
-}
-
 pub fn App.release(edit self) {
   claim changes.loses_only(old @schedule, @schedule, [], old @cursor)
 
   place = @selected_job() else return
   if not @schedule.is_booked(place) { return @notice.add("That visit isn't booked.") }
-  @adopt_at_cost(Change.booking(@schedule, place, none), @cursor, "Released")
+  @adopt_at_cost(edits.book(@schedule, place, none), @cursor, "Released")
 }
 
 pub fn App.accept_suggestion(edit self) {

@@ -1,5 +1,4 @@
 // Works out which bookings a change to the plan would break, and the dates without them.
-import time
 import ./booked_visits { Unkept }
 import ./diary { span_in }
 import ./plans { Place, Plan }
@@ -40,13 +39,6 @@ pub fn Shift.new_place(self, place: Place) -> Place? {
 // The changed plan still has the bookings that the change would break. `rebooked` is a job in
 // the visit that the owner is booking or releasing.
 pub data Change { plan: Plan, shift: Shift = :unmoved, rebooked: Place? = none }
-
-// Books this job's whole visit for that date, or releases it if that's none.
-pub fn Change.booking(before: Schedule, place: Place, date: time.Date?) -> Change {
-  var plan = copy before.plan
-  plan.book(before.visits[before.visit_index(place)].places, date)
-  Change { plan, rebooked: place }
-}
 
 fn Change.rebooks(self, places: [Place]) -> Bool { @rebooked is some(place) and places.has(place) }
 

@@ -4,6 +4,7 @@ import ./app { App, Form }
 import ./consequences
 import ./forms { JobForm, RoomForm }
 import ./plans { Effect }
+import ./previews
 import ./refusals
 import ./styles
 
@@ -48,7 +49,7 @@ fn form_dialog(edit app: App) {
 fn booking_details(app: App, typed: Str) {
   visit = app.schedule.visits[app.schedule.visit_index(app.cursor)]
   ui.label(refusals.visit_text(app.schedule.plan, visit.places), style: styles.muted)
-  ui.text(app.booking_preview(typed))
+  ui.text(previews.of_booking(app.schedule, app.cursor, typed))
 }
 
 fn field_label(name: Str, title: Str) {

@@ -7,6 +7,7 @@ import ./bookings
 import ./days
 import ./forms { RoomForm }
 import ./plans { Facility, Job, Place, Room }
+import ./previews
 import ./styles
 
 const min_lane_width = 26
@@ -29,7 +30,7 @@ pub fn show(edit app: App) {
 
 fn tie_prompt(edit app: App, first: Place) {
   ui.label("Tie {app.schedule.plan.describe(first)} to which job?", style: styles.strong)
-  ui.text(app.tie_preview())
+  ui.text(previews.of_tie(app.schedule, app.chosen_pair()))
   if ui.is_pressed(:enter, help: "tie") or ui.is_pressed(:char('t')) { app.finish_tie() }
   if ui.is_pressed(:escape, help: "cancel") { app.cancel_tie() }
 }
