@@ -1,6 +1,6 @@
 // The state of the interface, and what the owner can do to it. There are no ports here.
 import time
-import ./changes { Change, Outcome, Shift }
+import ./changes { Change, Outcome }
 import ./combine
 import ./consequences
 import ./days
@@ -31,7 +31,18 @@ pub type Form =
 // A step that can be undone.
 data Version { schedule: Frozen<Schedule>, cursor: Place }
 
-// A change, with where it leaves the cursor and what's said once it's made.
+// What's said once an edit is made. `cost_of` has a word or two for it, such as "Tied".
+type Report = nothing | words(Text) | cost_of(Text)
+
+fn Report.notice(self, before: Schedule, after: Schedule) -> Text {
+  match self {
+    :nothing => ""
+    :words(words) => words
+    :cost_of(action) => consequences.cost_notice(action, before, after)
+  }
+}
+
+// A change that's waiting, with where it will leave the cursor and what will be said.
 pub data Proposal { outcome: Frozen<Outcome>, cursor: Place, notice: Text }
 
 // The state is copied at every key, so whatever is large is frozen.
@@ -112,51 +123,48 @@ pub fn App.scroll_weeks(edit self, weeks: Int) {
   @first_week = (@first_week + weeks).clamp(0, last_week)
 }
 
-fn App.adopt(edit self, change: Change, cursor: Place, notice: Str = "") {
-  claim @has_answered(old @schedule, change)
-
-  outcome = @date_or_refuse(change) else return
-  @propose(Proposal { outcome: Frozen.of(outcome), cursor, notice })
-}
-
-fn App.adopt_at_cost(edit self, change: Change, cursor: Place, action: Str) {
+// Every edit by hand comes here. It's refused if the plan couldn't be carried out, waits if it
+// would break a booking, and is otherwise made.
+fn App.request(edit self, change: Change, cursor: Place, report: Report = :nothing) {
   claim @has_answered(old @schedule, change)
   claim if change.only_edits() { changes.is_still_booked(old @schedule, @schedule) }
 
-  outcome = @date_or_refuse(change) else return
-  notice = @cost_notice(outcome.schedule, action)
-  @propose(Proposal { outcome: Frozen.of(outcome), cursor, notice })
-}
-
-fn App.cost_notice(self, after: Schedule, action: Str) -> Text {
-  if after.visits.is_empty() { return "{action}." }
-  "{action}: {consequences.compare(@schedule, after)}."
-}
-
-fn App.date_or_refuse(edit self, change: Change) -> Outcome? {
-  claim @schedule == old @schedule
-  claim if result is some(outcome) {
-    outcome.comes_of(@schedule, change) and @refusal == old @refusal
-  } else {
-    @refusal is not none and (changes.has_fault(change.plan) or change.rebooked is not none)
-  }
-
-  Outcome.of(@schedule, change) catch refusal {
+  outcome = Outcome.of(@schedule, change) catch refusal {
     @refusal = refusals.explain(change.plan, refusal)
-    none
+    return
+  }
+
+  notice = report.notice(@schedule, outcome.schedule)
+  if outcome.broken.is_empty() {
+    @commit(outcome, cursor, notice)
+  } else {
+    @waiting = Proposal { outcome: Frozen.of(outcome), cursor, notice }
   }
 }
 
-fn App.propose(edit self, take proposal: Proposal) {
-  proved require proposal.outcome.names_every_loss(@schedule)
+// Every change to the plan is made here, so that it can be undone.
+fn App.commit(edit self, take outcome: Outcome, cursor: Place, notice: Str) {
+  claim @schedule == old outcome.schedule
 
-  if proposal.outcome.broken.is_empty() { @carry_out(proposal) } else { @waiting = proposal }
+  if outcome.is_step_to_undo(@schedule) {
+    @past.push(Version { schedule: @schedule, cursor: @cursor })
+  }
+
+  @show_version(Version { schedule: Frozen.of(take outcome.schedule), cursor })
+  @notice = notice
+  @close_form()
 }
 
-fn App.carry_out(edit self, proposal: Proposal) {
-  @advance(proposal.outcome.schedule, proposal.cursor, proposal.outcome.shift)
-  @notice = proposal.notice
-  @close_form()
+// After a change or an undo, nothing on the screen is left over from the plan before.
+fn App.show_version(edit self, take version: Version) {
+  @schedule = version.schedule
+  @suggestions = suggestions_on(@tab, @schedule)
+  @selected_suggestion = 0
+  @cursor = version.cursor
+  @tying = none
+  @waiting = none
+  @move_cursor(0, 0)
+  @scroll_weeks(0)
 }
 
 // Makes the waiting change and releases the bookings that it breaks, as one step to undo.
@@ -168,37 +176,13 @@ pub fn App.agree(edit self) {
   }
 
   proposal = @waiting.take() else return
-  @carry_out(proposal)
   released = proposal.outcome.broken.size.with_noun("booking", "bookings")
-  @notice = "Released {released}. {proposal.notice}"
+  @commit(proposal.outcome, proposal.cursor, "Released {released}. {proposal.notice}")
 }
 
 pub fn App.drop_waiting(edit self) { @waiting = none }
 
 pub fn App.dismiss_refusal(edit self) { @refusal = none }
-
-// Every change to the plan comes through here, so that it can be undone.
-fn App.advance(edit self, take schedule: Schedule, cursor: Place, shift: Shift = :unmoved) {
-  claim @schedule == old schedule
-
-  // Swapping two rooms that are just alike gives the same plan, but is a move all the same.
-  if schedule.plan != @schedule.plan or shift is :swapped_rooms(..) {
-    @past.push(Version { schedule: @schedule, cursor: @cursor })
-  }
-
-  @restore(Version { schedule: Frozen.of(schedule), cursor })
-}
-
-fn App.restore(edit self, take version: Version) {
-  @schedule = version.schedule
-  @suggestions = suggestions_on(@tab, @schedule)
-  @selected_suggestion = 0
-  @cursor = version.cursor
-  @tying = none
-  @waiting = none
-  @move_cursor(0, 0)
-  @scroll_weeks(0)
-}
 
 fn suggestions_on(tab: Tab, schedule: Schedule) -> Frozen<List<Suggestion>> {
   Frozen.of(if tab is :suggestions { suggestions.suggest(schedule) } else { [] })
@@ -213,7 +197,7 @@ pub fn App.open_tab(edit self, tab: Tab) {
 
 pub fn App.undo(edit self) {
   version = @past.pop() else return @notice.add("There's nothing to undo.")
-  @restore(version)
+  @show_version(version)
   @notice = "Undone."
 }
 
@@ -246,11 +230,7 @@ pub fn App.submit_form(edit self) {
     return
   }
 
-  if change.rebooked is none {
-    @adopt(change, cursor)
-  } else {
-    @adopt_at_cost(change, @cursor, "Booked")
-  }
+  @request(change, cursor, if change.rebooked is none { :nothing } else { :cost_of("Booked") })
 }
 
 // Returns the change, and where the cursor goes.
@@ -275,7 +255,7 @@ pub fn App.move_job(edit self, down: Int) {
   place = @selected_job() else return
   step = place.step + down
   if not 0 <= step < @schedule.plan.rooms[place.room].jobs.size { return }
-  @adopt(edits.move_job(@schedule.plan, place, step), Place { ..place, step })
+  @request(edits.move_job(@schedule.plan, place, step), Place { ..place, step })
 }
 
 // Swaps the selected room with the one that's this far to its right.
@@ -302,19 +282,19 @@ pub fn App.move_room(edit self, across: Int) {
   change = edits.swap_rooms(@schedule.plan, from, to)
   proof plans.releasing_keeps_swap(before, change.plan, from, to)
   action = "Moved {change.plan.rooms[to].name} {if across < 0 { "left" } else { "right" }}"
-  @adopt_at_cost(change, Place { ..@cursor, room: to }, action)
+  @request(change, Place { ..@cursor, room: to }, :cost_of(action))
 }
 
 pub fn App.remove_job(edit self) {
   place = @selected_job() else return
   notice = "Removed {@schedule.plan.describe(place)}. Press u to undo."
-  @adopt(edits.remove_job(@schedule.plan, place), @cursor, notice)
+  @request(edits.remove_job(@schedule.plan, place), @cursor, :words(notice))
 }
 
 pub fn App.remove_room(edit self) {
   room = @selected_room() else return
   notice = "Removed {@schedule.plan.rooms[room].name} and its jobs. Press u to undo."
-  @adopt(edits.remove_room(@schedule.plan, room), @cursor, notice)
+  @request(edits.remove_room(@schedule.plan, room), @cursor, :words(notice))
 }
 
 pub fn App.begin_tie(edit self) { @tying = @selected_job() }
@@ -341,14 +321,14 @@ pub fn App.finish_tie(edit self) {
 
   (one, other) = @chosen_pair() else return
   change = edits.tie(@schedule.plan, one, other)
-  @adopt_at_cost(change, @cursor, "Tied")
+  @request(change, @cursor, :cost_of("Tied"))
   proof changes.nothing_is_released(old @schedule, change.plan, @schedule)
 }
 
 pub fn App.untie(edit self) {
   place = @selected_job() else return
   if @schedule.plan.job(place).tie is none { return @notice.add("That job isn't tied.") }
-  @adopt_at_cost(edits.untie(@schedule.plan, place), @cursor, "Untied")
+  @request(edits.untie(@schedule.plan, place), @cursor, :cost_of("Untied"))
 }
 
 pub fn App.begin_booking(edit self) {
@@ -361,7 +341,7 @@ pub fn App.release(edit self) {
 
   place = @selected_job() else return
   if not @schedule.is_booked(place) { return @notice.add("That visit isn't booked.") }
-  @adopt_at_cost(edits.book(@schedule, place, none), @cursor, "Released")
+  @request(edits.book(@schedule, place, none), @cursor, :cost_of("Released"))
 }
 
 pub fn App.accept_suggestion(edit self) {
@@ -374,8 +354,8 @@ pub fn App.accept_suggestion(edit self) {
   chosen = @suggestions.get(@selected_suggestion) else return
   tied = suggestions.with_tie(@schedule, chosen.one, chosen.other)
     else panic("a suggested tie can be made")
-  @notice = @cost_notice(tied, "Tied")
-  @adopt_harmless(tied)
+  notice = consequences.cost_notice("Tied", @schedule, tied)
+  @commit(Outcome.of_harmless_ties(@schedule, tied), @cursor, notice)
 }
 
 pub fn App.combine(edit self) {
@@ -385,19 +365,11 @@ pub fn App.combine(edit self) {
 
   combined = combine.combine(@schedule)
   (before, after) = (@schedule.visits.size, combined.visits.size)
-  @notice = if after == before {
+  notice = if after == before {
     "No further tie was found that keeps the house as livable."
   } else {
     "Combined {before} visits into {after}: {consequences.compare(@schedule, combined)}."
   }
 
-  @adopt_harmless(combined)
-}
-
-// Takes up ties that the program has chosen, without asking.
-fn App.adopt_harmless(edit self, take schedule: Schedule) {
-  claim @schedule == old schedule and changes.loses_only(old @schedule, @schedule, [], none)
-
-  if not changes.keeps_every_booking(@schedule, schedule) { panic("those ties break no booking") }
-  @advance(schedule, @cursor)
+  @commit(Outcome.of_harmless_ties(@schedule, combined), @cursor, notice)
 }

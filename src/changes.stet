@@ -212,17 +212,25 @@ fn is_kept(before: Schedule, visit: Visit, after: Schedule, shift: Shift) -> Boo
   true
 }
 
-// For the same jobs, tied differently.
-pub fn keeps_every_booking(before: Schedule, after: Schedule) -> Bool {
-  claim if result { loses_only(before, after, [], none) }
+// `after` has ties that the program has chosen. They're made without asking the owner, so this
+// checks that they keep every booking.
+pub fn Outcome.of_harmless_ties(before: Schedule, take after: Schedule) -> Outcome {
+  claim result.schedule == old after and loses_only(before, result.schedule, [], none)
 
   prove every place: Place {
     if before.plan.has_job(place) { before.visits.any(visit => visit.places.has(place)) }
   }
 
-  before.visits.all(
+  keeps_every_booking = before.visits.all(
     visit => not before.is_booked(visit.places[0]) or is_kept(before, visit, after, :unmoved)
   )
+  if not keeps_every_booking { panic("those ties break no booking") }
+  Outcome { schedule: after, shift: :unmoved, rebooked: none, broken: [] }
+}
+
+// Swapping two rooms that are just alike gives the same plan, but is a move all the same.
+pub fn Outcome.is_step_to_undo(self, before: Schedule) -> Bool {
+  @schedule.plan != before.plan or @shift is :swapped_rooms(..)
 }
 
 // A change of ties that leaves every booked job booked has been made just as it was asked for.

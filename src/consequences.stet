@@ -32,6 +32,11 @@ pub fn compare(before: Schedule, after: Schedule) -> Text {
   describe(before, Hardship.of(after), after.last_day() else panic("there are jobs to tie"))
 }
 
+// As in "Tied: finishes 1 day later." A plan with no jobs has no cost to tell.
+pub fn cost_notice(action: Str, before: Schedule, after: Schedule) -> Text {
+  if after.visits.is_empty() { "{action}." } else { "{action}: {compare(before, after)}." }
+}
+
 // A heading for each booking that would be broken, and a line for each of its jobs.
 pub fn broken_lines(before: Schedule, outcome: Outcome) -> List<Text> {
   var lines = List<Text>()
