@@ -185,8 +185,8 @@ test "rooms that need only some of another room's jobs cost no further call-out"
   if routine.is_empty() { return }
   lanes.insert(position % 9, routine)
   alone = combine(Schedule.of(plan_of([routine])))
-  expect search_from_scratch(Schedule.of(plan_of(lanes)), 1).schedule.visits.size
-    == alone.visits.size
+  original = Candidate.original(Schedule.of(plan_of(lanes)))
+  expect search_from_scratch(original, 1).schedule.visits.size == alone.visits.size
 }
 
 // One refit can follow the other, with the plumber ending the first and beginning the second.
