@@ -1,5 +1,6 @@
 import json
 import ./by_hand
+import ./outages { Hardship }
 import ./plans { Effect, Facility, Job, Plan, Room }
 import ./samples {
   DrawnBookings, DrawnPlan, Pick, at, date, january, job, plan_of, small_refit, tile,
