@@ -33,41 +33,20 @@ const retry_interval = 200ms
 
 data Failure { message: Text }
 
-type State {
-  app: App,
-  file: PlanFile,
-  // The schedule as it was at the last try to save it, or at the opening of the file.
-  last_tried: Frozen<Schedule>,
-  // The owner has made a change since opening the file, even if it's been undone.
-  has_changed: Bool = false,
-  save_problem: Text? = none,
-}
-
-fn State.has_new_change(self) -> Bool { @app.schedule.plan != @last_tried.plan }
-
-// Makes sure that the file holds the plan, once that's been changed. Even after a good save,
-// something else may have replaced or removed it.
-fn State.save(edit self, path: Path) {
-  seems_saved = @save_problem is none and not @has_new_change()
-  if @has_new_change() { @has_changed = true }
-  if not @has_changed { return }
-
-  @last_tried = @app.schedule
-  if seems_saved and storage.compare(path, @app.schedule.plan) is :same_plan { return }
-  @file.save(path, @app.schedule.plan)
-  @save_problem = none
-}
+type State { app: App, file: PlanFile }
 
 // A change is saved before the screen shows it, since the next key may keep the program busy until
 // a signal has ended it. The file is then checked every so often, since nobody can be told of its
 // loss once the terminal has been closed. After a failure the owner can go on working.
-fn autosave(edit state: State, path: Path) {
-  interval = if state.save_problem is none { check_interval } else { retry_interval }
-  if state.has_new_change() or (state.has_changed and ui.every("save", interval)) {
-    state.save(path) catch e { state.save_problem = "{e}" }
+fn autosave(edit file: PlanFile, plan: Plan) {
+  is_due = file.is_behind(plan) or match file.status {
+    :untouched => false
+    :saved => ui.every("save", check_interval)
+    :unsaved(_) => ui.every("save", retry_interval)
   }
 
-  if state.save_problem is some(problem) { ui.text("Not saved: {problem}", style: styles.bad) }
+  if is_due { file.keep(plan) }
+  if file.status is :unsaved(problem) { ui.text("Not saved: {problem}", style: styles.bad) }
 }
 
 fn dated(plan: Plan) -> Schedule {
@@ -90,12 +69,6 @@ fn booking_list(schedule: Schedule, only_trade: Text?) -> Text {
 
 fn print(text: Str) { Console.print(text.trim_suffix("\n")) }
 
-// The owner would ring the trades with these dates, so they mustn't be out of date.
-fn print_current_lists(path: Path, schedule: Schedule) {
-  if storage.compare(path, schedule.plan) is :something_else { fail storage.ChangedElsewhere {} }
-  print(bookings.for_all(schedule))
-}
-
 // A new plan starts next Monday.
 fn new_plan() -> Plan {
   today = time.date(Clock.now()).day_number()
@@ -103,12 +76,12 @@ fn new_plan() -> Plan {
 }
 
 // Takes over the terminal, runs the view until it ends, and then puts the terminal back.
-fn run_on_screen(edit state: State, path: Path) -> (ui.Ending, unix.SignalKind?) {
+fn run_on_screen(edit state: State) -> (ui.Ending, unix.SignalKind?) {
   options = ui.Options { uses_mouse: false, uses_alt: false }
   terminal.full_screen(time_to_stop, screen => with ScreenIo = screen.io() {
     ui.run(edit state, options, (edit draft, edit provider) => with ui.View = edit provider {
       view.show(edit draft.app)
-      autosave(edit draft, path)
+      autosave(edit draft.file, draft.app.schedule.plan)
     })
   }) catch e {
     fail Failure { message: "can't use the terminal: {e}" }
@@ -116,29 +89,31 @@ fn run_on_screen(edit state: State, path: Path) -> (ui.Ending, unix.SignalKind?)
 }
 
 fn run(options: Options) -> u8 {
-  path = options.file.path()
-  (file, found) = storage.open(path) catch e {
+  file = PlanFile.open(options.file.path(), if_missing: new_plan()) catch e {
     fail Failure { message: "can't read the plan: {e}" }
   }
 
   if options.print or options.trade is not none {
-    plan = found else fail Failure { message: "there's no such plan to print" }
-    print(booking_list(dated(plan), options.trade))
+    if file.is_new() { fail Failure { message: "there's no such plan to print" } }
+    print(booking_list(dated(file.plan), options.trade))
     return 0
   }
 
-  app = App.new(dated(found else new_plan()))
-  var state = State { app, file, last_tried: app.schedule }
-  (ending, received) = run_on_screen(edit state, path)
-  state.save(path) catch e {
+  var state = State { app: App.new(dated(file.plan)), file }
+  (ending, received) = run_on_screen(edit state)
+  state.file.keep(state.app.schedule.plan)
+  if state.file.status is :unsaved(problem) {
     print(storage.encode(state.app.schedule.plan))
-    fail Failure { message: "can't save the plan, so it's printed above: {e}" }
+    fail Failure { message: "can't save the plan, so it's printed above: {problem}" }
   }
 
+  // The owner would ring the trades with these dates, so they mustn't be out of date.
   if state.app.wants_print {
-    print_current_lists(path, state.app.schedule) catch e {
+    state.file.check_not_replaced() catch e {
       fail Failure { message: "the booking lists aren't printed: {e}" }
     }
+
+    print(bookings.for_all(state.app.schedule))
   }
 
   // If a signal stopped the program, it exits by that signal once main has returned.

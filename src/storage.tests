@@ -3,7 +3,12 @@ import ./samples { DrawnPlan, job, plan_of }
 
 with Fs, Disk, FileInfo, FileControl = FakeDisk.new()
 
-fn saved() -> Plan? { open("plan.json").1 }
+// If there's no file, it has a plan that no test saves.
+fn open() -> PlanFile {
+  PlanFile.open("plan.json", if_missing: plan_of([[job("roofer")]]))
+}
+
+fn saved() -> Plan { open().plan }
 
 fn with_job(fields: Str) -> Text {
   `{"start":"2027-01-11","rooms":[{"name":"Hall","jobs":[{` + fields + "}]}]}"
@@ -39,36 +44,62 @@ test "a blank, a number out of range or a misspelled field is refused" {
 }
 
 test "a save doesn't overwrite someone else's" {
-  var mine = open("plan.json").0, theirs = open("plan.json").0
-  theirs.save("plan.json", plan_of([[job("tiler")]]))
-  expect mine.save("plan.json", plan_of([[]])) fails ChangedElsewhere {}
+  var mine = open(), theirs = open()
+  theirs.write(plan_of([[job("tiler")]]))
+  expect mine.write(plan_of([[]])) fails ChangedElsewhere {}
   expect saved() == plan_of([[job("tiler")]])
 }
 
 test "a save goes ahead if the file has the old plan or the new one, however it's spaced" {
   (before, after) = (plan_of([]), plan_of([[]]))
-  var file = open("plan.json").0
-  file.save("plan.json", before)
+  var file = open()
+  file.write(before)
   io.save("plan.json", json.encode(each(before, after)))
-  file.save("plan.json", after)
+  file.write(after)
   expect saved() == after
 }
 
 test "a save that fails at any point doesn't stop the next one" {
-  var file = open("plan.json").0
-  file.save("plan.json", plan_of([]))
+  var file = open()
+  file.write(plan_of([]))
   Fs.failing_changes = [each(0..10)]
-  file.save("plan.json", plan_of([[]])) catch io.Error(_) {}
+  file.write(plan_of([[]])) catch io.Error(_) {}
   Fs.failing_changes = []
-  file.save("plan.json", plan_of([[], []]))
+  file.write(plan_of([[], []]))
   expect saved() == plan_of([[], []])
 }
 
 test "a power cut leaves the old plan or the new one" {
-  var file = open("plan.json").0, was_saved = true
-  file.save("plan.json", plan_of([]))
+  var file = open(), was_saved = true
+  file.write(plan_of([]))
   Disk.power_loss_after = each(0..10)
-  file.save("plan.json", plan_of([[]])) catch io.Error(_) { was_saved = false }
+  file.write(plan_of([[]])) catch io.Error(_) { was_saved = false }
   Disk.restart(each(0..10))
   expect saved() == plan_of([[]]) or (not was_saved and saved() == plan_of([]))
+}
+
+test "a file is untouched until the plan changes, and is then kept even if that's undone" {
+  var file = open()
+  first = copy file.plan
+  file.keep(first)
+  expect file.status == :untouched and not io.exists("plan.json")
+
+  file.keep(plan_of([]))
+  file.keep(first)
+  io.save("plan.json", "shopping list")
+  file.keep(first)
+  expect file.status == :unsaved("something else has changed the file")
+
+  io.remove("plan.json")
+  file.keep(first)
+  expect file.status == :saved and io.read_text("plan.json") == encode(first)
+}
+
+test "a new plan isn't replaced by a file that turns up with the same one" {
+  file = open()
+  file.check_not_replaced()
+  io.save("plan.json", json.encode(file.plan))
+  file.check_not_replaced()
+  io.save("plan.json", encode(plan_of([])))
+  expect file.check_not_replaced() fails ChangedElsewhere {}
 }
