@@ -4,7 +4,7 @@ import ./diary { span_in }
 import ./plans { Place, Plan }
 import ./schedules { Refusal, Visit }
 import ./visit_rules as rules
-import ./visits { Visits, is_whole_visit }
+import ./visits { Visits, is_tied_set_of_one_trade }
 
 // The visit of this job is booked to start on that day.
 pub data Booking { place: Place, day: Day }
@@ -23,7 +23,7 @@ pub type Obstacle =
 // It's a whole visit that's booked for that day. Of the reasons, those that don't depend on the
 // dates of other visits are true.
 pub spec fn Unkept.is_real(self, plan: Plan) -> Bool {
-  is_whole_visit(plan, @places)
+  is_tied_set_of_one_trade(plan, @places)
     and (any place in @places { plan.booking_of(place) == @day })
     and match @obstacle {
       :weekend => days.is_weekend(@day)
@@ -76,8 +76,8 @@ pub spec fn allow(plan: Plan, dates: [List<Span>], place: Place, length: Int, da
 }
 
 // Returns a booking for each booked job, room by room. It refuses those that no dates could keep.
-pub fn bookings_in(plan: Plan, grouped: Visits) -> List<Booking> fails Refusal {
-  proved require grouped.is_sound(plan)
+pub fn bookings_in(plan: Plan, gathered: Visits) -> List<Booking> fails Refusal {
+  proved require gathered.are_tied_sets_of_one_trade(plan)
   claim if succeeds { are_all_in(plan, result) and are_well_formed(plan) }
   claim if fails refusal { refusal is :unkept(unkept) and unkept.is_real(plan) }
 
@@ -100,7 +100,7 @@ pub fn bookings_in(plan: Plan, grouped: Visits) -> List<Booking> fails Refusal {
 
       day = job.booked_day() else continue
       place = Place { room, step }
-      places = grouped.with_job(place)
+      places = gathered.with_job(place)
       if fault_in(plan, places, day) is some(obstacle) {
         fail Refusal.unkept(Unkept { places, day, obstacle })
       }
@@ -149,7 +149,7 @@ pub fn first_day(
   places: [Place],
   earliest: Int,
 ) -> Int? {
-  proved require are_all_in(plan, bookings) and is_whole_visit(plan, places)
+  proved require are_all_in(plan, bookings) and is_tied_set_of_one_trade(plan, places)
   proved require dates.size == plan.rooms.size and earliest >= plan.start.day_number()
   spec length = plan.work_days_in(places)
   claim if result is some(day) {
@@ -187,7 +187,7 @@ pub fn obstacle_to(
   places: [Place],
   day: Day,
 ) -> Obstacle {
-  proved require is_whole_visit(plan, places) and diary.keeps_lanes(plan, dates)
+  proved require is_tied_set_of_one_trade(plan, places) and diary.keeps_lanes(plan, dates)
   proved require (any visit in listed {
     visit.trade == plan.job(places[0]).trade and visit.span.last >= day
   }) or any place in places { not rules.is_room_ready(plan, dates, place, day) }

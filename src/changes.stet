@@ -102,16 +102,16 @@ pub fn Outcome.of(before: Schedule, change: Change) -> Outcome fails Refusal {
   // Other bookings are never a reason to refuse a change, unless it makes one.
   claim if fails { has_fault(change.plan) or change.rebooked is not none }
 
-  grouped = Visits.of(change.plan)
+  gathered = Visits.of(change.plan)
 
   // To an owner who ties two trades together, that's more use than any circle that it would make.
-  if grouped.find_mixed_trades(change.plan) is some(mixed) { fail Refusal.mixed_trades(mixed) }
+  if gathered.find_mixed_trades(change.plan) is some(mixed) { fail Refusal.mixed_trades(mixed) }
   booked = before.visits.filter(
     visit => before.is_booked(visit.places[0]) and not change.rebooks(visit.places)
   )
   var plan = copy change.plan
   for visit in booked {
-    if change.alters(before.plan, grouped, visit) {
+    if change.alters(before.plan, gathered, visit) {
       plan.book(visit.places.filter_map(place => change.shift.new_place(place)), none)
     }
   }
@@ -140,10 +140,10 @@ pub fn Outcome.of(before: Schedule, change: Change) -> Outcome fails Refusal {
 }
 
 // Whether the visit would have other jobs or another trade, or share out its days differently.
-// `grouped` has the visits of the changed plan.
-fn Change.alters(self, before: Plan, grouped: Visits, visit: Visit) -> Bool {
+// `gathered` has the visits of the changed plan.
+fn Change.alters(self, before: Plan, gathered: Visits, visit: Visit) -> Bool {
   first = @shift.new_place(visit.places[0]) else return true
-  places = grouped.with_job(first)
+  places = gathered.with_job(first)
   places.size != visit.places.size or any index, place in places {
     @shift.new_place(visit.places[index]) != place
       or @plan.job(place).trade != visit.trade

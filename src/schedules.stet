@@ -9,7 +9,7 @@ import ./plans { Place, Plan }
 import ./visit_rules as rules
 import ./visits {
   Circle, MixedTrades, Visits, Wait, first_unfinished, follows_on, has_circle, is_stuck,
-  is_whole_visit, only_a_circle_stops_every_room, splits_no_visit,
+  is_tied_set_of_one_trade, only_a_circle_stops_every_room, splits_no_visit,
 }
 
 // One call-out. Its jobs are done one after another, in this order.
@@ -57,17 +57,19 @@ pub fn Schedule.of(take plan: Plan) -> Schedule fails Refusal {
   claim never panics
   claim terminates
 
-  grouped = Visits.of(plan)
-  if grouped.find_circle(plan) is some(circle) { fail Refusal.circle(circle) }
-  if grouped.find_mixed_trades(plan) is some(mixed) { fail Refusal.mixed_trades(mixed) }
-  date_visits(plan, grouped)
+  gathered = Visits.of(plan)
+  if gathered.find_circle(plan) is some(circle) { fail Refusal.circle(circle) }
+  if gathered.find_mixed_trades(plan) is some(mixed) { fail Refusal.mixed_trades(mixed) }
+  date_visits(plan, gathered)
 }
 
 // Dates the visit that can start soonest, again and again. The room further left wins a draw.
 // Since that goes forward in time, the first booking that's missed is the earliest that can't be
 // kept.
-fn date_visits(take plan: Plan, grouped: Visits) -> Schedule fails Refusal {
-  proved require grouped.is_sound(plan) and not has_circle(plan) and plan.places() returns _
+fn date_visits(take plan: Plan, gathered: Visits) -> Schedule fails Refusal {
+  proved require gathered.are_tied_sets_of_one_trade(plan)
+    and not has_circle(plan)
+    and plan.places() returns _
   claim if succeeds { result.plan == old plan }
   claim if fails refusal {
     match refusal {
@@ -80,39 +82,39 @@ fn date_visits(take plan: Plan, grouped: Visits) -> Schedule fails Refusal {
   claim never panics
   claim terminates
 
-  bookings = booked_visits.bookings_in(plan, grouped)
+  bookings = booked_visits.bookings_in(plan, gathered)
   var dated = Diary.new(plan), visits = List<Visit>()
   spec jobs = plan.places()
   loop {
     // Once every job has its dates, these three give a Schedule's claims.
     invariant dated.is_sound(plan)
     invariant has_whole_visits(plan, dated.dates, visits)
-    invariant has_lost_no_time(plan, grouped, dated, visits)
+    invariant has_lost_no_time(plan, gathered, dated, visits)
 
     invariant if diary.fits_end_to_end(plan) { dated.keeps_pace(plan) }
     decreases undated_count(dated, jobs)
 
     done: List<Size> = dated.dates.map(lane => lane.size)
     unfinished = first_unfinished(plan, done) else break
-    soonest = soonest_visit(plan, grouped, bookings, dated, done)
+    soonest = soonest_visit(plan, gathered, bookings, dated, done)
     if booked_visits.next_due(bookings, dated.dates) is some(due)
         and not (soonest is some((_, day)) and day <= due.day) {
-      late = grouped.with_job(due.place)
-      proof something_is_in_the_way(plan, grouped, dated, visits, due.place, due.day)
+      late = gathered.with_job(due.place)
+      proof something_is_in_the_way(plan, gathered, dated, visits, due.place, due.day)
       obstacle = booked_visits.obstacle_to(plan, dated.dates, visits, late, due.day)
       fail Refusal.unkept(Unkept { places: late, day: due.day, obstacle })
     }
 
-    proof only_a_circle_stops_every_room(plan, grouped, done, unfinished)
+    proof only_a_circle_stops_every_room(plan, gathered, done, unfinished)
     (places, first_day) = soonest else panic("only a circle holds up every visit")
     spec before = dated
-    proof soonest_keeps_pace(plan, grouped, dated, places[0], first_day)
+    proof soonest_keeps_pace(plan, gathered, dated, places[0], first_day)
     visit = date_visit(edit dated, plan, places, first_day) catch PastCalendar(_) {
       fail Refusal.past_calendar
     }
 
     proof visits_stay_whole(plan, before, dated, visits, visit)
-    proof no_time_is_lost(plan, grouped, before, dated, visits, visit)
+    proof no_time_is_lost(plan, gathered, before, dated, visits, visit)
     proof fewer_are_left(plan, before, dated, visit, jobs)
     visits.push(visit)
   }
@@ -152,36 +154,38 @@ pub proof fn has_no_circle(schedule: Schedule, circle: Circle) {
 // Returns the jobs and the first day of the soonest visit that isn't held up.
 fn soonest_visit(
   plan: Plan,
-  grouped: Visits,
+  gathered: Visits,
   bookings: [Booking],
   dated: Diary,
   done: [Size],
 ) -> (List<Place>, Int)? {
-  proved require grouped.is_sound(plan) and dated.is_sound(plan) and splits_no_visit(plan, done)
+  proved require gathered.are_tied_sets_of_one_trade(plan)
+    and dated.is_sound(plan)
+    and splits_no_visit(plan, done)
   proved require every room, count in done { count == dated.dates[room].size }
   proved require booked_visits.are_all_in(plan, bookings) and booked_visits.are_well_formed(plan)
   claim if result is some((places, day)) {
-    is_whole_visit(plan, places)
-      and may_start(plan, grouped, dated, places[0], day)
-      and every place in places { grouped.length_of(plan, place) == plan.work_days_in(places) }
+    is_tied_set_of_one_trade(plan, places)
+      and may_start(plan, gathered, dated, places[0], day)
+      and every place in places { gathered.length_of(plan, place) == plan.work_days_in(places) }
   }
 
-  claim if result is some((_, day)) { has_nothing_before(plan, grouped, dated, day) }
-  claim if result is none { has_nothing_before(plan, grouped, dated, days.last_day + 1) }
+  claim if result is some((_, day)) { has_nothing_before(plan, gathered, dated, day) }
+  claim if result is none { has_nothing_before(plan, gathered, dated, days.last_day + 1) }
   claim if result is none and has_no_booking_left(plan, dated) {
     every room in 0..done.size { is_stuck(plan, done, room) }
   }
 
   var soonest: (Place, Int)? = none
   for room, lane in plan.rooms {
-    invariant if soonest is some((place, day)) { may_start(plan, grouped, dated, place, day) }
+    invariant if soonest is some((place, day)) { may_start(plan, gathered, dated, place, day) }
     invariant if soonest is none and has_no_booking_left(plan, dated) {
       every passed in 0..room { is_stuck(plan, done, passed) }
     }
 
     invariant every place: Place {
       every day: Day {
-        if may_start(plan, grouped, dated, place, day)
+        if may_start(plan, gathered, dated, place, day)
             and place.room < room
             and place.step == done[place.room] {
           soonest is some((_, found)) and found <= day
@@ -189,36 +193,36 @@ fn soonest_visit(
       }
     }
 
-    if done[room] == lane.jobs.size or grouped.hold_up(plan, done, room) is not none { continue }
+    if done[room] == lane.jobs.size or gathered.hold_up(plan, done, room) is not none { continue }
     next = Place { room, step: done[room] }
-    places = grouped.with_job(next)
+    places = gathered.with_job(next)
     earliest = earliest_start(plan, dated, places)
 
     // Most visits are ruled out here, which saves looking through the bookings.
     if soonest is some((_, day)) and day <= earliest { continue }
     first_day = booked_visits.first_day(plan, bookings, dated.dates, places, earliest) else continue
-    prove may_start(plan, grouped, dated, next, first_day)
+    prove may_start(plan, gathered, dated, next, first_day)
     if soonest is some((_, day)) and day <= first_day { continue }
     soonest = (next, first_day)
   }
 
   prove every other: Place {
     every when: Day {
-      if may_start(plan, grouped, dated, other, when) { soonest is some((_, day)) and day <= when }
+      if may_start(plan, gathered, dated, other, when) { soonest is some((_, day)) and day <= when }
     }
   } by {
-    leader = grouped.with_job(other)[0]
+    leader = gathered.with_job(other)[0]
     prove plan.shares_visit(leader, other) and not follows_on(plan, leader)
-    prove may_start(plan, grouped, dated, leader, when) and leader.step == done[leader.room]
+    prove may_start(plan, gathered, dated, leader, when) and leader.step == done[leader.room]
   }
 
   (place, day) = try soonest
-  (copy grouped.with_job(place), day)
+  (copy gathered.with_job(place), day)
 }
 
 // The first day for a visit that isn't held up.
 fn earliest_start(plan: Plan, dated: Diary, places: [Place]) -> Int {
-  proved require dated.is_sound(plan) and is_whole_visit(plan, places)
+  proved require dated.is_sound(plan) and is_tied_set_of_one_trade(plan, places)
   proved require every place in places {
     place.step == dated.dates[place.room].size
       or (place.step > dated.dates[place.room].size and follows_on(plan, place))
@@ -249,7 +253,8 @@ fn earliest_start(plan: Plan, dated: Diary, places: [Place]) -> Int {
 
 fn date_visit(edit dated: Diary, plan: Plan, places: [Place], first_day: Int) -> Visit {
   proved require dated.is_sound(plan)
-  proved require is_whole_visit(plan, places) and can_start(plan, dated, places[0], first_day)
+  proved require is_tied_set_of_one_trade(plan, places)
+    and can_start(plan, dated, places[0], first_day)
   claim dated.is_sound(plan)
   claim if succeeds { result.places == places and result.span.first == first_day }
   claim if succeeds { adds_visit(plan, old dated, dated, result) }

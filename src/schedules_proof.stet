@@ -12,9 +12,9 @@ spec fn can_start(plan: Plan, dated: Diary, place: Place, day: Int) -> Bool {
 }
 
 // The bookings would let it, too.
-spec fn may_start(plan: Plan, grouped: Visits, dated: Diary, place: Place, day: Int) -> Bool {
+spec fn may_start(plan: Plan, gathered: Visits, dated: Diary, place: Place, day: Int) -> Bool {
   can_start(plan, dated, place, day)
-    and booked_visits.allow(plan, dated.dates, place, grouped.length_of(plan, place), day)
+    and booked_visits.allow(plan, dated.dates, place, gathered.length_of(plan, place), day)
 }
 
 spec fn has_no_booking_left(plan: Plan, dated: Diary) -> Bool {
@@ -23,10 +23,10 @@ spec fn has_no_booking_left(plan: Plan, dated: Diary) -> Bool {
   }
 }
 
-spec fn has_nothing_before(plan: Plan, grouped: Visits, dated: Diary, first_day: Int) -> Bool {
+spec fn has_nothing_before(plan: Plan, gathered: Visits, dated: Diary, first_day: Int) -> Bool {
   every place: Place {
     every day: Day {
-      if may_start(plan, grouped, dated, place, day) { first_day <= day }
+      if may_start(plan, gathered, dated, place, day) { first_day <= day }
     }
   }
 }
@@ -60,12 +60,12 @@ spec fn has_whole_visits(plan: Plan, dates: [List<Span>], listed: [Visit]) -> Bo
 }
 
 // The visits so far start on time, and none that's left could have started before any of them.
-spec fn has_lost_no_time(plan: Plan, grouped: Visits, dated: Diary, listed: [Visit]) -> Bool {
+spec fn has_lost_no_time(plan: Plan, gathered: Visits, dated: Diary, listed: [Visit]) -> Bool {
   rules.is_in_date_order(listed)
     and (every visit in listed { rules.is_as_booked(plan, visit) })
     and (every visit in listed { rules.starts_on_time(plan, dated.dates, listed, visit) })
     and (every visit in listed {
-      the_rest_wait_until(plan, grouped, dated.dates, listed, visit.span.first)
+      the_rest_wait_until(plan, gathered, dated.dates, listed, visit.span.first)
     })
     and (every visit in listed {
       dated.busy_until(visit.trade) is some(last) and visit.span.last <= last
@@ -79,21 +79,21 @@ spec fn has_lost_no_time(plan: Plan, grouped: Visits, dated: Diary, listed: [Vis
 
 spec fn the_rest_wait_until(
   plan: Plan,
-  grouped: Visits,
+  gathered: Visits,
   dates: [List<Span>],
   listed: [Visit],
   day: Day,
 ) -> Bool {
   every place: Place {
     if span_in(dates, place) is none {
-      rules.has_to_wait_until(plan, dates, listed, place, grouped.length_of(plan, place), day)
+      rules.has_to_wait_until(plan, dates, listed, place, gathered.length_of(plan, place), day)
     }
   }
 }
 
 // A visit that isn't held up has the next job of each of its rooms.
 proof fn has_next_job(plan: Plan, dated: Diary, places: [Place], place: Place) {
-  require dated.is_sound(plan), is_whole_visit(plan, places), places.has(place)
+  require dated.is_sound(plan), is_tied_set_of_one_trade(plan, places), places.has(place)
   require every other in places {
     other.step == dated.dates[other.room].size
       or (other.step > dated.dates[other.room].size and follows_on(plan, other))
@@ -116,31 +116,31 @@ proof fn visits_stay_whole(plan: Plan, before: Diary, after: Diary, listed: [Vis
 // a booking.
 proof fn nothing_is_passed_over(
   plan: Plan,
-  grouped: Visits,
+  gathered: Visits,
   dated: Diary,
   listed: [Visit],
   first_day: Day,
 ) {
   require has_whole_visits(plan, dated.dates, listed),
-    has_lost_no_time(plan, grouped, dated, listed)
-  require has_nothing_before(plan, grouped, dated, first_day)
+    has_lost_no_time(plan, gathered, dated, listed)
+  require has_nothing_before(plan, gathered, dated, first_day)
   require booked_visits.misses_none(plan, dated.dates, first_day)
-  claim the_rest_wait_until(plan, grouped, dated.dates, listed, first_day)
+  claim the_rest_wait_until(plan, gathered, dated.dates, listed, first_day)
 }
 
 // A booked visit that can't start on its day lacks either its trade or a room.
 proof fn something_is_in_the_way(
   plan: Plan,
-  grouped: Visits,
+  gathered: Visits,
   dated: Diary,
   listed: [Visit],
   place: Place,
   day: Day,
 ) {
   require has_whole_visits(plan, dated.dates, listed),
-    has_lost_no_time(plan, grouped, dated, listed)
+    has_lost_no_time(plan, gathered, dated, listed)
   require booked_visits.are_well_formed(plan), plan.booking_of(place) == day
-  require span_in(dated.dates, place) is none, not may_start(plan, grouped, dated, place, day)
+  require span_in(dated.dates, place) is none, not may_start(plan, gathered, dated, place, day)
   claim (any visit in listed {
     visit.trade == plan.job(place).trade and visit.span.last >= day
   })
@@ -151,22 +151,22 @@ proof fn something_is_in_the_way(
 
 proof fn no_time_is_lost(
   plan: Plan,
-  grouped: Visits,
+  gathered: Visits,
   before: Diary,
   after: Diary,
   listed: [Visit],
   visit: Visit,
 ) {
-  require has_lost_no_time(plan, grouped, before, listed), adds_visit(plan, before, after, visit)
+  require has_lost_no_time(plan, gathered, before, listed), adds_visit(plan, before, after, visit)
   require has_whole_visits(plan, before.dates, listed), booked_visits.are_well_formed(plan)
-  require has_nothing_before(plan, grouped, before, visit.span.first)
-  require may_start(plan, grouped, before, visit.places[0], visit.span.first)
+  require has_nothing_before(plan, gathered, before, visit.span.first)
+  require may_start(plan, gathered, before, visit.places[0], visit.span.first)
   require booked_visits.misses_none(plan, before.dates, visit.span.first)
   require every place in visit.places {
-    grouped.length_of(plan, place) == plan.work_days_in(visit.places)
+    gathered.length_of(plan, place) == plan.work_days_in(visit.places)
   }
 
-  claim has_lost_no_time(plan, grouped, after, listed + [visit])
+  claim has_lost_no_time(plan, gathered, after, listed + [visit])
 
   first_day = visit.span.first
   prove every place in visit.places {
@@ -201,12 +201,12 @@ proof fn no_time_is_lost(
     or not rules.meets_booking(plan, visit.trade, first_day, length)
   prove every earlier in listed { earlier.span.first <= first_day }
 
-  nothing_is_passed_over(plan, grouped, before, listed, first_day)
+  nothing_is_passed_over(plan, gathered, before, listed, first_day)
 
   now_listed = listed + [visit]
   prove rules.starts_on_time(plan, after.dates, now_listed, visit)
   prove every earlier in listed { rules.starts_on_time(plan, after.dates, now_listed, earlier) }
-  prove the_rest_wait_until(plan, grouped, after.dates, now_listed, first_day)
+  prove the_rest_wait_until(plan, gathered, after.dates, now_listed, first_day)
 }
 
 spec fn undated_count(dated: Diary, jobs: [Place]) -> Int {
@@ -221,14 +221,14 @@ proof fn fewer_are_left(plan: Plan, before: Diary, after: Diary, visit: Visit, j
 // Any visit that isn't held up could start once all the work so far is over and dry.
 proof fn soonest_keeps_pace(
   plan: Plan,
-  grouped: Visits,
+  gathered: Visits,
   dated: Diary,
   place: Place,
   first_day: Int,
 ) {
   require dated.is_sound(plan)
   require can_start(plan, dated, place, first_day),
-    has_nothing_before(plan, grouped, dated, first_day)
+    has_nothing_before(plan, gathered, dated, first_day)
   require booked_visits.misses_none(plan, dated.dates, first_day)
   claim if diary.fits_end_to_end(plan) and dated.keeps_pace(plan) {
     dated.can_wait_until(plan, first_day)

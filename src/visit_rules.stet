@@ -16,7 +16,8 @@ pub spec fn lists_each_job_once(dates: [List<Span>], listed: [Visit]) -> Bool {
 
 // It has a job and all that are tied to it, and nothing else, and they're all for its trade.
 pub spec fn keeps_ties(plan: Plan, visit: Visit) -> Bool {
-  visits.is_whole_visit(plan, visit.places) and visit.trade == plan.job(visit.places[0]).trade
+  visits.is_tied_set_of_one_trade(plan, visit.places)
+    and visit.trade == plan.job(visit.places[0]).trade
 }
 
 // It runs from the start of its first job to the end of its last, and nothing but a weekend comes

@@ -18,7 +18,7 @@ pub data Wait { room: Size, earlier: Size, later: Size }
 pub data Circle { waits: List<Wait> }
 
 // These are a job and all that are tied to it, each once.
-spec fn is_whole_group(plan: Plan, places: [Place]) -> Bool {
+spec fn is_tied_set(plan: Plan, places: [Place]) -> Bool {
   places.size > 0
     and plans.is_in_lane_order(places)
     and (every place in places { plan.shares_visit(places[0], place) })
@@ -27,9 +27,8 @@ spec fn is_whole_group(plan: Plan, places: [Place]) -> Bool {
     }
 }
 
-// They're for one trade, too.
-pub spec fn is_whole_visit(plan: Plan, places: [Place]) -> Bool {
-  is_whole_group(plan, places)
+pub spec fn is_tied_set_of_one_trade(plan: Plan, places: [Place]) -> Bool {
+  is_tied_set(plan, places)
     and every place in places { plan.job(place).trade == plan.job(places[0]).trade }
 }
 
@@ -48,7 +47,8 @@ spec fn index_in(visit_at: [List<Size>], place: Place) -> Size? {
   }
 }
 
-pub spec fn Visits.follows_ties(self, plan: Plan) -> Bool {
+// Every job is in a tied set, and `visit_at` says which.
+pub spec fn Visits.are_tied_sets(self, plan: Plan) -> Bool {
   (every place: Place {
     if plan.has_job(place) {
       index_in(@visit_at, place) is some(index)
@@ -57,12 +57,12 @@ pub spec fn Visits.follows_ties(self, plan: Plan) -> Bool {
     }
   })
     and every index, places in @members {
-      is_whole_group(plan, places) and every place in places { index_in(@visit_at, place) == index }
+      is_tied_set(plan, places) and every place in places { index_in(@visit_at, place) == index }
     }
 }
 
-pub spec fn Visits.is_sound(self, plan: Plan) -> Bool {
-  @follows_ties(plan) and every places in @members { is_whole_visit(plan, places) }
+pub spec fn Visits.are_tied_sets_of_one_trade(self, plan: Plan) -> Bool {
+  @are_tied_sets(plan) and every places in @members { is_tied_set_of_one_trade(plan, places) }
 }
 
 // The working days in this job's visit.
@@ -96,7 +96,7 @@ pub spec fn has_circle(plan: Plan) -> Bool {
 }
 
 pub fn Visits.of(plan: Plan) -> Visits {
-  claim result.follows_ties(plan)
+  claim result.are_tied_sets(plan)
   claim plan.places() returns _
 
   var members = List<List<Place>>(), visit_of_tie = Map<Int, Size>()
@@ -140,13 +140,13 @@ pub fn Visits.of(plan: Plan) -> Visits {
     visit_at[place.room].push(visit)
   }
 
-  spec gathered = members
-  prove every places in gathered { is_whole_group(plan, places) }
+  spec unordered = members
+  prove every places in unordered { is_tied_set(plan, places) }
   for edit places in members {
-    invariant members.size == gathered.size
+    invariant members.size == unordered.size
     invariant every index, listed in members {
-      is_whole_group(plan, listed)
-        and every place: Place { listed.has(place) == gathered[index].has(place) }
+      is_tied_set(plan, listed)
+        and every place: Place { listed.has(place) == unordered[index].has(place) }
     }
 
     if places.size > 1 { places = in_working_order(plan, places) }
@@ -158,10 +158,10 @@ pub fn Visits.of(plan: Plan) -> Visits {
 // A plumber who has one sink to fit and another to take out should fit first. The sort is stable,
 // so each room's jobs stay together and in the order of their lane.
 fn in_working_order(plan: Plan, places: [Place]) -> List<Place> {
-  proved require is_whole_group(plan, places)
+  proved require is_tied_set(plan, places)
   claim every place: Place { result.has(place) == places.has(place) }
   claim plans.is_in_lane_order(result)
-  claim is_whole_group(plan, result)
+  claim is_tied_set(plan, result)
 
   places.sorted_by(place => {
     places.sum(other => if other.room == place.room { disruption(plan, other) } else { 0 })
@@ -180,14 +180,14 @@ fn disruption(plan: Plan, place: Place) -> Int {
 }
 
 pub fn Visits.find_mixed_trades(self, plan: Plan) -> MixedTrades? {
-  proved require @follows_ties(plan)
-  claim if result is some(mixed) { mixed.is_real(plan) } else { @is_sound(plan) }
+  proved require @are_tied_sets(plan)
+  claim if result is some(mixed) { mixed.is_real(plan) } else { @are_tied_sets_of_one_trade(plan) }
 
   var found = List<MixedTrades>()
   for index, places in @members {
     invariant every mixed in found { mixed.is_real(plan) }
     invariant if found.is_empty() {
-      every passed in 0..index { is_whole_visit(plan, @members[passed]) }
+      every passed in 0..index { is_tied_set_of_one_trade(plan, @members[passed]) }
     }
 
     if mixed_trades_in(plan, places) is some(mixed) { found.push(mixed) }
@@ -198,8 +198,12 @@ pub fn Visits.find_mixed_trades(self, plan: Plan) -> MixedTrades? {
 
 // The job that's furthest left, and the next that has another trade.
 fn mixed_trades_in(plan: Plan, places: [Place]) -> MixedTrades? {
-  proved require is_whole_group(plan, places)
-  claim if result is some(mixed) { mixed.is_real(plan) } else { is_whole_visit(plan, places) }
+  proved require is_tied_set(plan, places)
+  claim if result is some(mixed) {
+    mixed.is_real(plan)
+  } else {
+    is_tied_set_of_one_trade(plan, places)
+  }
 
   one = try places.min_by(place => place.room)
   others = places.filter(place => plan.job(place).trade != plan.job(one).trade)
@@ -236,7 +240,7 @@ pub spec fn is_stuck(plan: Plan, done: [Size], room: Size) -> Bool {
 // Returns what holds up the visit of a room's next job, given how many jobs each lane has had. A
 // job needn't wait for one in its own visit, unless that has to dry.
 pub fn Visits.hold_up(self, plan: Plan, done: [Size], room: Size) -> Wait? {
-  proved require @follows_ties(plan) and splits_no_visit(plan, done)
+  proved require @are_tied_sets(plan) and splits_no_visit(plan, done)
   proved require room < done.size and done[room] < plan.rooms[room].jobs.size
   spec next = Place { room, step: done[room] }
   claim (result is not none) == is_stuck(plan, done, room)
@@ -265,7 +269,7 @@ pub fn Visits.hold_up(self, plan: Plan, done: [Size], room: Size) -> Wait? {
 
 // Crosses off visits that aren't held up, until none is left or none can go.
 pub fn Visits.find_circle(self, plan: Plan) -> Circle? {
-  proved require @follows_ties(plan) and plan.places() returns _
+  proved require @are_tied_sets(plan) and plan.places() returns _
   claim if result is some(circle) { circle.is_real(plan) } else { not has_circle(plan) }
 
   var done = List.filled(plan.rooms.size, Size(0))
@@ -298,7 +302,7 @@ pub fn first_unfinished(plan: Plan, done: [Size]) -> Size? {
 
 // Crosses off the next visit of each room that isn't held up. Returns whether there was any.
 fn Visits.sweep(self, plan: Plan, edit done: List<Size>) -> Bool {
-  proved require @follows_ties(plan)
+  proved require @are_tied_sets(plan)
   proved require splits_no_visit(plan, done) and enters_no_circle(plan, done)
   claim splits_no_visit(plan, done) and enters_no_circle(plan, done)
   claim if result {
@@ -327,7 +331,7 @@ fn Visits.sweep(self, plan: Plan, edit done: List<Size>) -> Bool {
 }
 
 fn Visits.cross_off(self, plan: Plan, edit done: List<Size>, next: Place) {
-  proved require @follows_ties(plan) and splits_no_visit(plan, done) and is_free(plan, done, next)
+  proved require @are_tied_sets(plan) and splits_no_visit(plan, done) and is_free(plan, done, next)
   claim crosses_off(plan, old done, done, next)
 
   places = @with_job(next)
@@ -350,7 +354,7 @@ fn Visits.cross_off(self, plan: Plan, edit done: List<Size>, next: Place) {
 
 // When every unfinished room is held up, following the waits from any of them comes round again.
 pub fn Visits.circle_from(self, plan: Plan, done: [Size], stuck_room: Size) -> Circle {
-  proved require @follows_ties(plan) and splits_no_visit(plan, done)
+  proved require @are_tied_sets(plan) and splits_no_visit(plan, done)
   proved require stuck_room < done.size and done[stuck_room] < plan.rooms[stuck_room].jobs.size
   proved require every room in 0..done.size { is_stuck(plan, done, room) }
   claim result.is_real(plan)

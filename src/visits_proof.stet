@@ -69,17 +69,17 @@ proof fn a_circle_holds_up_its_visits(
 
 pub proof fn only_a_circle_stops_every_room(
   plan: Plan,
-  grouped: Visits,
+  gathered: Visits,
   done: [Size],
   unfinished: Size,
 ) {
-  require grouped.follows_ties(plan), splits_no_visit(plan, done)
+  require gathered.are_tied_sets(plan), splits_no_visit(plan, done)
   require unfinished < done.size, done[unfinished] < plan.rooms[unfinished].jobs.size
   claim has_circle(plan) or any room in 0..done.size { not is_stuck(plan, done, room) }
 
   if every room in 0..done.size { is_stuck(plan, done, room) } {
-    prove grouped.circle_from(plan, done, unfinished) returns _
-    circle = grouped.circle_from(plan, done, unfinished)
+    prove gathered.circle_from(plan, done, unfinished) returns _
+    circle = gathered.circle_from(plan, done, unfinished)
     prove circle.is_real(plan)
   }
 }
