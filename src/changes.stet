@@ -1,6 +1,7 @@
 // Works out which bookings a change to the plan would break, and the dates without them.
 import ./booked_visits { Unkept }
 import ./diary { span_in }
+import ./mixed_trades
 import ./plans { Place, Plan }
 import ./schedules { Refusal, Schedule, Visit }
 import ./visits { Visits }
@@ -105,7 +106,7 @@ pub fn Outcome.of(before: Schedule, change: Change) -> Outcome fails Refusal {
   gathered = Visits.of(change.plan)
 
   // To an owner who ties two trades together, that's more use than any circle that it would make.
-  if gathered.find_mixed_trades(change.plan) is some(mixed) { fail Refusal.mixed_trades(mixed) }
+  if mixed_trades.find(change.plan, gathered) is some(mixed) { fail Refusal.mixed_trades(mixed) }
   booked = before.visits.filter(
     visit => before.is_booked(visit.places[0]) and not change.rebooks(visit.places)
   )

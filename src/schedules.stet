@@ -5,10 +5,11 @@ part schedules_proof
 import ./booked_visits { Booking, Unkept }
 import ./days { Day, Span }
 import ./diary { Diary, PastCalendar, span_in }
+import ./mixed_trades { MixedTrades }
 import ./plans { Place, Plan }
 import ./visit_rules as rules
 import ./visits {
-  Circle, MixedTrades, Visits, Wait, first_unfinished, follows_on, has_circle, is_stuck,
+  Circle, Visits, Wait, first_unfinished, follows_on, has_circle, is_stuck,
   is_tied_set_of_one_trade, only_a_circle_stops_every_room, splits_no_visit,
 }
 
@@ -59,7 +60,7 @@ pub fn Schedule.of(take plan: Plan) -> Schedule fails Refusal {
 
   gathered = Visits.of(plan)
   if gathered.find_circle(plan) is some(circle) { fail Refusal.circle(circle) }
-  if gathered.find_mixed_trades(plan) is some(mixed) { fail Refusal.mixed_trades(mixed) }
+  if mixed_trades.find(plan, gathered) is some(mixed) { fail Refusal.mixed_trades(mixed) }
   date_visits(plan, gathered)
 }
 

@@ -1,14 +1,12 @@
 // Gathers jobs into visits, and works out which visits wait for which.
 part visits_proof
 
-import ./plans { Facility, Place, Plan }
+import ./plans { Place, Plan }
+import ./room_order
 
 // The jobs of each visit are in the order in which they're done. `visit_at` has the shape of the
 // lanes, and gives each job's position in `members`.
 pub type Visits { pub readonly members: List<List<Place>>, visit_at: List<List<Size>> }
-
-// Two jobs of different trades are tied.
-pub data MixedTrades { one: Place, other: Place }
 
 // In this room's lane, the job at `later` has to wait for the one at `earlier`.
 pub data Wait { room: Size, earlier: Size, later: Size }
@@ -18,7 +16,7 @@ pub data Wait { room: Size, earlier: Size, later: Size }
 pub data Circle { waits: List<Wait> }
 
 // These are a job and all that are tied to it, each once.
-spec fn is_tied_set(plan: Plan, places: [Place]) -> Bool {
+pub spec fn is_tied_set(plan: Plan, places: [Place]) -> Bool {
   places.size > 0
     and plans.is_in_lane_order(places)
     and (every place in places { plan.shares_visit(places[0], place) })
@@ -69,10 +67,6 @@ pub spec fn Visits.are_tied_sets_of_one_trade(self, plan: Plan) -> Bool {
 pub spec fn Visits.length_of(self, plan: Plan, place: Place) -> Int {
   index = index_in(@visit_at, place) else return 0
   if index < @members.size { plan.work_days_in(@members[index]) } else { 0 }
-}
-
-pub spec fn MixedTrades.is_real(self, plan: Plan) -> Bool {
-  plan.shares_visit(@one, @other) and plan.job(@one).trade != plan.job(@other).trade
 }
 
 pub spec fn Wait.earlier_job(self) -> Place { Place { room: @room, step: @earlier } }
@@ -149,65 +143,10 @@ pub fn Visits.of(plan: Plan) -> Visits {
         and every place: Place { listed.has(place) == unordered[index].has(place) }
     }
 
-    if places.size > 1 { places = in_working_order(plan, places) }
+    if places.size > 1 { places = room_order.in_working_order(plan, places) }
   }
 
   Visits { members, visit_at }
-}
-
-// A plumber who has one sink to fit and another to take out should fit first. The sort is stable,
-// so each room's jobs stay together and in the order of their lane.
-fn in_working_order(plan: Plan, places: [Place]) -> List<Place> {
-  proved require is_tied_set(plan, places)
-  claim every place: Place { result.has(place) == places.has(place) }
-  claim plans.is_in_lane_order(result)
-  claim is_tied_set(plan, result)
-
-  places.sorted_by(place => {
-    places.sum(other => if other.room == place.room { disruption(plan, other) } else { 0 })
-  })
-}
-
-// How many fewer facilities work in the room once this job is finished and dry. Added up over a
-// room's jobs in a visit, that's what the room loses by the visit.
-fn disruption(plan: Plan, place: Place) -> Int {
-  room = plan.rooms[place.room]
-  Facility.all.sum(facility => {
-    effect = plan.job(place).effect_on(facility)
-    if effect is :leaves { return 0 }
-    Int(room.works_before(place.step, facility)) - Int(effect.puts_in)
-  })
-}
-
-pub fn Visits.find_mixed_trades(self, plan: Plan) -> MixedTrades? {
-  proved require @are_tied_sets(plan)
-  claim if result is some(mixed) { mixed.is_real(plan) } else { @are_tied_sets_of_one_trade(plan) }
-
-  var found = List<MixedTrades>()
-  for index, places in @members {
-    invariant every mixed in found { mixed.is_real(plan) }
-    invariant if found.is_empty() {
-      every passed in 0..index { is_tied_set_of_one_trade(plan, @members[passed]) }
-    }
-
-    if mixed_trades_in(plan, places) is some(mixed) { found.push(mixed) }
-  }
-
-  found.min_by(mixed => (mixed.other.room, mixed.other.step))
-}
-
-// The job that's furthest left, and the next that has another trade.
-fn mixed_trades_in(plan: Plan, places: [Place]) -> MixedTrades? {
-  proved require is_tied_set(plan, places)
-  claim if result is some(mixed) {
-    mixed.is_real(plan)
-  } else {
-    is_tied_set_of_one_trade(plan, places)
-  }
-
-  one = try places.min_by(place => place.room)
-  others = places.filter(place => plan.job(place).trade != plan.job(one).trade)
-  MixedTrades { one, other: try others.min_by(place => place.room) }
 }
 
 // The jobs that share a visit with this one, including itself.
