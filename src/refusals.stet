@@ -1,9 +1,9 @@
 // Says why a plan can't be carried out.
 import ./booked_visits { Obstacle }
+import ./circles { Circle }
 import ./days
 import ./plans { Place, Plan }
 import ./schedules { Refusal }
-import ./visits { Circle }
 
 pub data Explanation { title: Text, lines: List<Text> }
 

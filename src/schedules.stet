@@ -3,15 +3,13 @@
 part schedules_proof
 
 import ./booked_visits { Booking, Unkept }
+import ./circles { Circle, Wait, has_circle, is_stuck, splits_no_visit }
 import ./days { Day, Span }
 import ./diary { Diary, PastCalendar, span_in }
 import ./mixed_trades { MixedTrades }
 import ./plans { Place, Plan }
 import ./visit_rules as rules
-import ./visits {
-  Circle, Visits, Wait, first_unfinished, follows_on, has_circle, is_stuck,
-  is_tied_set_of_one_trade, only_a_circle_stops_every_room, splits_no_visit,
-}
+import ./visits { Visits, follows_on, is_tied_set_of_one_trade }
 
 // One call-out. Its jobs are done one after another, in this order.
 pub data Visit { trade: Text, places: List<Place>, span: Span }
@@ -59,7 +57,7 @@ pub fn Schedule.of(take plan: Plan) -> Schedule fails Refusal {
   claim terminates
 
   gathered = Visits.of(plan)
-  if gathered.find_circle(plan) is some(circle) { fail Refusal.circle(circle) }
+  if circles.find(plan, gathered) is some(circle) { fail Refusal.circle(circle) }
   if mixed_trades.find(plan, gathered) is some(mixed) { fail Refusal.mixed_trades(mixed) }
   date_visits(plan, gathered)
 }
@@ -96,7 +94,7 @@ fn date_visits(take plan: Plan, gathered: Visits) -> Schedule fails Refusal {
     decreases undated_count(dated, jobs)
 
     done: List<Size> = dated.dates.map(lane => lane.size)
-    unfinished = first_unfinished(plan, done) else break
+    unfinished = circles.first_unfinished(plan, done) else break
     soonest = soonest_visit(plan, gathered, bookings, dated, done)
     if booked_visits.next_due(bookings, dated.dates) is some(due)
         and not (soonest is some((_, day)) and day <= due.day) {
@@ -106,7 +104,7 @@ fn date_visits(take plan: Plan, gathered: Visits) -> Schedule fails Refusal {
       fail Refusal.unkept(Unkept { places: late, day: due.day, obstacle })
     }
 
-    proof only_a_circle_stops_every_room(plan, gathered, done, unfinished)
+    proof circles.only_a_circle_stops_every_room(plan, gathered, done, unfinished)
     (places, first_day) = soonest else panic("only a circle holds up every visit")
     spec before = dated
     proof soonest_keeps_pace(plan, gathered, dated, places[0], first_day)
@@ -194,7 +192,10 @@ fn soonest_visit(
       }
     }
 
-    if done[room] == lane.jobs.size or gathered.hold_up(plan, done, room) is not none { continue }
+    if done[room] == lane.jobs.size or circles.hold_up(plan, gathered, done, room) is not none {
+      continue
+    }
+
     next = Place { room, step: done[room] }
     places = gathered.with_job(next)
     earliest = earliest_start(plan, dated, places)

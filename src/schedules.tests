@@ -1,7 +1,7 @@
 import time
-import ./samples { DrawnBookings, DrawnPlan, DrawnRing, at, january, job, plan_of, refusal_of }
-import ./visits { Wait }
 import ./by_hand
+import ./circles { Wait }
+import ./samples { DrawnBookings, DrawnPlan, DrawnRing, at, january, job, plan_of, refusal_of }
 
 // Each visit's trade, with its first and last days of January.
 fn dated(plan: Plan) -> List<Text> {

@@ -1,19 +1,19 @@
 // Ties that would save a call-out without costing the family a day of their sink or shower,
 // and without touching a booked visit.
 import ./booked_visits { Unkept }
+import ./circles
 import ./days { Day }
 import ./diary
 import ./outages { Hardship }
 import ./plans { Place, Plan }
 import ./schedules { Schedule }
-import ./visits
 
 // A tie between the visits of these two jobs, and how the plan would stand after it.
 pub data Suggestion { one: Place, other: Place, hardship: Hardship, last_day: Day }
 
 spec fn may_be_refused(plan: Plan) -> Bool {
   not diary.fits_end_to_end(plan)
-    or visits.has_circle(plan)
+    or circles.has_circle(plan)
     or any unkept: Unkept { unkept.is_real(plan) }
 }
 

@@ -1,5 +1,5 @@
 // Why a plan has no circle exactly when all of its visits can be crossed off.
-part of visits
+part of circles
 
 spec fn is_done(done: [Size], place: Place) -> Bool {
   place.room < done.size and place.step < done[place.room]
@@ -78,8 +78,8 @@ pub proof fn only_a_circle_stops_every_room(
   claim has_circle(plan) or any room in 0..done.size { not is_stuck(plan, done, room) }
 
   if every room in 0..done.size { is_stuck(plan, done, room) } {
-    prove gathered.circle_from(plan, done, unfinished) returns _
-    circle = gathered.circle_from(plan, done, unfinished)
+    prove circle_from(plan, gathered, done, unfinished) returns _
+    circle = circle_from(plan, gathered, done, unfinished)
     prove circle.is_real(plan)
   }
 }
