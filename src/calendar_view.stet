@@ -3,12 +3,12 @@ import time
 import extra/term_ui as ui
 import extra/tui { Run, Style }
 import ./app { App }
-import ./bookings
 import ./days { Day, Span }
 import ./outages
 import ./plans { Facility, Place }
 import ./schedules { Schedule }
 import ./styles
+import ./visit_labels
 
 const label_width = 14
 
@@ -109,7 +109,7 @@ fn outage_cell(gaps: [Span], day: Day) -> Cell {
 
 fn visit_cell(schedule: Schedule, trades: [Text], index: Size) -> Cell {
   style = styles.for_trade(trades, schedule.visits[index].trade)
-  Cell { text: bookings.number_text(schedule, index), style: Style { ..style, reverse: true } }
+  Cell { text: visit_labels.number_text(schedule, index), style: Style { ..style, reverse: true } }
 }
 
 fn room_cell(schedule: Schedule, trades: [Text], room: Size, day: Day) -> Cell {

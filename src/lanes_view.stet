@@ -3,12 +3,12 @@ import unicode
 import extra/term_ui as ui
 import extra/tui { Run, Style }
 import ./app { App }
-import ./bookings
 import ./days
 import ./forms { RoomForm }
 import ./plans { Facility, Job, Place, Room }
 import ./previews
 import ./styles
+import ./visit_labels
 
 const min_lane_width = 26
 const card_height = 3
@@ -124,7 +124,7 @@ fn card(app: App, trades: [Text], place: Place) {
   ui.row(gap: 1, style: Style { reverse: place == app.cursor }, () => {
     marker = if app.tying == place { "▶ " } else { "" }
     ui.label("{marker}{job.name}", style: styles.strong, width: :fill)
-    number = bookings.number_text(app.schedule, visit)
+    number = visit_labels.number_text(app.schedule, visit)
     ui.label("{if is_tied { "=" } else { "#" }}{number}", style: Style {
       ..trade_style,
       reverse: is_tied and is_with_selected,

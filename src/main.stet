@@ -7,7 +7,7 @@ import time
 import unix
 import extra/term_ui as ui
 import ./app { App }
-import ./bookings
+import ./booking_lists
 import ./days
 import ./plans { Plan }
 import ./refusals
@@ -58,13 +58,13 @@ fn dated(plan: Plan) -> Schedule {
 }
 
 fn booking_list(schedule: Schedule, only_trade: Text?) -> Text {
-  trade = plans.trade_name(only_trade else return bookings.for_all(schedule))
+  trade = plans.trade_name(only_trade else return booking_lists.for_all(schedule))
   trades = schedule.plan.trades()
   if not trades.has(trade) {
     fail Failure { message: "no job is for {trade}. The plan's trades are: {trades.join(", ")}" }
   }
 
-  bookings.for_trade(schedule, trade)
+  booking_lists.for_trade(schedule, trade)
 }
 
 fn print(text: Str) { Console.print(text.trim_suffix("\n")) }
@@ -113,7 +113,7 @@ fn run(options: Options) -> u8 {
       fail Failure { message: "the booking lists aren't printed: {e}" }
     }
 
-    print(bookings.for_all(state.app.schedule))
+    print(booking_lists.for_all(state.app.schedule))
   }
 
   // If a signal stopped the program, it exits by that signal once main has returned.

@@ -2,8 +2,7 @@
 import extra/term_ui as ui
 import extra/tui { Run, Style }
 import ./app { App, Tab }
-import ./bookings
-import ./bookings_view
+import ./booking_lists_view
 import ./calendar_view
 import ./days
 import ./dialogs
@@ -13,6 +12,7 @@ import ./plans { Facility }
 import ./schedules { Schedule }
 import ./styles
 import ./suggestions_view
+import ./visit_labels
 
 // How many rows at the foot of the screen each facility may take from the open tab.
 const max_outage_rows = 2
@@ -29,7 +29,7 @@ pub fn show(edit app: App) {
     :lanes => lanes_view.show(edit app)
     :calendar => calendar_view.show(edit app)
     :suggestions => suggestions_view.show(edit app)
-    :bookings => bookings_view.show(app.schedule)
+    :bookings => booking_lists_view.show(app.schedule)
   }
 
   // Outside a component, these would be handed the widths of cards that have come or gone.
@@ -74,7 +74,7 @@ fn header(edit app: App) {
 
 fn summary(schedule: Schedule, columns: Size) -> Text {
   last = schedule.last_day() else return "Starts {days.long_text(schedule.plan.start.day_number())}"
-  visits = bookings.visit_count_text(schedule.visits.size)
+  visits = visit_labels.count_text(schedule.visits.size)
   booked = schedule.visits.count(visit => schedule.is_booked(visit.places[0]))
   if booked == 0 { return "{visits} · done {days.short_text(last)}" }
 

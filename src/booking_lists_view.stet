@@ -1,11 +1,11 @@
 // The booking lists, as they'll be printed.
 import extra/term_ui as ui
 import extra/tui { Style }
-import ./bookings
+import ./booking_lists
 import ./schedules { Schedule }
 
 pub fn show(schedule: Schedule) {
-  text = bookings.for_all(schedule)
+  text = booking_lists.for_all(schedule)
   lines = text.lines()
   ui.panel("Booking lists", height: :fill, () => {
     ui.scroll_list("bookings", lines.size, index => {
