@@ -245,8 +245,8 @@ fn App.change_from(self, form: Form) -> (Change, Place) {
     :new_room(typed) =>
       (edits.add_room(plan, typed.room()), Place { room: plan.rooms.size, step: 0 })
     :room(typed) => (edits.replace_room(plan, @cursor.room, typed.room()), @cursor)
-    :start(typed) => (edits.set_start(plan, forms.start_date(typed)), @cursor)
-    :booking(typed) => (edits.book(@schedule, @cursor, forms.start_date(typed)), @cursor)
+    :start(typed) => (edits.set_start(plan, forms.parse_date(typed)), @cursor)
+    :booking(typed) => (edits.book(@schedule, @cursor, forms.parse_date(typed)), @cursor)
   }
 }
 

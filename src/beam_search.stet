@@ -23,7 +23,7 @@ pub fn run(start: Candidate, round_of: [Size], guide: Guide, width: Size) -> Lis
     // Both guides sort harder plans last, so one that's no harder always survives the cut.
     invariant beam.size > 0 and (start.rank.is_harder or not beam[0].rank.is_harder)
 
-    if schedule.is_booked(visit.places[0]) { continue }
+    if schedule.is_visit_booked(visit) { continue }
     earlier = earlier_partners(schedule, round_of, index)
     var tied = Tied {}
     for candidate in beam {
@@ -52,7 +52,7 @@ fn earlier_partners(schedule: Schedule, round_of: [Size], index: Size) -> List<P
   for other, before in schedule.visits[..index] {
     if before.trade == schedule.visits[index].trade
         and round_of[other] == round_of[index]
-        and not schedule.is_booked(before.places[0]) {
+        and not schedule.is_visit_booked(before) {
       partners.push(before.places[0])
     }
   }

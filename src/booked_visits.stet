@@ -118,7 +118,7 @@ fn fault_in(plan: Plan, places: [Place], day: Day) -> Obstacle? {
   :booked_unalike(try places.first_where(place => plan.job(place).booked_day() != day))
 }
 
-fn Booking.is_waiting(self, dates: [List<Span>]) -> Bool { @place.step >= dates[@place.room].size }
+fn Booking.is_undated(self, dates: [List<Span>]) -> Bool { @place.step >= dates[@place.room].size }
 
 // The earliest booking that has no dates yet. The room further left wins a draw.
 pub fn next_due(bookings: [Booking], dates: [List<Span>]) -> Booking? {
@@ -130,7 +130,7 @@ pub fn next_due(bookings: [Booking], dates: [List<Span>]) -> Booking? {
 
   var due: Booking? = none
   for booking in bookings {
-    if not booking.is_waiting(dates) or (due is some(found) and found.day <= booking.day) {
+    if not booking.is_undated(dates) or (due is some(found) and found.day <= booking.day) {
       continue
     }
 
@@ -171,7 +171,7 @@ pub fn first_day(
 
   work_days = places.sum(place => i128(plan.job(place).work_days))
   is_blocked = bookings.any(booking => {
-    booking.is_waiting(dates)
+    booking.is_undated(dates)
       and days.work_days_between(earliest, booking.day) < work_days
       and plan.job(booking.place).trade == job.trade
   })

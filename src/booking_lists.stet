@@ -14,7 +14,7 @@ pub fn for_trade(schedule: Schedule, trade: Str) -> Text {
   var text = "{heading}: {totals}\n"
   for index, visit in schedule.visits {
     if visit.trade != trade { continue }
-    mark = if schedule.is_booked(visit.places[0]) { " (booked)" } else { "" }
+    mark = if schedule.is_visit_booked(visit) { " (booked)" } else { "" }
     text += "  Visit {index + 1}: {visit.span.long_text()}{mark}\n"
     rows: List<List<Text>> = visit.places.map(place => [
       schedule.span(place).short_text(),

@@ -108,7 +108,7 @@ pub fn Outcome.of(before: Schedule, change: Change) -> Outcome fails Refusal {
   // To an owner who ties two trades together, that's more use than any circle that it would make.
   if mixed_trades.find(change.plan, gathered) is some(mixed) { fail Refusal.mixed_trades(mixed) }
   booked = before.visits.filter(
-    visit => before.is_booked(visit.places[0]) and not change.rebooks(visit.places)
+    visit => before.is_visit_booked(visit) and not change.rebooks(visit.places)
   )
   var plan = copy change.plan
   for visit in booked {
@@ -223,7 +223,7 @@ pub fn Outcome.of_harmless_ties(before: Schedule, take after: Schedule) -> Outco
   }
 
   keeps_every_booking = before.visits.all(
-    visit => not before.is_booked(visit.places[0]) or is_kept(before, visit, after, :unmoved)
+    visit => not before.is_visit_booked(visit) or is_kept(before, visit, after, :unmoved)
   )
   if not keeps_every_booking { panic("those ties break no booking") }
   Outcome { schedule: after, shift: :unmoved, rebooked: none, broken: [] }

@@ -18,7 +18,7 @@ pub fn describe(before: Schedule, hardship: Hardship, last_day: Int) -> Text {
     parts.push("{added.abs().with_noun("{word} day", "{word} days")} without a {facility}")
   }
 
-  delay = last_day - (before.last_day() else panic("there are jobs to tie"))
+  delay = last_day - (before.last_day() else panic("only a plan with jobs has a cost"))
   parts.push(match delay.sign() {
     0 => "finishes the same day"
     1 => "finishes {days.count_text(delay)} later"
@@ -29,7 +29,11 @@ pub fn describe(before: Schedule, hardship: Hardship, last_day: Int) -> Text {
 }
 
 pub fn compare(before: Schedule, after: Schedule) -> Text {
-  describe(before, Hardship.of(after), after.last_day() else panic("there are jobs to tie"))
+  describe(
+    before,
+    Hardship.of(after),
+    after.last_day() else panic("only a plan with jobs has a cost"),
+  )
 }
 
 // As in "Tied: finishes 1 day later." A plan with no jobs has no cost to tell.

@@ -31,7 +31,7 @@ fn form_dialog(edit app: App) {
     is_entered = match edit form {
       :new_job(typed) | :job(typed) => job_fields(edit typed, app.schedule.plan.trades())
       :new_room(typed) | :room(typed) => room_fields(edit typed)
-      :start(typed) | :booking(typed) => input_row("start", "First day", edit typed, "YYYY-MM-DD")
+      :start(typed) | :booking(typed) => input_row("date", "First day", edit typed, "YYYY-MM-DD")
     }
 
     if app.form is some(:booking(typed)) { booking_details(app, typed) }

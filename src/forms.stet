@@ -66,7 +66,8 @@ pub fn RoomForm.room(self) -> Room {
   Room { name, has_sink: @has_sink, has_shower: @has_shower }
 }
 
-pub fn start_date(typed: Str) -> time.Date {
+// The plan's start, or a booking's first day.
+pub fn parse_date(typed: Str) -> time.Date {
   time.Date.parse(typed.trim())
-    else fail Mistake { field: "start", message: "Type a date such as 2027-03-01." }
+    else fail Mistake { field: "date", message: "Type a date such as 2027-03-01." }
 }

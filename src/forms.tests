@@ -25,5 +25,5 @@ test "a mistake names its field" {
   expect JobForm { ..form, work_days: number }.job() fails Mistake { field: "work", .. }
   expect JobForm { ..form, drying_days: number }.job() fails Mistake { field: "drying", .. }
   expect RoomForm {}.room() fails Mistake { field: "name", .. }
-  expect start_date("2027-02-29") fails Mistake { field: "start", .. }
+  expect parse_date("2027-02-29") fails Mistake { field: "date", .. }
 }

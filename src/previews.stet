@@ -15,7 +15,7 @@ pub fn of_tie(before: Schedule, pair: (Place, Place)?) -> Text {
 
 // There's nothing to say until what's been typed is a date.
 pub fn of_booking(before: Schedule, place: Place, typed: Str) -> Text {
-  date = forms.start_date(typed) catch Mistake(_) { return "" }
+  date = forms.parse_date(typed) catch Mistake(_) { return "" }
   of_change(before, edits.book(before, place, date), "If booked:")
 }
 

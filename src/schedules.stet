@@ -317,6 +317,9 @@ pub fn Schedule.span(self, place: Place) -> Span { @dates[place.room][place.step
 
 pub fn Schedule.is_booked(self, place: Place) -> Bool { @plan.job(place).booked is not none }
 
+// A visit's jobs are all booked alike.
+pub fn Schedule.is_visit_booked(self, visit: Visit) -> Bool { @is_booked(visit.places[0]) }
+
 // The last day of a job's work or drying.
 pub fn Schedule.finish_day(self, place: Place) -> Day {
   @span(place).last + @plan.job(place).drying_days

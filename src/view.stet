@@ -75,7 +75,7 @@ fn header(edit app: App) {
 fn summary(schedule: Schedule, columns: Size) -> Text {
   last = schedule.last_day() else return "Starts {days.long_text(schedule.plan.start.day_number())}"
   visits = visit_labels.count_text(schedule.visits.size)
-  booked = schedule.visits.count(visit => schedule.is_booked(visit.places[0]))
+  booked = schedule.visits.count(visit => schedule.is_visit_booked(visit))
   if booked == 0 { return "{visits} · done {days.short_text(last)}" }
 
   // On 80 columns there's no room for all of it.

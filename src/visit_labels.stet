@@ -5,5 +5,5 @@ pub fn count_text(count: Int) -> Text { count.with_noun("visit", "visits") }
 
 // A visit's number as cards and the calendar show it, with a star if it's booked.
 pub fn number_text(schedule: Schedule, index: Size) -> Text {
-  "{index + 1}{if schedule.is_booked(schedule.visits[index].places[0]) { "*" } else { "" }}"
+  "{index + 1}{if schedule.is_visit_booked(schedule.visits[index]) { "*" } else { "" }}"
 }
