@@ -2,10 +2,9 @@ import time
 import ./day_by_day { live_through }
 import ./outages { Hardship }
 import ./plans { Job }
-import ./refusals
 import ./samples {
-  DrawnBookings, Wish, at, date, january, january_dates, job, move_pipes, plan_of, refusal_of,
-  small_refit, strip_out, tile,
+  DrawnBookings, Wish, at, date, explained, january, january_dates, job, move_pipes, plan_of,
+  refusal_of, small_refit, strip_out, tile,
 }
 import ./schedules { Schedule }
 
@@ -33,11 +32,6 @@ test "a visit goes before a booked one if all of it fits, whatever its room" {
 test "a trade isn't given out in another order to rescue a booking" {
   plan = plan_of([[job("tiler")], [job("tiler"), booked(job("painter"), 12)]])
   expect refusal_of(plan) is some(:unkept(unkept)) and unkept.obstacle == :unfinished(at(1, 0))
-}
-
-fn explained(plan: Plan) -> Text {
-  explanation = refusals.explain(plan, refusal_of(plan) else panic("it wasn't refused"))
-  ([explanation.title] + explanation.lines).join("\n")
 }
 
 test "a booking that can't be kept is named, with what's in its way" {

@@ -105,9 +105,7 @@ test "just the booked visits say so, on the screen as in print" (drawn: samples.
 }
 
 test "the screen shows the lists as they're printed" (drawn: DrawnPlan) {
-  var small = drawn
-  small.jobs.truncate(30)
-  schedule = small.schedule()
+  schedule = drawn.with_first_jobs(30).schedule()
   printed = for_all(schedule)
   shown = Screen.new(schedule.plan, (80, printed.lines().size + 10)).press("4")
   boxed = shown.lines()

@@ -69,9 +69,7 @@ test "it keeps the jobs and the owner's ties, and adds no day without" (
   drawn: DrawnPlan,
   is_narrow: Bool,
 ) {
-  var small = drawn
-  small.jobs.truncate(12)
-  before = small.schedule()
+  before = drawn.with_first_jobs(12).schedule()
   if before.visits.is_empty() { return }
   after = if is_narrow { best_found(before, 1) } else { combine(before) }
 
@@ -104,9 +102,7 @@ test "it makes a tie that would break a booking, if a second tie mends that" {
 }
 
 test "it leaves every booked visit as it was" (drawn: DrawnBookings) {
-  var few = drawn
-  few.wishes.truncate(4)
-  before = few.schedule(12)
+  before = drawn.with_first_wishes(4).schedule(12)
   after = combine(before)
   expect by_hand.booked_visits(after) == by_hand.booked_visits(before) and suggest(after).is_empty()
 }
@@ -148,20 +144,15 @@ fn best_possible(edit plan: Plan, next: Size, limit: Hardship) -> (Int, Int, Int
 }
 
 test "for a small house it does as well as trying every set of ties" (drawn: DrawnPlan) {
-  var small = drawn
-  small.jobs.truncate(7)
-  for edit drawn_job in small.jobs { drawn_job.tie = 0 }
-  before = small.schedule()
+  before = drawn.with_first_jobs(7).without_ties().schedule()
   after = combine(before)
   var plan = copy before.plan
   expect best_possible(edit plan, 0, Hardship.of(before)) == score(after)
 }
 
 test "with bookings it also does as well as trying every set of ties" (drawn: DrawnBookings) {
-  var few = drawn
-  few.wishes.truncate(2)
-  for edit drawn_job in few.house.jobs { drawn_job.tie = 0 }
-  before = few.schedule(7)
+  untied = DrawnBookings { ..drawn, house: drawn.house.without_ties() }
+  before = untied.with_first_wishes(2).schedule(7)
   var plan = copy before.plan
   expect best_possible(edit plan, 0, Hardship.of(before)) == score(combine(before))
 }

@@ -32,9 +32,7 @@ fn cost_by_hand(before: Schedule, after: Schedule) -> Text {
 }
 
 fn small_house(drawn: DrawnPlan) -> Schedule {
-  var small = drawn.with_one_bathroom()
-  small.jobs.truncate(12)
-  small.schedule()
+  drawn.with_one_bathroom().with_first_jobs(12).schedule()
 }
 
 test "a tie that costs days of both says all of it at 80 columns" {

@@ -17,11 +17,17 @@ fn with_plan(scene: fn()) {
   scenarios.run(main, autostart: false, files: [("plan.json", contents.bytes)], scene)
 }
 
-fn screen(process: HostProcess) -> Text {
-  var pane = tui.Pane.new(80, 24, 0)
+// All that the program has written, as a terminal of this size would show it.
+fn terminal_text(process: HostProcess, columns: Size, rows: Size) -> Text {
+  var pane = tui.Pane.new(columns, rows, 0)
   _ = pane.push(process.terminal_output().bytes)
   pane.frame(0).text()
 }
+
+fn screen(process: HostProcess) -> Text { terminal_text(process, 80, 24) }
+
+// What's left once the full screen has closed, on a terminal that has room for a printed plan.
+fn parting_words(process: HostProcess) -> Text { terminal_text(process, 100, 300).trim() }
 
 // Types the keys, and waits for the screen to show the text.
 fn press(process: HostProcess, keys: Str, expected: Str) {
@@ -150,7 +156,9 @@ test "it says so if there's no terminal" with scenarios {
   })
 }
 
-fn is_booked(file: Str, trade: Str) -> Bool { run_command("{file} --trade {trade}").exit_code == 0 }
+fn has_job_for(file: Str, trade: Str) -> Bool {
+  run_command("{file} --trade {trade}").exit_code == 0
+}
 
 test "a new plan is kept, however the program is stopped" with scenarios {
   way = each("q", "Ctrl-C", "SIGTERM", "SIGKILL")
@@ -164,7 +172,7 @@ test "a new plan is kept, however the program is stopped" with scenarios {
       else => process.signal(:kill)
     }
 
-    expect process.wait_for_exit(10s) is not none and is_booked("new.json", "roofer")
+    expect process.wait_for_exit(10s) is not none and has_job_for("new.json", "roofer")
   })
 }
 
@@ -183,7 +191,7 @@ test "of two copies that edit one plan at once, one saves and the other says it 
       (first, "glazier", "roofer")
     }
 
-    expect is_booked("plan.json", kept) and not is_booked("plan.json", lost)
+    expect has_job_for("plan.json", kept) and not has_job_for("plan.json", lost)
     expect loser.terminal_output().contains("\"trade\": \"{lost}\"")
     expect loser.terminal_output().contains("something else has changed the file")
   })
@@ -196,7 +204,7 @@ test "a full disk is reported, and the plan is saved once there's room" with sce
     press(process, "aSlates\troofer\r", "Not saved")
     main_host().edit_disk(disk => disk.free_bytes = 1 << 20)
     expect becomes_true(5s, () => not screen(process).contains("Not saved"))
-    expect is_booked("plan.json", "roofer")
+    expect has_job_for("plan.json", "roofer")
   })
 }
 
@@ -293,13 +301,6 @@ fn combine_and_book() -> (HostProcess, Text) {
   (process, read_file("house.json") else panic("it was just read"))
 }
 
-// What's left on the terminal once the full screen has closed.
-fn parting_words(process: HostProcess) -> Text {
-  var pane = tui.Pane.new(100, 300, 0)
-  _ = pane.push(process.terminal_output().bytes)
-  pane.frame(0).text().trim()
-}
-
 const changed_elsewhere = "something else has changed the file"
 
 test "if an editor writes its old copy over my saved plan, q prints the plan" with scenarios {
@@ -338,10 +339,6 @@ test "q writes a deleted file again, and leaves one that's only spaced different
     expect process.wait_for_exit(5s) == 0 and parting_words(process) == ""
     expect read_file("house.json") == if is_deleted { saved } else { respaced }
   })
-}
-
-fn delete(file: Str) {
-  main_host().edit_disk(disk => _ = disk.files.swap_remove(file))
 }
 
 test "after a second copy has changed the plan, p prints no old dates, and q is quiet"

@@ -1,15 +1,5 @@
-import ./samples { DrawnPlan, DrawnRing, at, job, plan_of, refusal_of }
-import ./schedules { Schedule }
+import ./samples { DrawnPlan, DrawnRing, at, explained, job, plan_of, refusal_of }
 import ./screens { Screen, down, escape, page_down }
-
-fn explained(plan: Plan) -> Text {
-  _ = Schedule.of(plan) catch refusal {
-    explanation = explain(plan, refusal)
-    return ([explanation.title] + explanation.lines).join("\n")
-  }
-
-  panic("it wasn't refused")
-}
 
 test "a circle is drawn with every job on the way round" {
   (plumber, tiler) = (job("plumber", tie: 1), job("tiler", tie: 2))
@@ -86,9 +76,7 @@ test "every line of a drawn circle is true" (drawn: DrawnPlan) {
 test "a tie that closes a circle through every room is refused on screen, and drawn truly" (
   ring: DrawnRing,
 ) {
-  var small = ring
-  small.house.jobs.truncate(16)
-  closed = small.plan()
+  closed = DrawnRing { ..ring, house: ring.house.with_first_jobs(16) }.plan()
   [one, other] =
     closed.places().filter(place => closed.job(place).tie == 0) else panic("each tie has two jobs")
   var plan = copy closed

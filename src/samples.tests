@@ -3,6 +3,7 @@ import random
 import time
 import ./days { Day }
 import ./plans { Effect, Job, Place, Plan, Room }
+import ./refusals
 import ./schedules { Refusal, Schedule }
 
 // A Monday.
@@ -136,6 +137,12 @@ pub fn refusal_of(plan: Plan) -> Refusal? {
   none
 }
 
+// Why the plan is refused, as the owner reads it.
+pub fn explained(plan: Plan) -> Text {
+  explanation = refusals.explain(plan, refusal_of(plan) else panic("it wasn't refused"))
+  ([explanation.title] + explanation.lines).join("\n")
+}
+
 // Generated plans have few lengths and ties, so that jobs often meet.
 pub type Pick = Int where 0 <= it <= 2
 
@@ -186,6 +193,14 @@ pub fn DrawnPlan.plan(self) -> Plan {
   plan
 }
 
+pub fn DrawnPlan.with_first_jobs(self, count: Size) -> DrawnPlan {
+  DrawnPlan { ..self, jobs: @jobs.first_items(count) }
+}
+
+pub fn DrawnPlan.without_ties(self) -> DrawnPlan {
+  DrawnPlan { ..self, jobs: @jobs.map(drawn => DrawnJob { ..drawn, tie: 0 }) }
+}
+
 // With a sink and a shower in the first room alone, there are often several stretches without.
 pub fn DrawnPlan.with_one_bathroom(self) -> DrawnPlan {
   var house = DrawnPlan { ..self, sinks: [false; max_rooms], showers: [false; max_rooms] }
@@ -220,11 +235,13 @@ pub fn Wish.day_for(self, present: Day) -> Day {
 
 pub data DrawnBookings { house: DrawnPlan, wishes: List<Wish> }
 
+pub fn DrawnBookings.with_first_wishes(self, count: Size) -> DrawnBookings {
+  DrawnBookings { ..self, wishes: @wishes.first_items(count) }
+}
+
 // The house's first so many jobs, with those of the wishes that can be kept, taking them in order.
 pub fn DrawnBookings.schedule(self, max_jobs: Size) -> Schedule {
-  var small = @house
-  small.jobs.truncate(max_jobs)
-  var schedule = small.schedule()
+  var schedule = @house.with_first_jobs(max_jobs).schedule()
   if schedule.visits.is_empty() { return schedule }
   for wish in @wishes {
     visit = schedule.visits[Int(wish.visit) % schedule.visits.size]

@@ -42,17 +42,13 @@ test "nothing is tied to a booked visit, even where it could keep its date" {
 test "the suggestions are just the ties that save a visit and add no day without" (
   drawn: DrawnPlan,
 ) {
-  var small = drawn
-  small.jobs.truncate(12)
-  check_suggestions(small.schedule())
+  check_suggestions(drawn.with_first_jobs(12).schedule())
 }
 
 test "with bookings, they're just those that also leave the booked visits alone" (
   drawn: DrawnBookings,
 ) {
-  var few = drawn
-  few.wishes.truncate(3)
-  check_suggestions(few.schedule(12))
+  check_suggestions(drawn.with_first_wishes(3).schedule(12))
 }
 
 fn check_suggestions(schedule: Schedule) {
@@ -79,9 +75,7 @@ fn check_suggestions(schedule: Schedule) {
 test "those that leave the fewest days without come first, and then the soonest done" (
   drawn: DrawnPlan,
 ) {
-  var small = drawn.with_one_bathroom()
-  small.jobs.truncate(12)
-  schedule = small.schedule()
+  schedule = drawn.with_one_bathroom().with_first_jobs(12).schedule()
   outcomes = suggest(schedule)
     .map(tie => with_tie(schedule, tie.one, tie.other) else panic("it can be made"))
   until = outcomes.map(tied => by_hand.done_day(tied)).max() else return
