@@ -6,14 +6,6 @@ import ./samples {
 }
 import ./screens { Screen, broken_rows, clear_field, escape, shift_left, shift_right }
 
-// Where the jobs of `kitchen_first` are before any move.
-const move_pipes = at(0, 0)
-const kitchen_skim = at(0, 1)
-const paint = at(0, 2)
-const strip_out = at(1, 0)
-const bathroom_skim = at(1, 1)
-const tile = at(1, 2)
-
 const kitchen_first_dates: List<Text> = ["11-12 13-15 18-18", "13-13 18-18 22-25 27-27", ""]
 const bathroom_first_dates: List<Text> = ["11-11 12-12 18-19 21-21", "12-13 14-18 21-21", ""]
 
@@ -21,15 +13,21 @@ fn Screen.rooms(self) -> Text { @plan().rooms.map(room => room.name).join(", ") 
 
 fn Screen.dates(self) -> List<Text> { january_dates(@app.schedule) }
 
-fn Screen.press_on(edit self, place: Place, keys: Str) -> Text {
-  _ = @go_to(place)
+// Jobs change places here, so they go by name, as in "Bathroom: Tile".
+fn Screen.find(self, name: Str) -> Place {
+  plan = @plan()
+  plan.places().first_where(place => plan.describe(place) == name) else panic("no job is {name}")
+}
+
+fn Screen.press_on(edit self, name: Str, keys: Str) -> Text {
+  _ = @go_to(@find(name))
   @press(keys)
 }
 
 test "a room moves left with the cursor, says what that saves, and is one step to undo" {
   key = each("H", shift_left)
   var screen = Screen.new(kitchen_first())
-  expect screen.press_on(tile, key)
+  expect screen.press_on("Bathroom: Tile", key)
     .contains("Moved Bathroom left: 4 fewer days without a shower, finishes 6 days sooner.")
   expect screen.rooms() == "Bathroom, Kitchen, Hall" and screen.dates() == bathroom_first_dates
   expect screen.highlighted().contains("Tile")
@@ -37,25 +35,25 @@ test "a room moves left with the cursor, says what that saves, and is one step t
   expect not screen.press(key).contains("Moved")
   expect screen.press("u").contains("No shower: Wed 13 Jan – Wed 27 Jan (15 days)")
   expect screen.plan() == kitchen_first() and screen.dates() == kitchen_first_dates
-  expect screen.app.cursor == tile
+  expect screen.app.cursor == screen.find("Bathroom: Tile")
 }
 
 test "a room moves right, even if that adds days without" {
   key = each("L", shift_right)
   var screen = Screen.new(kitchen_first())
-  expect screen.press_on(paint, key).contains("Moved Kitchen right: 4 fewer days")
+  expect screen.press_on("Kitchen: Paint", key).contains("Moved Kitchen right: 4 fewer days")
   expect screen.rooms() == "Bathroom, Kitchen, Hall" and screen.dates() == bathroom_first_dates
-  expect screen.press_on(at(0, 0), key)
+  expect screen.press_on("Bathroom: Strip out", key)
     .contains("Moved Bathroom right: 4 more days without a shower, finishes 6 days later.")
   expect screen.dates() == kitchen_first_dates
 }
 
 test "a shared visit takes its rooms in their new order" {
   var screen = Screen.new(kitchen_first())
-  _ = screen.choose_tie(kitchen_skim, bathroom_skim)
+  _ = screen.choose_tie(screen.find("Kitchen: Skim"), screen.find("Bathroom: Skim"))
   _ = screen.press("\r")
   expect screen.dates() == ["11-12 14-18 21-21", "13-13 19-19 25-26 28-28", ""]
-  shown = screen.press_on(tile, "H")
+  shown = screen.press_on("Bathroom: Tile", "H")
   expect screen.dates() == ["11-11 14-14 18-19 21-21", "12-13 15-19 22-22", ""]
   expect shown.contains("5 fewer days without a shower") and shown.contains("(11 days)")
   expect shown.contains("6 visits · done Fri 22 Jan")
@@ -63,18 +61,19 @@ test "a shared visit takes its rooms in their new order" {
 
 test "the room that loses its shower still comes last in a shared visit" {
   var screen = Screen.new(kitchen_first())
-  _ = screen.choose_tie(move_pipes, strip_out)
+  _ = screen.choose_tie(screen.find("Kitchen: Move pipes"), screen.find("Bathroom: Strip out"))
   _ = screen.press("\r")
   before = screen.dates()
-  expect screen.press_on(tile, "H").contains("Moved Bathroom left: finishes the same day.")
+  expect screen.press_on("Bathroom: Tile", "H")
+    .contains("Moved Bathroom left: finishes the same day.")
   expect screen.rooms() == "Bathroom, Kitchen, Hall"
   expect screen.dates() == [before[1], before[0], before[2]]
 }
 
 test "a booking goes with its room" {
   var screen = Screen.new(kitchen_first())
-  _ = screen.press_on(paint, "b{clear_field}2027-02-01\r")
-  expect screen.press_on(tile, "H")
+  _ = screen.press_on("Kitchen: Paint", "b{clear_field}2027-02-01\r")
+  expect screen.press_on("Bathroom: Tile", "H")
     .contains("Moved Bathroom left: 4 fewer days without a shower, finishes the same day.")
   expect screen.dates() == ["11-11 12-12 18-19 21-21", "12-13 14-18 32-32", ""]
   expect screen.plan().job(at(1, 2)).booked == date(january(32))
@@ -90,7 +89,7 @@ test "a room with no jobs moves like any other" {
 
 test "no room moves while a tie is being chosen, or outside the lanes" {
   var screen = Screen.new(kitchen_first())
-  shown = screen.press_on(each(paint, tile), each("t", "2", "3", "4", "?"))
+  shown = screen.press_on(each("Kitchen: Paint", "Bathroom: Tile"), each("t", "2", "3", "4", "?"))
   expect screen.press(each("H", "L", shift_left, shift_right)) == shown
   expect screen.plan() == kitchen_first()
 }
@@ -125,13 +124,13 @@ test "moving a room past one that's just like it is a step to undo too" {
 }
 
 test "a move that breaks a booking waits for Enter, and is undone in one step" {
-  var plan = kitchen_first()
-  plan.book([paint], date(january(18)))
-  var screen = Screen.new(plan)
-  expect broken_rows(screen.press_on(tile, "H"))
+  var screen = Screen.new(kitchen_first())
+  _ = screen.press_on("Kitchen: Paint", "b{clear_field}2027-01-18\r")
+  plan = copy screen.plan()
+  expect broken_rows(screen.press_on("Bathroom: Tile", "H"))
     == ["painter in Kitchen: booked for Mon 18 Jan 2027", "Kitchen: Paint would be Thu 21 Jan 2027"]
   _ = screen.press("L{escape}")
-  expect screen.plan() == plan and screen.app.cursor == tile
+  expect screen.plan() == plan and screen.app.cursor == screen.find("Bathroom: Tile")
 
   expect screen.press("H\r").contains("Released 1 booking. Moved Bathroom left: 4 fewer days")
   expect screen.dates() == bathroom_first_dates and screen.app.cursor == at(0, 2)
@@ -159,7 +158,8 @@ test "after any moves, the plan is dated as if its rooms had been entered in tha
     moved = entered.rooms.remove(room)
     entered.rooms.insert(room - 1, moved)
 
-    _ = screen.press_on(at(room, 0), "H")
+    _ = screen.go_to(at(room, 0))
+    _ = screen.press("H")
     if screen.app.waiting is not none {
       // Which bookings have to go is tested in any_change.tests.
       _ = screen.press("\r")

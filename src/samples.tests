@@ -71,6 +71,7 @@ pub fn small_refit(booked: [(Place, Int)] = []) -> Plan {
   plan
 }
 
+// Where the jobs of `small_refit` are.
 pub const strip_out = at(0, 0)
 pub const bathroom_skim = at(0, 1)
 pub const tile = at(0, 2)
@@ -78,27 +79,16 @@ pub const fit_shower = at(0, 3)
 pub const move_pipes = at(1, 0)
 pub const kitchen_skim = at(1, 1)
 
-// The kitchen gets the plumber and the plasterer first, which keeps the shower out for longer.
+// The small refit the other way round, with more to skim in the kitchen and less in the bathroom,
+// and an empty hall. The kitchen gets the plumber and the plasterer first, which keeps the shower
+// out for longer.
 pub fn kitchen_first() -> Plan {
-  kitchen: List<Job> = [
-    Job { name: "Move pipes", trade: "plumber", work_days: 2 },
-    Job { name: "Skim", trade: "plasterer", work_days: 3, drying_days: 2 },
-    Job { name: "Paint", trade: "painter" },
-  ]
-  bathroom: List<Job> = [
-    Job { name: "Strip out", trade: "plumber", shower: :removes },
-    Job { name: "Skim", trade: "plasterer", drying_days: 3 },
-    Job { name: "Tile", trade: "tiler", work_days: 2, drying_days: 1 },
-    Job { name: "Fit shower", trade: "plumber", shower: :fits },
-  ]
-  Plan {
-    start,
-    rooms: [
-      Room { name: "Kitchen", has_sink: true, jobs: kitchen },
-      Room { name: "Bathroom", has_shower: true, jobs: bathroom },
-      Room { name: "Hall" },
-    ],
-  }
+  var plan = small_refit()
+  plan.job(kitchen_skim).work_days = 3
+  plan.job(bathroom_skim).work_days = 1
+  plan.rooms.swap(0, 1)
+  plan.rooms.push(Room { name: "Hall" })
+  plan
 }
 
 // The only shower is disconnected, and then replaced in a visit that also has three days in the

@@ -1,4 +1,5 @@
-// What the owner sees and gets when bookings are at stake.
+// Books visits at the keyboard, and makes changes that would break them.
+import ./plans { Place }
 import ./samples {
   all_booked, at, bathroom_skim, fit_shower, january_dates, job, kitchen_skim, move_pipes, plan_of,
   small_refit, strip_out, tile,
