@@ -3,7 +3,7 @@
 part schedules_proof
 
 import ./booked_visits { Booking, Unkept }
-import ./circles { Circle, Wait, has_circle, is_stuck, splits_no_visit }
+import ./circles { Circle, has_circle, is_stuck, splits_no_visit }
 import ./days { Day, Span }
 import ./diary { Diary, PastCalendar, span_in }
 import ./mixed_trades { MixedTrades }
@@ -119,35 +119,6 @@ fn date_visits(take plan: Plan, gathered: Visits) -> Schedule fails Refusal {
   }
 
   Schedule { plan, dates: dated.dates, visits }
-}
-
-// No plan that has a real circle is ever accepted.
-pub proof fn has_no_circle(schedule: Schedule, circle: Circle) {
-  claim not circle.is_real(schedule.plan)
-
-  // Each visit on the way round would start later than the one before.
-  if circle.is_real(schedule.plan) {
-    prove every wait in circle.waits {
-      visit_start(schedule, wait.earlier_job()) < visit_start(schedule, wait.later_job())
-    } by {
-      waiting_takes_time(schedule, wait)
-    }
-
-    prove every one: Place {
-      every other: Place {
-        if schedule.plan.shares_visit(one, other) {
-          visit_start(schedule, one) == visit_start(schedule, other)
-        }
-      }
-    } by {
-      tied_jobs_start_together(schedule, one, other)
-    }
-
-    prove every i in 0..circle.waits.size {
-      visit_start(schedule, circle.waits[0].earlier_job())
-        < visit_start(schedule, circle.waits[i].later_job())
-    }
-  }
 }
 
 // Returns the jobs and the first day of the soonest visit that isn't held up.

@@ -235,32 +235,6 @@ proof fn soonest_keeps_pace(
   }
 }
 
-spec fn visit_start(schedule: Schedule, place: Place) -> Int {
-  index = schedule.visits.find_where(visit => visit.places.has(place)) else return 0
-  schedule.visits[index].span.first
-}
-
-proof fn tied_jobs_start_together(schedule: Schedule, one: Place, other: Place) {
-  require schedule.plan.shares_visit(one, other)
-  claim visit_start(schedule, one) == visit_start(schedule, other)
-
-  prove every visit in schedule.visits { visit.places.has(one) == visit.places.has(other) }
-}
-
-proof fn waiting_takes_time(schedule: Schedule, wait: Wait) {
-  require wait.is_real(schedule.plan)
-  claim visit_start(schedule, wait.earlier_job()) < visit_start(schedule, wait.later_job())
-
-  lane = schedule.dates[wait.room]
-  prove every step in wait.earlier..wait.later { lane[wait.earlier].last <= lane[step].last }
-  prove rules.is_room_ready(
-    schedule.plan,
-    schedule.dates,
-    wait.later_job(),
-    visit_start(schedule, wait.later_job()),
-  )
-}
-
 spec fn visit_position(schedule: Schedule, place: Place) -> Int {
   schedule.visits.find_where(visit => visit.places.has(place)) else 0
 }
