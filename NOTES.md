@@ -6,7 +6,7 @@
 3. A tie, another change or a file that would make visits wait for each other is always refused, and changes nothing. The circle that's shown is real, and nothing else is refused for a circle.
 4. The days shown without a sink or a shower are exactly those on which no room has a working one.
 5. A suggested tie saves a visit. Neither it nor combining ever adds to the family's days without a sink or without a shower.
-6. My plan is never lost or overwritten without my being told. A change that the screen has confirmed is in the file when I quit or close the terminal, or I'm told that it isn't.
+6. My plan is never lost or overwritten without my being told. A change that the screen has confirmed is in the file when I quit or close the terminal, or I'm told that it isn't. README.md's limits give the cases in which I can't be told.
 7. No job in a booked visit ever changes its dates or loses its booking, unless I rebook it, release it, undo, or agree to a list that names it.
 8. Moving a room loses no job, leaves every lane's jobs in their order, and keeps the same jobs tied together.
 9. Within a visit, a room with a greater gain comes before one with less. A room's gain is how many of its sink and shower work once its jobs in that visit are finished and dry, less how many worked before them.

@@ -47,6 +47,13 @@ test "the sample house with an en suite and two more halls keeps a shower, in 12
   expect combined.visits.size <= 12 and Hardship.of(combined) == Hardship { sink: 0, shower: 0 }
 }
 
+// README.md gives this as a limit, so a search that does better should take it out of there.
+test "two sample bathrooms with no other room are left a day without a shower" {
+  var plan = json.decode<Plan>(house)
+  plan.rooms = [plan.rooms[1], plan.rooms[1]]
+  expect Hardship.of(combine(Schedule.of(plan))).shower == 1
+}
+
 test "seven rooms that each take six steps of one ten-step routine need just ten visits" {
   lanes = """
     plumber joiner plasterer joiner painter electrician

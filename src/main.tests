@@ -229,6 +229,26 @@ test "the sample house combines as the README says" with scenarios {
   })
 }
 
+test "the README's example prints what it shows" with scenarios {
+  stdout = """
+    TILER: 2 visits, 5 days of work
+      Visit 5: Wed 27 Jan – Mon 1 Feb 2027
+        Wed 27 Jan – Fri 29 Jan  Bathroom: Tile
+        Mon 1 Feb                Cloakroom: Tile floor
+      Visit 9: Fri 5 Feb 2027
+        Fri 5 Feb  Kitchen: Tile splashback
+
+    """
+  with_plan(() => {
+    write_file("house.json", house)
+    process = open_screen("house.json")
+    press(process, "c", "into 10: 1 fewer day without a sink, finishes 7 days later.")
+    process.type_text("q")
+    expect process.wait_for_exit(5s) == 0
+    expect run_command("house.json --trade tiler") == CommandResult { stdout }
+  })
+}
+
 test "a file with a booking that can't be kept is refused by name, and left as it is"
     with scenarios {
   contents = storage.encode(samples.small_refit([(samples.tile, 15)]))
